@@ -1,0 +1,54 @@
+// What it means for one tent to beat another.
+
+// Amounts are exact, so two that differ are never taken for a tie. Any unit will do.
+pub type Decimal6 = Decimal(6)
+pub type Amount = Decimal6 where it >= 0
+
+pub data Tent { price: Amount, weight: Amount, space: Amount, waterproofing: Amount }
+
+pub table Measure | more_is_better: Bool {
+  price           | false
+  weight          | false
+  space           | true
+  waterproofing   | true
+}
+
+pub fn Tent.amount(self, measure: Measure) -> Amount {
+  match measure {
+    :price => @price
+    :weight => @weight
+    :space => @space
+    :waterproofing => @waterproofing
+  }
+}
+
+// Puts every measure on a scale where less is better.
+pub fn Tent.penalty(self, measure: Measure) -> Int {
+  units = @amount(measure).units
+  if measure.more_is_better { -units } else { units }
+}
+
+pub fn Tent.beats(self, other: Tent) -> Bool {
+  claim result
+    == ((@price <= other.price
+        and @weight <= other.weight
+        and @space >= other.space
+        and @waterproofing >= other.waterproofing)
+      and (@price < other.price
+        or @weight < other.weight
+        or @space > other.space
+        or @waterproofing > other.waterproofing))
+
+  self != other and Measure.all.all(measure => @penalty(measure) <= other.penalty(measure))
+}
+
+// Two tents can't knock each other off the list, and a tent can't knock out its twin.
+pub proof fn beating_goes_one_way(a: Tent, b: Tent) {
+  claim not (a.beats(b) and b.beats(a))
+  claim if a == b { not a.beats(b) }
+}
+
+// It's safe to forget a beaten tent, since its winner beats all that it would have.
+pub proof fn beating_carries_over(a: Tent, b: Tent, c: Tent) {
+  claim if a.beats(b) and b.beats(c) { a.beats(c) }
+}
