@@ -5,7 +5,10 @@ import ./tent { Amount, Decimal6, Measure, Tent }
 // `row` is the listing as a line of CSV, with the columns that aren't compared too.
 pub data Listing { name: Text, line: Size, tent: Tent, row: Text }
 
-pub data Catalog { header: Text, listings: List<Listing> = [] }
+// A listing with blank cells can't be compared, so it neither wins nor loses.
+pub data Incomplete { name: Text, line: Size, blank_columns: List<Text> }
+
+pub data Catalog { header: Text, listings: List<Listing> = [], incomplete: List<Incomplete> = [] }
 
 pub type Mistake =
   | not_utf8
@@ -74,19 +77,26 @@ fn Catalog.add(edit self, cells: [Text], line: Size, columns: Columns) {
     fail Mistake.wrong_cell_count(line, cells.size, columns.count)
   }
 
-  var amounts: [Amount; 4] = [0; 4]
+  name = cells[columns.name].trim()
+  var amounts: [Amount?; 4] = [none; 4], blank_columns = List<Text>()
+  if name.is_empty() { blank_columns.push("name") }
   for at, measure in Measure.all {
     cell = cells[columns.measures[at]].trim()
-    amounts[at] = parse_amount(cell) else fail Mistake.bad_amount(line, measure, cell)
+    if cell.is_empty() {
+      blank_columns.push(measure.name)
+    } else {
+      amount = parse_amount(cell) else fail Mistake.bad_amount(line, measure, cell)
+      amounts[at] = amount
+    }
   }
 
-  [price, weight, space, waterproofing] = amounts
-  @listings.push(Listing {
-    name: cells[columns.name].trim(),
-    line,
-    tent: Tent { price, weight, space, waterproofing },
-    row: csv_line(cells),
-  })
+  if amounts is [some(price), some(weight), some(space), some(waterproofing)]
+      and not name.is_empty() {
+    tent = Tent { price, weight, space, waterproofing }
+    @listings.push(Listing { name, line, tent, row: csv_line(cells) })
+  } else {
+    @incomplete.push(Incomplete { name, line, blank_columns })
+  }
 }
 
 fn parse_amount(cell: Str) -> Amount? { Amount.of(try Decimal6.read(cell)) }

@@ -34,6 +34,22 @@ test "a number is never rounded or guessed at" {
       + "9223372036854.775807, with at most 6 decimal places"
 }
 
+test "a listing with any blank cell is set aside" {
+  (row, name, blank_columns) = each(
+    (" ,1,2,3,4", "", "name"),
+    ("a,,2,3,4", "a", "price"),
+    ("a,1, ,3,4", "a", "weight"),
+    ("a,1,2,,", "a", "space waterproofing"),
+  )
+
+  catalog = parse(header + row)
+  expect catalog.listings.is_empty()
+  expect catalog.incomplete.map(found => (found.name, found.line, found.blank_columns.join(" ")))
+    == [(name, 2, blank_columns)]
+}
+
+expect parse(header + "a,,heavy,3,4") fails :bad_amount(2, :weight, "heavy")
+
 test complaint {
   header + "a,0,0,0,9223372036854.775807" => "accepted"
   header                                  => "accepted"

@@ -30,6 +30,17 @@ test "prints the shortlist of a file or of standard input" with scenarios {
   })
 }
 
+test "an incomplete listing gets a warning, and knocks nothing out" with scenarios {
+  with_tool(() => {
+    expect run_command("", input: shop + "Myth\u{1b}[2J,,,99,9000\n,1,1,99,9000\n")
+      == CommandResult {
+        stdout: shop_shortlist,
+        stderr: "tents: Myth\u{fffd}[2J (line 7) wasn't compared, because it has no price or weight\n"
+          + "tents: line 8 wasn't compared, because it has no name\n",
+      }
+  })
+}
+
 test "a mistake prints no shortlist" with scenarios {
   with_tool(() => {
     expect run_command("", input: shop + "Villa,1,299,2,3,4\n") == CommandResult {
