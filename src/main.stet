@@ -10,14 +10,25 @@ import ./report
 // FILE, or else standard input, is CSV with the columns name, price, weight, space and
 // waterproofing. Any units will do, as long as each column keeps to one. A listing with one of
 // those cells blank is set aside, with a warning.
-data Options { file: cli.FileOrDash? }
+data Options {
+  file: cli.FileOrDash?,
+  why: Text?,  // explain what became of this tent, in place of the shortlist
+}
 
-Options is cli.Cli { file as "FILE" }
+Options is cli.Cli { file as "FILE", why as "--why NAME" }
+
+type UnknownTent { name: Text }
 
 fn run(options: Options) {
   list = catalog.parse(io.reader_or_stdin(options.file?.path()).read_all())
   for listing in list.incomplete { io.print_error("tents: {report.set_aside(listing)}") }
-  io.with_stdout(print => print(report.shortlist_csv(list)))
+
+  output = match options.why {
+    some(name) => report.explain(list, name) else fail UnknownTent { name }
+    none => report.shortlist_csv(list)
+  }
+
+  io.with_stdout(print => print(output))
 }
 
 fn complain(exit_code: u8, message: Str) -> u8 {
@@ -29,6 +40,7 @@ fn main() -> u8 {
   run(options) catch failure {
     return match failure {
       catalog.Mistake(mistake) => complain(1, mistake.message())
+      UnknownTent(unknown) => complain(1, "no tent is called \"{unknown.name}\"")
       io.Error(error) => complain(2, "{error}")
     }
   }

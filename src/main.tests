@@ -53,6 +53,34 @@ test "a mistake prints no shortlist" with scenarios {
   })
 }
 
+const ridge_beats_soggy = "Ridge (line 4) beats Soggy (line 3):\n"
+  + "  price          200 against 220\n"
+  + "  weight         1.9 against 2.1\n"
+  + "  space          2.8 for both\n"
+  + "  waterproofing  3000 against 1500\n"
+
+test "--why says what became of a tent" with scenarios {
+  with_tool(() => {
+    expect run_command("--why Soggy shop.csv") == CommandResult { stdout: ridge_beats_soggy }
+    expect run_command("--why ridge shop.csv")
+      == CommandResult { stdout: "Ridge (line 4) is on the shortlist: no tent beats it.\n" }
+    expect run_command("--why Yurt shop.csv")
+      == CommandResult { exit_code: 1, stderr: "tents: no tent is called \"Yurt\"\n" }
+  })
+}
+
+test "--why covers every listing with the name" with scenarios {
+  warning = "Soggy (line 8) wasn't compared, because it has no weight"
+  with_tool(() => {
+    expect run_command("--why Soggy", input: shop + "SOGGY,10,9,2.8,1500\nSoggy,5,,3,1500\n")
+      == CommandResult {
+        stdout: ridge_beats_soggy
+          + "SOGGY (line 7) is on the shortlist: no tent beats it.\n{warning}.\n",
+        stderr: "tents: {warning}\n",
+      }
+  })
+}
+
 // There are few values, so that ties and wins are common.
 type Small = Int where 0 <= it <= 2
 data Model { name: Small, price: Small, weight: Small, space: Small, waterproofing: Small }
@@ -86,6 +114,30 @@ test "prints the pair-by-pair shortlist, in any order of arrival" (models: List<
   with_tool(() => {
     expect run_command("", input: as_csv(models)) == expected
     expect run_command("", input: as_csv(shuffled)) == expected
+  })
+}
+
+test "--why names the first tent on the shortlist that wins" (others: List<Model>, asked: Model)
+    with scenarios {
+  models = others + [asked]
+  shortlist = plain_shortlist(models)
+  var expected = List<Text>()
+  for at, model in models {
+    if model.name != asked.name { continue }
+    label = "{model.name} (line {at + 2})"
+    if shortlist.first_where(finalist => finalist.beats(model)) is some(winner) {
+      winner_at = models.find(winner) else panic("a finalist is one of the models")
+      expected.push("{winner.name} (line {winner_at + 2}) beats {label}:")
+    } else {
+      expect shortlist.has(model)
+      expected.push("{label} is on the shortlist: no tent beats it.")
+    }
+  }
+
+  with_tool(() => {
+    printed = run_command("--why {asked.name}", input: as_csv(models)).stdout
+    verdicts = printed.lines().filter(line => not line.starts_with(" "))
+    expect verdicts.join("\n") == expected.join("\n")
   })
 }
 

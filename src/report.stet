@@ -1,7 +1,9 @@
 // Puts the results into words.
 import printf
+import unicode
 import ./catalog { Catalog, Incomplete, Listing }
 import ./shortlist
+import ./tent { Amount, Measure, Tent }
 
 // The header and the surviving rows, as CSV that can be read again.
 pub fn shortlist_csv(list: Catalog) -> Text {
@@ -9,6 +11,50 @@ pub fn shortlist_csv(list: Catalog) -> Text {
   for listing in finalists(list.listings) { output.add(listing.row) }
   output
 }
+
+// Says what became of each listing with this name. Returns none if there's no such listing.
+pub fn explain(list: Catalog, name: Str) -> Text? {
+  key = unicode.name_key(name)
+  kept = finalists(list.listings)
+  standing = Set.of(kept.map(finalist => finalist.tent))
+
+  var output = ""
+  for listing in list.listings {
+    if unicode.name_key(listing.name) != key { continue }
+    if standing.has(listing.tent) {
+      output.add("{label(listing.name, listing.line)} is on the shortlist: no tent beats it.\n")
+    } else {
+      at = find_winner(kept, listing.tent) else panic("a finalist beats every dropped tent")
+      output.add(defeat(kept[at], listing))
+    }
+  }
+
+  for listing in list.incomplete {
+    if unicode.name_key(listing.name) == key { output.add("{set_aside(listing)}.\n") }
+  }
+
+  if output.is_empty() { none } else { output }
+}
+
+fn find_winner(candidates: [Listing], loser: Tent) -> Size? {
+  claim (result is none) == every candidate in candidates { not candidate.tent.beats(loser) }
+  claim if result is some(at) { at < candidates.size and candidates[at].tent.beats(loser) }
+
+  candidates.find_where(candidate => candidate.tent.beats(loser))
+}
+
+fn defeat(winner: Listing, loser: Listing) -> Text {
+  var text = "{label(winner.name, winner.line)} beats {label(loser.name, loser.line)}:\n"
+  for measure in Measure.all {
+    (won, lost) = (winner.tent.amount(measure), loser.tent.amount(measure))
+    comparison = if won == lost { "for both" } else { "against {number(lost)}" }
+    text.add("  {measure.name.pad_end(13)}  {number(won)} {comparison}\n")
+  }
+
+  text
+}
+
+fn number(amount: Amount) -> Text { amount.text().without_trailing_zeros() }
 
 pub fn set_aside(listing: Incomplete) -> Text {
   "{label(listing.name, listing.line)} wasn't compared, because it has no "
