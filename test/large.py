@@ -1,0 +1,85 @@
+#!/usr/bin/env python3
+"""Checks the built program's answers and its speed on 200,000 made-up listings."""
+import bisect
+import os
+import random
+import subprocess
+import time
+
+COUNT = 200_000
+HEADER = "name,price,weight,space,waterproofing"
+
+
+def market(rng):
+    """Lighter, roomier and drier tents cost more, and each shop adds its own markup."""
+    for number in range(COUNT):
+        grams = rng.randrange(800, 6000, 50)
+        space = rng.randrange(150, 1200, 25)
+        water = rng.randrange(1000, 5000, 1000)
+        fair_cents = 20_000_000 // grams + 10 * space + water
+        cents = int(fair_cents * rng.uniform(1, 12))
+        yield f"Tent {number},{cents / 100:.2f},{grams},{space / 100:.2f},{water}"
+
+
+def penalties(row):
+    """The four measures, on scales where less is better."""
+    price, weight, space, water = map(float, row.split(",")[1:])
+    return price, weight, -space, -water
+
+
+def unbeaten(rows, rivals):
+    """The rows that no rival beats. Each pair is compared, with one bit for each rival."""
+    points = list({penalties(rival) for rival in rivals})
+    own_bit = {point: 1 << at for at, point in enumerate(points)}
+    scales = []
+    for measure in range(4):
+        best_first = sorted(points, key=lambda point: point[measure])
+        prefixes = [0]
+        for point in best_first:
+            prefixes.append(prefixes[-1] | own_bit[point])
+        scales.append(([point[measure] for point in best_first], prefixes))
+
+    def is_beaten(point):
+        as_good = ~own_bit.get(point, 0)
+        for value, (values, prefixes) in zip(point, scales):
+            as_good &= prefixes[bisect.bisect_right(values, value)]
+        return as_good != 0
+
+    return [row for row in rows if not is_beaten(penalties(row))]
+
+
+def run(title, rows, *options, max_seconds=10):
+    with open("tents.csv", "w") as file:
+        file.write("\n".join([HEADER, *rows, ""]))
+    start = time.monotonic()
+    output = subprocess.check_output([os.environ["PROGRAM"], "tents.csv", *options], text=True)
+    seconds = time.monotonic() - start
+    lines = output.splitlines()
+    print(f"{title}: {len(lines)} lines in {seconds:.2f} s")
+    assert seconds < max_seconds, "too slow"
+    return lines
+
+
+rows = list(market(random.Random(1)))
+printed = run("a market", rows)
+finalists = printed[1:]
+assert printed[0] == HEADER
+assert 700 <= len(finalists) <= 1500
+
+# Beating carries over, so only the true shortlist is exactly what it leaves unbeaten.
+assert sorted(unbeaten(rows, finalists)) == sorted(finalists)
+
+assert run("best first", sorted(rows, key=penalties)) == printed
+assert run("worst first", sorted(rows, key=penalties, reverse=True)) == printed
+
+loser = next(row for row in reversed(rows) if row not in finalists)
+winner = next(row for row in finalists if not unbeaten([loser], [row]))
+labels = [f"{row.split(',')[0]} (line {rows.index(row) + 2})" for row in (winner, loser)]
+assert run("why", rows, "--why", loser.split(",")[0])[0] == " beats ".join(labels) + ":"
+
+twins = [f"Twin {number:06},100,2000,3,3000" for number in range(COUNT)]
+assert run("all tied", twins)[1:] == twins
+
+# The worst case, where every pair has to be tested, is beyond what SPEC.md asks for.
+steps = [f"Step {number},{number},{COUNT - number},3,3000" for number in range(COUNT)]
+assert run("none beaten", steps, max_seconds=120)[1:] == steps
