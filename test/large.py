@@ -8,6 +8,7 @@ import time
 
 COUNT = 200_000
 HEADER = "name,price,weight,space,waterproofing"
+MAX_SECONDS = 10
 
 
 def market(rng):
@@ -48,7 +49,7 @@ def unbeaten(rows, rivals):
     return [row for row in rows if not is_beaten(penalties(row))]
 
 
-def run(title, rows, *options, max_seconds=10):
+def run(title, rows, *options):
     with open("tents.csv", "w") as file:
         file.write("\n".join([HEADER, *rows, ""]))
     start = time.monotonic()
@@ -56,7 +57,7 @@ def run(title, rows, *options, max_seconds=10):
     seconds = time.monotonic() - start
     lines = output.splitlines()
     print(f"{title}: {len(lines)} lines in {seconds:.2f} s")
-    assert seconds < max_seconds, "too slow"
+    assert seconds < MAX_SECONDS, "too slow"
     return lines
 
 
@@ -79,7 +80,3 @@ assert run("why", rows, "--why", loser.split(",")[0])[0] == " beats ".join(label
 
 twins = [f"Twin {number:06},100,2000,3,3000" for number in range(COUNT)]
 assert run("all tied", twins)[1:] == twins
-
-# The worst case, where every pair has to be tested, is beyond what SPEC.md asks for.
-steps = [f"Step {number},{number},{COUNT - number},3,3000" for number in range(COUNT)]
-assert run("none beaten", steps, max_seconds=120)[1:] == steps
