@@ -2,6 +2,7 @@
 // against a whole block of them, in both directions at once.
 import arrays
 import masks
+import cpu/simd512
 
 const lanes = 32
 
@@ -71,6 +72,7 @@ fn Survivors.swap_remove(edit self, slot: Size) {
 // Returns the first slot, from `first_block` on, whose point beats, equals or is beaten by the
 // newcomer.
 simd fn find_comparable(blocks: [Block], first_block: Size, newcomer: Point) -> Size? {
+  simd512.enable()  // Adds a version for AVX-512, beside the one for AVX2.
   for at in first_block..blocks.size {
     block = blocks[at]
 
