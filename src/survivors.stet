@@ -1,6 +1,5 @@
 // The running set of survivors. It's laid out so that vector instructions can test a newcomer
 // against a whole block of them, in both directions at once.
-import arrays
 import masks
 import cpu/simd512
 
@@ -22,7 +21,10 @@ type Block { rows: [[Lane; lanes]; 4] }
 // A vacant lane is better than any point on one measure and worse on another. So it never matches,
 // and the last block needs no special case.
 const vacant: [Lane; 4] = [lowest_lane, highest_lane, 0, 0]
-const vacant_block = Block { rows: arrays.map(vacant, lane => [lane; lanes]) }
+
+const vacant_block = Block {
+  rows: [[vacant[0]; lanes], [vacant[1]; lanes], [vacant[2]; lanes], [vacant[3]; lanes]],
+}
 
 // The survivors fill the first `size` slots. None of them beats or equals another.
 pub type Survivors { blocks: List<Block> = [], size: Size = 0 }
@@ -44,28 +46,34 @@ pub fn Survivors.offer(edit self, newcomer: Point) {
   @push(newcomer)
 }
 
-pub fn Survivors.points(self) -> List<Point> {
-  List.filled_by(@size, slot => arrays.map(@get(slot), lane => Rank(lane)))
+pub fn Survivors.points(self) -> List<Point> { List.filled_by(@size, slot => @get(slot)) }
+
+fn Survivors.get(self, slot: Size) -> Point {
+  var point: Point = [0; 4]
+  for row in 0..4 {
+    point[row] = Rank(@blocks[slot / lanes].rows[row][slot % lanes])
+  }
+
+  point
 }
 
-fn Survivors.get(self, slot: Size) -> [Lane; 4] {
-  arrays.map(@blocks[slot / lanes].rows, row => row[slot % lanes])
-}
-
-fn Survivors.set(edit self, slot: Size, values: [Lane; 4]) {
-  for row, value in values { @blocks[slot / lanes].rows[row][slot % lanes] = value }
+fn Survivors.set(edit self, slot: Size, point: Point) {
+  for row in 0..4 { @blocks[slot / lanes].rows[row][slot % lanes] = point[row] }
 }
 
 fn Survivors.push(edit self, point: Point) {
   if @size % lanes == 0 { @blocks.push(vacant_block) }
-  @set(@size, arrays.map(point, rank => Lane(rank)))
+  @set(@size, point)
   @size += 1
 }
 
 fn Survivors.swap_remove(edit self, slot: Size) {
   @size -= 1
   @set(slot, @get(@size))
-  @set(@size, vacant)
+  for row in 0..4 {
+    @blocks[@size / lanes].rows[row][@size % lanes] = vacant[row]
+  }
+
   @blocks.truncate(@size.ceil_div(lanes))
 }
 
