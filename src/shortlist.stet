@@ -4,7 +4,10 @@ import ./tent { Measure, Tent }
 
 // Says, for each tent, whether it stays on the shortlist.
 pub fn sift(tents: [Tent]) -> List<Bool> {
-  tested claim result == tents.map(each_tent => not tents.any(rival => rival.beats(each_tent)))
+  tested claim result.size == tents.size
+  tested claim every at, stays in result {
+    stays == every rival in tents { not rival.beats(tents[at]) }
+  }
 
   points = ranked(tents)
   var running = Survivors()
