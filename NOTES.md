@@ -14,3 +14,19 @@
 5. The order of my list makes no difference to the shortlist.
 6. A missing or mistyped number is never guessed at or rounded, and I'm always told about it.
 7. Two hundred thousand listings, of which a thousand or so stand, take seconds at most.
+
+## Other rules
+- The shortlist is sorted by price, then weight, then most space. Ties go by name, and then by the
+  rest of the row.
+- A surviving row's cells are printed unchanged, and repeated rows are all printed. Only quoting and
+  line endings are normalized, so a formula or a control character in a cell passes through.
+- Headings ignore case. Spaces around a heading, a name or a number are ignored, and so are rows
+  whose cells are all blank.
+- Zero is a real amount, and doesn't mean unknown. A number may have a sign or an exponent, as in
+  `+5` or `1.5e3`. `n/a`, `$20` and `1,299` are mistakes.
+- A row with more or fewer cells than the header is a mistake. Only the first mistake is reported,
+  and no shortlist is printed.
+- A header with no listings gives an empty shortlist, but input with no header is a mistake.
+- Incomplete listings don't change the exit code.
+- `--why` ignores case, and answers for every listing with that name. Of the finalists that win, it
+  names the first in the shortlist's order.
