@@ -1,10 +1,11 @@
 #!/usr/bin/env python3
 """Checks the built program's answers and its speed on 200,000 made-up listings."""
-import bisect
 import os
 import random
 import subprocess
 import time
+
+import shops
 
 COUNT = 200_000
 HEADER = "name,price,weight,space,waterproofing"
@@ -29,23 +30,7 @@ def penalties(row):
 
 
 def unbeaten(rows, rivals):
-    """The rows that no rival beats. Each pair is compared, with one bit for each rival."""
-    points = list({penalties(rival) for rival in rivals})
-    own_bit = {point: 1 << at for at, point in enumerate(points)}
-    scales = []
-    for measure in range(4):
-        best_first = sorted(points, key=lambda point: point[measure])
-        prefixes = [0]
-        for point in best_first:
-            prefixes.append(prefixes[-1] | own_bit[point])
-        scales.append(([point[measure] for point in best_first], prefixes))
-
-    def is_beaten(point):
-        as_good = ~own_bit.get(point, 0)
-        for value, (values, prefixes) in zip(point, scales):
-            as_good &= prefixes[bisect.bisect_right(values, value)]
-        return as_good != 0
-
+    is_beaten = shops.judge(map(penalties, rivals))
     return [row for row in rows if not is_beaten(penalties(row))]
 
 
@@ -80,3 +65,5 @@ assert run("why", rows, "--why", loser.split(",")[0])[0] == " beats ".join(label
 
 twins = [f"Twin {number:06},100,2000,3,3000" for number in range(COUNT)]
 assert run("all tied", twins)[1:] == twins
+
+shops.check(COUNT, MAX_SECONDS)
