@@ -1,6 +1,8 @@
 // These tests run the real main on a simulated machine.
 import random
-import server/scenarios { CommandResult, run_command, start_command }
+import server/scenarios { CommandResult, run_command, start_command, write_file }
+import ./plain
+import ./samples
 
 const header = "name,price,weight,space,waterproofing\n"
 
@@ -138,6 +140,17 @@ test "--why names the first tent on the shortlist that wins" (others: List<Model
     printed = run_command("--why {asked.name}", input: as_csv(models)).stdout
     verdicts = printed.lines().filter(line => not line.starts_with(" "))
     expect verdicts.join("\n") == expected.join("\n")
+  })
+}
+
+test "a messy list gets the plain version's whole answer" (seed: u32, rows: u8) with scenarios {
+  var rng = random.new(seed)
+  list = samples.messy_list(edit rng, rows)
+  name = samples.pick(edit rng, samples.names)
+  with_tool(() => {
+    write_file("messy.csv", list)
+    expect run_command("messy.csv") == plain.answer(list)
+    expect run_command("--why '{name}'", input: list) == plain.answer(list, name)
   })
 }
 

@@ -1,0 +1,149 @@
+// The whole command, written plainly, for the tuned one to be compared with. It holds all the
+// input, reads every cell with the libraries, and compares the tents pair by pair.
+import csv
+import printf
+import system
+import unicode
+import server/scenarios { CommandResult }
+import ./tent { Amount, Decimal6 }
+
+const headings = ["name", "price", "weight", "space", "waterproofing"]
+
+type Refusal { message: Text }
+type Listing { name: Text, line: Size, amounts: List<Amount>, blank: List<Text>, row: Text }
+
+pub fn answer(input: [u8], why: Str? = none) -> CommandResult {
+  (header, all) = read_list(input) catch refusal {
+    return CommandResult { exit_code: 1, stderr: complaint(refusal.message) }
+  }
+
+  complete = all.filter(listing => listing.blank.is_empty())
+  incomplete = all.filter(listing => not listing.blank.is_empty())
+  finalists = complete
+    .filter(listing => not complete.any(rival => rival.beats(listing)))
+    .sorted_by(
+      kept => (kept.penalty(0), kept.penalty(1), kept.penalty(2), kept.name[..], kept.row[..])
+    )
+
+  stderr = incomplete.map(listing => "tents: {listing.excuse()}\n").join("")
+  name = why else return CommandResult {
+    stdout: header + finalists.map(kept => copy kept.row).join(""),
+    stderr,
+  }
+
+  asked = (complete + incomplete).filter(
+    listing => unicode.name_key(listing.name) == unicode.name_key(name)
+  )
+  if asked.is_empty() {
+    return CommandResult {
+      exit_code: 1,
+      stderr: stderr + complaint("no tent is called \"{name}\""),
+    }
+  }
+
+  CommandResult { stdout: asked.map(listing => listing.verdict(finalists)).join(""), stderr }
+}
+
+fn complaint(message: Str) -> Text { "tents: {system.unquoted_line(message)}\n" }
+
+fn read_list(input: [u8]) -> (Text, List<Listing>) {
+  text = input.utf8() else fail Refusal { message: "the list isn't UTF-8 text" }
+  var reader = csv.reader(text, ',')
+  if not next_row(edit reader) {
+    fail Refusal { message: "the list is empty, without even a header" }
+  }
+
+  header = copy reader.row
+  var columns = List<Size>(), listings = List<Listing>()
+  for heading in headings { columns.push(column_of(header, heading)) }
+  while next_row(edit reader) {
+    (cells, line) = (reader.row, reader.line)
+    if cells.size != header.size {
+      found = cells.size.with_noun("cell", "cells")
+      fail Refusal { message: "line {line}: found {found}, but the header has {header.size}" }
+    }
+
+    name = cells[columns[0]].trim()
+    var listing = Listing { name, line, amounts: [], blank: [], row: csv_line(cells) }
+    for at, heading in headings {
+      cell = cells[columns[at]].trim()
+      if cell.is_empty() {
+        listing.blank.push(heading)
+      } else if at > 0 {
+        listing.amounts.push(read_amount(cell) else fail Refusal {
+          message: "line {line}: {heading} is \"{cell}\", but should be a plain number from 0 to "
+            + "9223372036854.775807, with at most 6 decimal places",
+        })
+      }
+    }
+
+    listings.push(listing)
+  }
+
+  (csv_line(header), listings)
+}
+
+fn next_row(edit reader: csv.Reader) -> Bool {
+  while (reader.next() catch e {
+    fail Refusal { message: "line {e.line}: {e.kind.message()}" }
+  }) {
+    if not reader.row.all(cell => cell.is_blank()) { return true }
+  }
+
+  false
+}
+
+fn column_of(header: [Text], name: Str) -> Size {
+  found = header.map(heading => heading.trim().lower_ascii())
+  if found.count(heading => heading == name) > 1 {
+    fail Refusal { message: "the header has more than one column called {name}" }
+  }
+
+  found.find_where(heading => heading == name)
+    else fail Refusal { message: "the header has no column called {name}" }
+}
+
+fn read_amount(cell: Str) -> Amount? { Amount.of(try Decimal6.read(cell)) }
+
+fn csv_line(cells: [Text]) -> Text {
+  var line = ""
+  csv.add_exact_row(edit line, cells, ',', line_ending: :lf)
+  line
+}
+
+fn Listing.penalty(self, at: Size) -> Int {
+  if at < 2 { @amounts[at].units } else { -@amounts[at].units }
+}
+
+fn Listing.beats(self, other: Listing) -> Bool {
+  for at in 0..4 {
+    if @penalty(at) > other.penalty(at) { return false }
+  }
+
+  @amounts != other.amounts
+}
+
+fn Listing.label(self) -> Text {
+  if @name.is_empty() { return "line {@line}" }
+  "{printf.replace_control_chars(@name)} (line {@line})"
+}
+
+fn Listing.excuse(self) -> Text {
+  "{@label()} wasn't compared, because it has no {@blank.join(" or ")}"
+}
+
+fn Listing.verdict(self, finalists: [Listing]) -> Text {
+  if not @blank.is_empty() { return "{@excuse()}.\n" }
+  winner = finalists.first_where(finalist => finalist.beats(self))
+    else return "{@label()} is on the shortlist: no tent beats it.\n"
+
+  var text = "{winner.label()} beats {@label()}:\n"
+  for at in 0..4 {
+    won = winner.amounts[at].text().without_trailing_zeros()
+    lost = @amounts[at].text().without_trailing_zeros()
+    comparison = if won == lost { "for both" } else { "against {lost}" }
+    text.add("  {headings[at + 1].pad_end(13)}  {won} {comparison}\n")
+  }
+
+  text
+}

@@ -1,0 +1,90 @@
+// Makes up lists that are mostly ordinary, with every oddity that CSV and the numbers allow.
+import random
+
+// Several of these are one name to `--why`.
+pub const names: List<Text> = [
+  "Ridge 2",
+  "RIDGE 2",
+  " ridge 2\t",
+  "\u{a0}Ridge 2",
+  "Ridge 2\u{b}",
+  "Ridge 22",
+  "K",
+  "\u{212a}",
+  "Café de luxe",
+  "CAFE\u{301} DE LUXE",
+  "Base Cafe\u{301}",
+  "base café",
+  "Dome, large",
+  "The \"Big\" One",
+  "\"Tipi\"",
+  "Two\nlines",
+  "Decoy\nx,0,0,99,99,x\r\ny",
+  "\u{feff}Marked",
+  "Kestrel Ultralight 2P",
+  "kestrel ultralight 2p",
+  "Kestrel Heavy Ultralight 2P",
+]
+
+const odd_amounts: List<Text> = [
+  "", " ", "0", "3.", ".5", "03", "00.5", "+3", "-0", "3e0", " 3 ", "3.000000", "3.00000000",
+  "3.000001", "2.999999", "12345678", "99999.99", "99999.991", "9223372036854.775807",
+]
+
+const bad_amounts: List<Text> = ["-1", ".", "1.2.3", "1/2", "3:", "3 4", "$3", "0.0000001", "é"]
+
+pub fn pick(edit rng: random.Rng, choices: [Text]) -> Text { choices[rng.below(choices.size)] }
+
+// About one list in three has a mistake in it.
+pub fn messy_list(edit rng: random.Rng, rows: Size) -> List<u8> {
+  var columns: List<Text> = ["name", "price", "weight", "space", "waterproofing"]
+  for _ in 0..rng.below(3) { columns.push("shop") }
+  rng.shuffle(edit columns)
+
+  ending = pick(edit rng, ["\n", "\r\n"])
+  (oddity, has_mistakes) = (1 + rng.below(60), rng.below(2) == 0)
+  var text = pick(edit rng, ["", "", "\u{feff}", "\n ,\n"]) + columns.join(",")
+  for _ in 0..rows {
+    text.add(if rng.below(oddity) > 0 { ending } else { pick(edit rng, ["\n\n", "\r\n,,\r\n"]) })
+    var cells = messy_row(edit rng, columns, oddity)
+    if has_mistakes and rng.below(2 * rows) == 0 { spoil(edit rng, edit cells) }
+    text.add(cells.join(","))
+  }
+
+  var bytes = (text + pick(edit rng, ["", ending])).into_bytes()
+  if has_mistakes and rng.below(6) == 0 { bytes.insert(rng.below(bytes.size), 0xff) }
+  bytes
+}
+
+// Better tents cost more, so several survive. There are few values, so many tie.
+fn messy_row(edit rng: random.Rng, columns: [Text], oddity: Int) -> List<Text> {
+  (weight, space, waterproofing) = (rng.below(4), rng.below(4), rng.below(3))
+  var cells = List<Text>()
+  for column in columns {
+    var cell = match column {
+      "name" => if rng.below(3) == 0 { pick(edit rng, names) } else { "Tent {rng.below(99)}" }
+      "price" => "{97 - weight + space + waterproofing + rng.below(6)}.{rng.below(2)}0"
+      "weight" => "{weight}.5"
+      "space" => "{space + 8}"
+      "waterproofing" => "{waterproofing + 9}000"
+      else => pick(edit rng, ["Barn", "", "7", "far".repeat(rng.below(50))])
+    }
+
+    if rng.below(oddity) == 0 { cell = pick(edit rng, odd_amounts) }
+    needs_quotes = cell.has(',') or cell.has('"') or cell.has('\n')
+    is_quoted = needs_quotes or rng.below(oddity) == 0
+    cells.push(if is_quoted { "\"{cell.replace("\"", "\"\"")}\"" } else { cell })
+  }
+
+  cells
+}
+
+fn spoil(edit rng: random.Rng, edit cells: List<Text>) {
+  at = rng.below(cells.size)
+  match rng.below(5) {
+    0 => { _ = cells.remove(at) }
+    1 => cells.insert(at, pick(edit rng, ["", "1"]))
+    2 => cells[at] = pick(edit rng, bad_amounts)
+    else => cells[at] = pick(edit rng, ["a\"b", "a\"b\"", "\"a\"b", "\"a", "a\rb", "\"a\nb\" "])
+  }
+}
