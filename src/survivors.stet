@@ -1,109 +1,204 @@
-// The running set of survivors. It's laid out so that vector instructions can test a newcomer
-// against a whole block of them, in both directions at once.
+// The running set of survivors. Similar ones share a block, and vector instructions test a newcomer
+// in both directions: first against the bounds of many blocks at once, and then against all the
+// survivors in each block whose bounds allow a win or a loss.
 import masks
+import random
 import cpu/simd512
+import ./tent { Point }
 
-const lanes = 32
+const lanes = 16
 
-// A lane holds a rank, or one of the two values just outside them. The range is as wide as it can
-// be while the difference of two lanes still fits in an i32.
-const lowest_lane = -1
-const highest_lane = 0x7fff_fffe
-type Lane = i32 where lowest_lane <= it <= highest_lane
+// Each row is one measure, and each lane is one point.
+type Rows = [[Int; lanes]; 4]
 
-// A lower rank is better.
-pub type Rank = i32 where lowest_lane < it < highest_lane
-pub type Point = [Rank; 4]
+// The survivors fill the first `size` lanes.
+type Block { rows: Rows = [[0; lanes]; 4], size: Size where it <= lanes = 0 }
 
-// Each row is one measure, and each lane is one survivor.
-type Block { rows: [[Lane; lanes]; 4] }
-
-// A vacant lane is better than any point on one measure and worse on another. So it never matches,
-// and the last block needs no special case.
-const vacant: [Lane; 4] = [lowest_lane, highest_lane, 0, 0]
-
-const vacant_block = Block {
-  rows: [[vacant[0]; lanes], [vacant[1]; lanes], [vacant[2]; lanes], [vacant[3]; lanes]],
+// Each lane has the best and the worst of one block. An empty block's are the wrong way round, so
+// that it's passed over.
+type Bounds {
+  best: Rows = [[Int.max_value(); lanes]; 4],
+  worst: Rows = [[Int.min_value(); lanes]; 4],
 }
 
-// The survivors fill the first `size` slots. None of them beats or equals another.
-pub type Survivors { blocks: List<Block> = [], size: Size = 0 }
+// A k-d tree chooses the block for a new survivor. That affects only the speed.
+type Node =
+  | leaf(block: Size, next_measure: Size)
+  | fork(measure: Size, pivot: Int, below: Size, rest: Size)
+
+// No survivor beats or equals another.
+pub type Survivors {
+  blocks: List<Block> = [Block {}],
+  bounds: List<Bounds> = [Bounds {}],
+  nodes: List<Node> = [:leaf(0, 0)],
+  depth: Size = 0,
+  pub readonly size: Size = 0,
+}
 
 pub fn Survivors.new() -> Survivors { Survivors {} }
 
-// Adds the newcomer unless a survivor beats or equals it, and drops the survivors that it beats.
-// Equal points share a slot, so that many listings of one model don't slow the search.
-pub fn Survivors.offer(edit self, newcomer: Point) {
+// Returns false if a survivor beats the newcomer. Otherwise it adds the newcomer, and drops those
+// that it beats. Equal points share a lane, so that many listings of one model don't slow the
+// search.
+pub fn Survivors.offer(edit self, newcomer: Point) -> Bool {
   var first_block: Size = 0
-  while find_comparable(@blocks, first_block, newcomer) is some(slot) {
-    survivor = @get(slot)
-    if [0, 1, 2, 3].all(row => survivor[row] <= newcomer[row]) { return }
-
-    @swap_remove(slot)
-    first_block = slot / lanes  // This block again, since another survivor has moved into it.
+  while @find_comparable(first_block, newcomer) is some(found) {
+    if found.as_good != 0 { return found.as_good == found.as_bad }  // Only a twin is among both.
+    @remove(found.block, found.as_bad)
+    first_block = found.block + 1
   }
 
-  @push(newcomer)
+  if @needs_repacking() { @repack() }
+  @insert(newcomer)
+  true
 }
 
-pub fn Survivors.points(self) -> List<Point> { List.filled_by(@size, slot => @get(slot)) }
-
-fn Survivors.get(self, slot: Size) -> Point {
-  var point: Point = [0; 4]
-  for row in 0..4 {
-    point[row] = Rank(@blocks[slot / lanes].rows[row][slot % lanes])
+pub fn Survivors.points(self) -> List<Point> {
+  var points = List<Point>()
+  for block in @blocks {
+    for lane in 0..block.size { points.push(get(block.rows, lane)) }
   }
 
-  point
+  points
 }
 
-fn Survivors.set(edit self, slot: Size, point: Point) {
-  for row in 0..4 { @blocks[slot / lanes].rows[row][slot % lanes] = point[row] }
-}
+// A block, and a bit for each of its lanes that's as good as the newcomer, or as bad.
+type Match { block: Size, as_good: u16, as_bad: u16 }
 
-fn Survivors.push(edit self, point: Point) {
-  if @size % lanes == 0 { @blocks.push(vacant_block) }
-  @set(@size, point)
-  @size += 1
-}
-
-fn Survivors.swap_remove(edit self, slot: Size) {
-  @size -= 1
-  @set(slot, @get(@size))
-  for row in 0..4 {
-    @blocks[@size / lanes].rows[row][@size % lanes] = vacant[row]
-  }
-
-  @blocks.truncate(@size.ceil_div(lanes))
-}
-
-// Returns the first slot, from `first_block` on, whose point beats, equals or is beaten by the
-// newcomer.
-simd fn find_comparable(blocks: [Block], first_block: Size, newcomer: Point) -> Size? {
+// Returns the first block, from `first_block` on, with a survivor that beats, equals or is beaten
+// by the newcomer.
+simd fn Survivors.find_comparable(self, first_block: Size, newcomer: Point) -> Match? {
   simd512.enable()  // Adds a version for AVX-512, beside the one for AVX2.
-  for at in first_block..blocks.size {
-    block = blocks[at]
+  for group in first_block / lanes..@bounds.size {
+    var nearby = as_good(@bounds[group].best, newcomer) | as_bad(@bounds[group].worst, newcomer)
+    while nearby != 0 {
+      at = group * lanes + nearby.trailing_zeros()
+      nearby &= nearby - 1
+      if not (first_block <= at < @blocks.size) { continue }
 
-    // Most blocks hold only trade-offs, so that's settled before a mask is built.
-    var signs: i32 = -1
-    for lane in 0..lanes { signs &= trade_off_sign(block, lane, newcomer) }
-    if signs < 0 { continue }
+      block = @blocks[at]
+      occupied = u16((1 << block.size) - 1)
+      found = Match {
+        block: at,
+        as_good: as_good(block.rows, newcomer) & occupied,
+        as_bad: as_bad(block.rows, newcomer) & occupied,
+      }
 
-    comparable = masks.bitmask_x32(lane => trade_off_sign(block, lane, newcomer) >= 0)
-    return at * lanes + masks.first_set_bit(comparable)
+      if found.as_good | found.as_bad != 0 { return found }
+    }
   }
 
   none
 }
 
-// Is negative just when the survivor and the newcomer are each better on some measure. An OR of
-// differences is negative if any of them is, which measured faster than comparing.
-inline fn trade_off_sign(block: Block, lane: masks.Lane32, newcomer: Point) -> i32 {
-  var survivor_ahead: i32 = 0, newcomer_ahead: i32 = 0
+// The lanes that are at least as good as the point on every measure.
+inline fn as_good(rows: Rows, point: Point) -> u16 {
+  masks.bitmask_x16(
+    k => (rows[0][k] <= point[0])
+      & (rows[1][k] <= point[1])
+      & (rows[2][k] <= point[2])
+      & (rows[3][k] <= point[3])
+  )
+}
+
+// The lanes that are no better than the point on any measure.
+inline fn as_bad(rows: Rows, point: Point) -> u16 {
+  masks.bitmask_x16(
+    k => (rows[0][k] >= point[0])
+      & (rows[1][k] >= point[1])
+      & (rows[2][k] >= point[2])
+      & (rows[3][k] >= point[3])
+  )
+}
+
+fn get(rows: Rows, lane: Size) -> Point {
+  [rows[0][lane], rows[1][lane], rows[2][lane], rows[3][lane]]
+}
+
+fn set(edit rows: Rows, lane: Size, point: Point) {
+  for row in 0..4 { rows[row][lane] = point[row] }
+}
+
+fn Survivors.insert(edit self, point: Point) {
+  var node: Size = 0, depth: Size = 0
+  loop {
+    depth += 1
+    match @nodes[node] {
+      :fork(measure, pivot, below, rest) => node = if point[measure] < pivot { below } else { rest }
+      :leaf(at, next_measure) => {
+        if @blocks[at].size < lanes { return @push(at, point) }
+        @nodes[node] = @split(at, next_measure)
+        @depth = max(@depth, depth)
+      }
+    }
+  }
+}
+
+fn Survivors.push(edit self, at: Size, point: Point) {
+  edit block = @blocks[at]
+  set(edit block.rows, block.size, point)
+  block.size += 1
+  @size += 1
+
+  edit bounds = @bounds[at / lanes]
   for row in 0..4 {
-    survivor_ahead |= block.rows[row][lane] - newcomer[row]
-    newcomer_ahead |= newcomer[row] - block.rows[row][lane]
+    bounds.best[row][at % lanes] = min(bounds.best[row][at % lanes], point[row])
+    bounds.worst[row][at % lanes] = max(bounds.worst[row][at % lanes], point[row])
+  }
+}
+
+// Removes the given lanes from a block, and tightens its bounds.
+fn Survivors.remove(edit self, at: Size, unwanted: u16) {
+  block = replace(edit @blocks[at], Block {})
+  @size -= block.size
+  set(edit @bounds[at / lanes].best, at % lanes, [Int.max_value(); 4])
+  set(edit @bounds[at / lanes].worst, at % lanes, [Int.min_value(); 4])
+  for lane in 0..block.size {
+    if (unwanted >> lane) & 1 == 0 { @push(at, get(block.rows, lane)) }
+  }
+}
+
+// Moves about half of a full block to a new one, and returns the fork that leads to the two.
+fn Survivors.split(edit self, at: Size, first_choice: Size) -> Node {
+  rows = @blocks[at].rows
+  (measure, pivot) = choose_pivot(rows, first_choice)
+  new_block = @blocks.size
+  @blocks.push(Block {})
+  if new_block % lanes == 0 { @bounds.push(Bounds {}) }
+
+  @remove(at, u16.max_value())
+  for lane in 0..lanes {
+    @push(if rows[measure][lane] < pivot { at } else { new_block }, get(rows, lane))
   }
 
-  survivor_ahead & newcomer_ahead
+  @nodes.push(:leaf(at, (measure + 1) % 4))
+  @nodes.push(:leaf(new_block, (measure + 1) % 4))
+  :fork(measure, pivot, @nodes.size - 2, @nodes.size - 1)
+}
+
+// Returns a measure, and a value near its median that some lanes are below and some aren't.
+fn choose_pivot(rows: Rows, first_choice: Size) -> (Size, Int) {
+  for turn in 0..4 {
+    measure = (first_choice + turn) % 4
+    var values = rows[measure]
+    values.sort()
+    if values[lanes / 2..].first_where(value => value > values[0]) is some(pivot) {
+      return (measure, pivot)
+    }
+  }
+
+  panic("no two survivors are equal")
+}
+
+// Beaten survivors leave blocks nearly empty, and a sorted list makes the tree a long chain. The
+// limits are about where those would cost more than repacking does.
+fn Survivors.needs_repacking(self) -> Bool {
+  @blocks.size > lanes + @size / 2 or @depth * @depth > 4096 + 8 * @size
+}
+
+fn Survivors.repack(edit self) {
+  var points = @points(), rng = random.new(0)
+  rng.shuffle(edit points)  // A random order gives a shallow tree.
+  self = Survivors()
+  for point in points { @insert(point) }
 }

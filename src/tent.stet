@@ -28,6 +28,13 @@ pub fn Tent.penalty(self, measure: Measure) -> Int {
   if measure.more_is_better { -units } else { units }
 }
 
+// A tent's penalties, in the order of `Measure.all`.
+pub type Point = [Int; 4]
+
+pub fn Tent.point(self) -> Point {
+  [@penalty(:price), @penalty(:weight), @penalty(:space), @penalty(:waterproofing)]
+}
+
 pub fn Tent.beats(self, other: Tent) -> Bool {
   claim result
     == ((@price <= other.price
