@@ -1,14 +1,22 @@
-// Reads a list of tents from CSV.
+// Says what a row of CSV means: the header, a listing, or a mistake.
 import csv
 import ./tent { Amount, Decimal6, Measure, Tent }
 
 // `row` is the listing as a line of CSV, with the columns that aren't compared too.
 pub data Listing { name: Text, line: Size, tent: Tent, row: Text }
 
-// A listing with blank cells can't be compared, so it neither wins nor loses.
-pub data Incomplete { name: Text, line: Size, blank_columns: List<Text> }
+// A listing with blank cells can't be compared, so it neither wins nor loses. `blanks` has a bit
+// for each of `headings`.
+pub data Incomplete { name: Text, line: Size, blanks: u8 }
 
-pub data Catalog { header: Text, listings: List<Listing> = [], incomplete: List<Incomplete> = [] }
+// All that's kept of a list, in the list's order. `asked` has the complete listings with the name
+// that --why gave.
+pub data Catalog {
+  header: Text,
+  finalists: List<Listing>,
+  asked: List<Listing>,
+  incomplete: List<Incomplete>,
+}
 
 pub type Mistake =
   | not_utf8
@@ -34,72 +42,120 @@ pub fn Mistake.message(self) -> Text {
   }
 }
 
-// Where each needed cell is in a row. `measures` is in the order of `Measure.all`.
-type Columns { count: Size, name: Size, measures: List<Size> }
+pub const byte_order_mark = "\u{feff}"
 
-pub fn parse(input: [u8]) -> Catalog {
-  text = input.utf8() else fail Mistake.not_utf8
-  var reader = csv.reader(text, ',')
-  if not next_row(edit reader) { fail Mistake.no_header }
+// The columns that are needed: the name, and then `Measure.all`.
+pub const headings: [Str; 5] = ["name", "price", "weight", "space", "waterproofing"]
 
-  columns = find_columns(reader.row)
-  var catalog = Catalog { header: csv_line(reader.row) }
-  while next_row(edit reader) { catalog.add(reader.row, reader.line, columns) }
-  catalog
+// How many cells a row has, and where each of `headings` is among them.
+pub data Columns { count: Size, places: [Size; 5] }
+
+pub data Header { row: Text, columns: Columns }
+
+pub type Row = blank | incomplete(name: Str, blanks: u8) | complete(name: Str, tent: Tent)
+
+// Returns the size of the first row, with its line ending, or none if it doesn't end in `bytes`. A
+// misplaced quote hides no line ending, so a row with that mistake is as short as any other.
+pub fn row_size(bytes: [u8]) -> Size? {
+  var at: Size = 0, closed_at: Size = 0
+  loop {
+    at += try bytes[at..].find_in(quote_or_newline)
+    if bytes[at] == '\n' { return at + 1 }
+
+    opens = at == closed_at or bytes[at - 1] == ','
+    at += 1
+    if opens {
+      at += (try bytes[at..].find('"')) + 1
+      closed_at = at
+    }
+  }
 }
 
-// Skips rows of blank cells, which spreadsheets often leave behind.
-fn next_row(edit reader: csv.Reader) -> Bool {
-  while (reader.next() catch error { fail Mistake.not_csv(error) }) {
-    if not reader.row.all(cell => cell.is_blank()) { return true }
-  }
+const quote_or_newline = ascii_set("\"\n")
+const quote_or_return = ascii_set("\"\r")
 
-  false
-}
+// Returns none for a row of blank cells, which spreadsheets often leave behind.
+pub fn read_header(row: Str, line: Size) -> Header? {
+  cells = unquoted_cells(row, line)
+  if cells.all(cell => cell.is_blank()) { return none }
 
-fn find_columns(header: [Text]) -> Columns {
-  Columns {
-    count: header.size,
-    name: find_column(header, "name"),
-    measures: Measure.all.map(measure => find_column(header, measure.name)),
-  }
+  var columns = Columns { count: cells.size, places: [0; 5] }
+  for at, heading in headings { columns.places[at] = find_column(cells, heading) }
+  Header { row: csv_line(cells), columns }
 }
 
 fn find_column(header: [Text], name: Str) -> Size {
-  headings = header.map(heading => heading.trim().lower_ascii())
-  if headings.count(heading => heading == name) > 1 { fail Mistake.repeated_column(name) }
-  headings.find_where(heading => heading == name) else fail Mistake.missing_column(name)
+  found = header.map(heading => heading.trim().lower_ascii())
+  if found.count(heading => heading == name) > 1 { fail Mistake.repeated_column(name) }
+  found.find_where(heading => heading == name) else fail Mistake.missing_column(name)
 }
 
-fn Catalog.add(edit self, cells: [Text], line: Size, columns: Columns) {
-  // A stray comma, as in 1,299, would move numbers into the wrong columns.
-  if cells.size != columns.count {
-    fail Mistake.wrong_cell_count(line, cells.size, columns.count)
+// Passes `use` what the row holds.
+pub fn Columns.read_row(self, row: Str, line: Size, use: fn(Row)) {
+  if simple_content(row) is some(content) {
+    use(@interpret(content.split(',').list(), line))
+  } else {
+    cells = unquoted_cells(row, line)
+    use(@interpret(cells.map(cell => cell[..]), line))
   }
+}
 
-  name = cells[columns.name].trim()
-  var amounts: [Amount?; 4] = [none; 4], blank_columns = List<Text>()
-  if name.is_empty() { blank_columns.push("name") }
+fn Columns.interpret(self, cells: [Str], line: Size) -> Row {
+  if cells.all(cell => cell.is_blank()) { return :blank }
+
+  // A stray comma, as in 1,299, would move numbers into the wrong columns.
+  if cells.size != @count { fail Mistake.wrong_cell_count(line, cells.size, @count) }
+
+  name = cells[@places[0]].trim()
+  var amounts: [Amount; 4] = [0; 4], blanks = u8(name.is_empty())
   for at, measure in Measure.all {
-    cell = cells[columns.measures[at]].trim()
+    cell = cells[@places[at + 1]].trim()
     if cell.is_empty() {
-      blank_columns.push(measure.name)
+      blanks |= u8(2) << at
     } else {
-      amount = parse_amount(cell) else fail Mistake.bad_amount(line, measure, cell)
-      amounts[at] = amount
+      amounts[at] = parse_amount(cell) else fail Mistake.bad_amount(line, measure, cell)
     }
   }
 
-  if amounts is [some(price), some(weight), some(space), some(waterproofing)]
-      and not name.is_empty() {
-    tent = Tent { price, weight, space, waterproofing }
-    @listings.push(Listing { name, line, tent, row: csv_line(cells) })
-  } else {
-    @incomplete.push(Incomplete { name, line, blank_columns })
-  }
+  if blanks != 0 { return :incomplete(name, blanks) }
+  [price, weight, space, waterproofing] = amounts
+  :complete(name, Tent { price, weight, space, waterproofing })
 }
 
 fn parse_amount(cell: Str) -> Amount? { Amount.of(try Decimal6.read(cell)) }
+
+pub fn Incomplete.blank_columns(self) -> List<Str> {
+  var columns = List<Str>()
+  for at, heading in headings {
+    if (@blanks >> at) & 1 == 1 { columns.push(heading) }
+  }
+
+  columns
+}
+
+// A row that has been read without a mistake, with its quoting and its line ending normalized.
+pub fn normalized(row: Str) -> Text {
+  if simple_content(row) is some(content) and not content.contains(byte_order_mark) {
+    return "{content}\n"
+  }
+
+  csv_line(unquoted_cells(row, 1) catch _ { panic("the row has been read already") })
+}
+
+// The row without its line ending, if commas are all the CSV that it has.
+fn simple_content(row: Str) -> Str? {
+  content = row.strip_suffix("\r\n") else row.trim_suffix("\n")
+  if content.find_in(quote_or_return) is none { content } else { none }
+}
+
+fn unquoted_cells(row: Str, line: Size) -> List<Text> {
+  var reader = csv.reader_with_blank_lines(row, ',')
+  _ = reader.next() catch error {
+    fail Mistake.not_csv(csv.ParseError { ..error, line: line + error.line - 1 })
+  }
+
+  copy reader.row
+}
 
 fn csv_line(cells: [Text]) -> Text {
   var line = ""

@@ -1,8 +1,9 @@
-// The command. Only this module reads input or prints.
+// The command. Only this module prints.
 import cli
 import io
 import system
 import ./catalog
+import ./reading
 import ./report
 
 // Prints the tents that no other beats on price, weight, space and waterproofing together.
@@ -20,7 +21,7 @@ Options is cli.Cli { file as "FILE", why as "--why NAME" }
 type UnknownTent { name: Text }
 
 fn run(options: Options) {
-  list = catalog.parse(io.reader_or_stdin(options.file?.path()).read_all())
+  list = reading.read(options.file?.path(), options.why)
   for listing in list.incomplete { io.print_error("tents: {report.set_aside(listing)}") }
 
   output = match options.why {

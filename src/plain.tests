@@ -44,7 +44,7 @@ pub fn answer(input: [u8], why: Str? = none) -> CommandResult {
   CommandResult { stdout: asked.map(listing => listing.verdict(finalists)).join(""), stderr }
 }
 
-fn complaint(message: Str) -> Text { "tents: {system.unquoted_line(message)}\n" }
+pub fn complaint(message: Str) -> Text { "tents: {system.unquoted_line(message)}\n" }
 
 fn read_list(input: [u8]) -> (Text, List<Listing>) {
   text = input.utf8() else fail Refusal { message: "the list isn't UTF-8 text" }

@@ -2,25 +2,23 @@
 import printf
 import unicode
 import ./catalog { Catalog, Incomplete, Listing }
-import ./shortlist
 import ./tent { Amount, Measure, Tent }
 
 // The header and the surviving rows, as CSV that can be read again.
 pub fn shortlist_csv(list: Catalog) -> Text {
   var output = copy list.header
-  for listing in finalists(list.listings) { output.add(listing.row) }
+  for listing in in_print_order(list.finalists) { output.add(listing.row) }
   output
 }
 
 // Says what became of each listing with this name. Returns none if there's no such listing.
 pub fn explain(list: Catalog, name: Str) -> Text? {
   key = unicode.name_key(name)
-  kept = finalists(list.listings)
+  kept = in_print_order(list.finalists)
   standing = Set.of(kept.map(finalist => finalist.tent))
 
   var output = ""
-  for listing in list.listings {
-    if unicode.name_key(listing.name) != key { continue }
+  for listing in list.asked {
     if standing.has(listing.tent) {
       output.add("{label(listing.name, listing.line)} is on the shortlist: no tent beats it.\n")
     } else {
@@ -58,7 +56,7 @@ fn number(amount: Amount) -> Text { amount.text().without_trailing_zeros() }
 
 pub fn set_aside(listing: Incomplete) -> Text {
   "{label(listing.name, listing.line)} wasn't compared, because it has no "
-    + listing.blank_columns.join(" or ")
+    + listing.blank_columns().join(" or ")
 }
 
 // Names needn't be unique, so the line is given too. They come from strangers, and so mustn't be
@@ -68,13 +66,8 @@ fn label(name: Str, line: Size) -> Text {
 }
 
 // The shortlist, cheapest first. The row's text settles ties, so the input's order never shows.
-fn finalists(listings: [Listing]) -> List<Listing> {
-  var kept = List<Listing>()
-  for at, stays in shortlist.sift(listings.map(listing => listing.tent)) {
-    if stays { kept.push(listings[at]) }
-  }
-
-  kept.sort_by(
+fn in_print_order(finalists: [Listing]) -> List<Listing> {
+  finalists.sorted_by(
     listing => (
       listing.tent.penalty(:price),
       listing.tent.penalty(:weight),
@@ -83,6 +76,4 @@ fn finalists(listings: [Listing]) -> List<Listing> {
       listing.row[..],
     )
   )
-
-  kept
 }

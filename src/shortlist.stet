@@ -1,4 +1,5 @@
 // Finds the tents that no other beats.
+import ./catalog { Listing }
 import ./survivors { Survivors }
 import ./tent { Tent }
 
@@ -14,4 +15,32 @@ pub fn sift(tents: [Tent]) -> List<Bool> {
   standing = Set.of(running.points())
   for at, listed in tents { stays[at] = stays[at] and standing.has(listed.point()) }
   stays
+}
+
+// The running shortlist. `contenders` has each listing that stands, and some that have been beaten
+// since the last time that it was pruned, when `pruned_size` were left.
+pub type Shortlist {
+  pub readonly survivors: Survivors = Survivors(),
+  contenders: List<Listing> = [],
+  pruned_size: Size = 0,
+}
+
+pub fn Shortlist.new() -> Shortlist { Shortlist {} }
+
+pub fn Shortlist.offer(edit self, take listing: Listing) {
+  if not @survivors.offer(listing.tent.point()) { return }
+  @contenders.push(listing)
+  if @contenders.size > 2 * @pruned_size { @prune() }
+}
+
+// The listings that no other has beaten, in the order that they were offered.
+pub fn Shortlist.finalists(take self) -> List<Listing> {
+  @prune()
+  take @contenders
+}
+
+fn Shortlist.prune(edit self) {
+  standing = Set.of(@survivors.points())
+  @contenders.retain(listing => standing.has(listing.tent.point()))
+  @pruned_size = @contenders.size
 }

@@ -53,6 +53,11 @@ pub fn Survivors.offer(edit self, newcomer: Point) -> Bool {
   true
 }
 
+pub fn Survivors.beats(self, point: Point) -> Bool {
+  // If the point beats or equals one survivor, no other can beat it.
+  @find_comparable(0, point) is some(found) and found.as_bad == 0
+}
+
 pub fn Survivors.points(self) -> List<Point> {
   var points = List<Point>()
   for block in @blocks {

@@ -62,7 +62,9 @@ test "a newcomer is turned away just when an earlier point beats it" (seed: u32)
   for _ in 0..100 {
     (a, b, c) = (rng.below(5), rng.below(5), rng.below(5))
     newcomer = point(a, b, c, rng.below(3) - a - b - c)
-    expect survivors.offer(newcomer) == not earlier.any(rival => beats(rival, newcomer))
+    is_beaten = earlier.any(rival => beats(rival, newcomer))
+    expect survivors.beats(newcomer) == is_beaten
+    expect survivors.offer(newcomer) == not is_beaten
     earlier.push(newcomer)
   }
 }

@@ -1,0 +1,121 @@
+import random
+import system { FakeDisk, FakeStdin }
+import server/scenarios { CommandResult }
+import ./plain
+import ./report
+import ./samples
+import ./tent { Tent }
+
+const header = "name,price,weight,space,waterproofing\n"
+
+fn parse(input: [u8], why: Str? = none, sizes: Sizes = Sizes {}) -> Catalog {
+  var disk = FakeDisk.new()
+  disk.files["list.csv"] = copy input
+  with Fs, Disk, FileInfo, FileControl = take disk, Stdin = FakeStdin.new([]) {
+    read("list.csv", why, sizes) catch io.Error(error) { panic("the disk never fails") }
+  }
+}
+
+fn complaint(input: [u8]) -> Text {
+  _ = parse(input) catch mistake { return mistake.message() }
+  "accepted"
+}
+
+test "columns are found by name, and the others are carried along" {
+  list = parse(
+    "\u{feff}Space,shop, NAME ,waterproofing,weight,price\r\n\r\n,,,,,\r\n"
+      + "2.8,\"Ames, Iowa\", Ridge 2 ,3000, 1.5 ,199.99\r\n"
+  )
+
+  expect list.header == "Space,shop, NAME ,waterproofing,weight,price\n"
+  expect list.finalists == [
+    Listing {
+      name: "Ridge 2",
+      line: 4,
+      tent: Tent { price: 199.99, weight: 1.5, space: 2.8, waterproofing: 3000 },
+      row: "2.8,\"Ames, Iowa\", Ridge 2 ,3000, 1.5 ,199.99\n",
+    },
+  ]
+}
+
+test "any amounts are read exactly" (given: Tent) {
+  row = "a,{given.price},{given.weight},{given.space},{given.waterproofing}"
+  expect parse(header + row).finalists.map(listing => listing.tent) == [given]
+}
+
+test "a number is never rounded or guessed at" {
+  cell = each("-1", "$20", "2 kg", "1,299", "n/a", "NaN", "inf", "0.0000001", "9223372036855")
+  expect complaint(header + "a,1,\"{cell}\",1,1")
+    == "line 2: weight is \"{cell}\", but should be a plain number from 0 to "
+      + "9223372036854.775807, with at most 6 decimal places"
+}
+
+test "a listing with any blank cell is set aside" {
+  (row, name, blank_columns) = each(
+    (" ,1,2,3,4", "", "name"),
+    ("a,,2,3,4", "a", "price"),
+    ("a,1, ,3,4", "a", "weight"),
+    ("a,1,2,,", "a", "space waterproofing"),
+  )
+
+  list = parse(header + row)
+  expect list.finalists.is_empty()
+  expect list.incomplete.map(found => (found.name, found.line, found.blank_columns().join(" ")))
+    == [(name, 2, blank_columns)]
+}
+
+expect parse(header + "a,,heavy,3,4") fails :bad_amount(2, :weight, "heavy")
+
+test complaint {
+  header + "a,0,0,0,9223372036854.775807" => "accepted"
+  header                                  => "accepted"
+  ""                                      => "the list is empty, without even a header"
+  [0xff]                                  => "the list isn't UTF-8 text"
+  "name,price,weight,space"               => "the header has no column called waterproofing"
+  "Price," + header                       => "the header has more than one column called price"
+  header + "a,1,299,2,3,4"                => "line 2: found 6 cells, but the header has 5"
+  header + "a"                            => "line 2: found 1 cell, but the header has 5"
+  header + "\"a,1,2,3,4"                  => "line 2: a quote isn't closed"
+}
+
+// What the command would print, if it read in steps of these sizes.
+fn answer(input: [u8], why: Str?, sizes: Sizes) -> CommandResult {
+  list = parse(input, why, sizes) catch mistake {
+    return CommandResult { exit_code: 1, stderr: plain.complaint(mistake.message()) }
+  }
+
+  stderr = list.incomplete.map(listing => "tents: {report.set_aside(listing)}\n").join("")
+  name = why else return CommandResult { stdout: report.shortlist_csv(list), stderr }
+  stdout = report.explain(list, name) else return CommandResult {
+    exit_code: 1,
+    stderr: stderr + plain.complaint("no tent is called \"{name}\""),
+  }
+
+  CommandResult { stdout, stderr }
+}
+
+test "a messy list gets the plain version's answer, however it's cut up" (seed: u32) {
+  var rng = random.new(seed)
+  list = samples.messy_list(edit rng, rng.below(200))
+  name = samples.pick(edit rng, samples.names)
+  sizes = Sizes {
+    buffer: 1 + rng.below(999),
+    first_round: 1 + rng.below(999),
+    piece: 1 + rng.below(999),
+  }
+
+  expect answer(list, none, sizes) == plain.answer(list)
+  expect answer(list, name, sizes) == plain.answer(list, name)
+}
+
+test "rows that are longer than the buffer are read whole" {
+  long = each("x".repeat(70_000), "\"{"x,\n".repeat(25_000)}\"")
+  list = "{long},{header}{long},a,1,1,1,1\n,b,2,1,1,\n,c,2,1,1,1\n"
+  expect answer(list, "c", Sizes {}) == plain.answer(list, "c")
+}
+
+test "a list that isn't UTF-8 is refused for that, even long after another mistake" {
+  start = header + "a,1\n" + "é€😀,1,1,1,1\n".repeat(5_000)
+  expect complaint(start) == "line 2: found 2 cells, but the header has 5"
+  expect complaint(concat([start, [each(u8(0xff), 0xc3)]])) == "the list isn't UTF-8 text"
+}
