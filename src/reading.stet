@@ -2,14 +2,25 @@
 //
 // The list is read in rounds, each as long as all before it. A round's rows are first tested
 // against the survivors of the earlier rounds, so that few of them get as far as the running set.
+// The pieces of a large file's rounds are shared among the cores.
+import cores
 import io
 import unicode
 import ./catalog { Catalog, Header, Incomplete, Listing, Mistake }
 import ./findings { Findings, Search }
+import ./input { Input, SizedFile, short_row }
 import ./shortlist { Shortlist }
 
 // In bytes. These affect only speed and memory, and tests make them small.
-pub data Sizes { buffer: Size = 32 << 10, first_round: Size = 16 << 10, piece: Size = 1 << 20 }
+pub data Sizes {
+  buffer: Size = 64 << 10,
+  first_round: Size = 16 << 10,
+  piece: Size = 1 << 20,
+  one_core: Size = 128 << 10,  // about how much of a file is read before other cores join in
+}
+
+// So that the cores finish a round at about the same time.
+const min_pieces_per_round = 16
 
 // What has been learned from the rows before `position`.
 type Progress {
@@ -20,94 +31,138 @@ type Progress {
   incomplete: List<Incomplete> = [],
 }
 
+// The rows that start from `start` to just before `limit`, the last of which ends at `end`. Their
+// lines are counted from 0.
+type Piece { start: Size, limit: Size, end: Size, found: Findings? }
+
 // Reads standard input if there's no path.
 pub fn read(path: Path?, why: Str?, sizes: Sizes = Sizes {}) -> Catalog {
-  var reader = io.reader_or_stdin(path)
-  read_rounds(edit reader, why, sizes) catch Mistake(mistake) {
-    // A list that isn't UTF-8 is refused for that reason, whatever else is wrong with it.
-    fail if is_utf8_to_end(edit reader) { mistake } else { Mistake.not_utf8 }
+  reader = io.reader_or_stdin(path)
+  large_file = if (reader.size() else 0) > sizes.one_core { open(path) } else { none }
+  var source = match large_file {
+    some(file) => input.of_file(file, 0, sizes.buffer)
+    none => input.of_stream(reader, sizes.buffer)
   }
+
+  (header, line) = read_header(edit source) catch Mistake(mistake) { refuse(mistake, edit source) }
+  name_key = why.map(name => unicode.name_key(name))
+  var progress = Progress { position: source.position, line }
+  loop {
+    search = Search { columns: header.columns, name_key, known: copy progress.shortlist.survivors }
+    start = progress.position
+    limit = start + max(start, sizes.first_round)
+    if large_file is some(file) and start >= sizes.one_core {
+      progress = share_round(progress, file, min(limit, file.size), search, sizes)
+    } else {
+      progress.read_alone(edit source, limit, search, sizes)
+    }
+
+    if progress.position < limit { break }
+  }
+
+  Progress { shortlist: running, asked, incomplete, .. } = take progress
+  Catalog { header: header.row, finalists: running.finalists(), asked, incomplete }
 }
 
-fn read_rounds(edit reader: io.Reader, why: Str?, sizes: Sizes) -> Catalog {
-  (header, line) = read_header(edit reader, sizes)
-  name_key = why.map(name => unicode.name_key(name))
-  var progress = Progress { position: reader.position(), line }
-  while reader.fill(1) > 0 {
-    search = Search { columns: header.columns, name_key, known: copy progress.shortlist.survivors }
-    round_end = progress.position + max(progress.position, sizes.first_round)
-    while progress.position < round_end and reader.fill(1) > 0 {
-      piece_end = min(progress.position + sizes.piece, round_end)
-      found = read_piece(edit reader, piece_end, progress.line, search, sizes)
-      progress.add(found, reader.position())
-    }
-  }
+fn open(path: Path?) -> SizedFile? {
+  file = if path is some(name) { io.open(name) } else { try io.open_stdin() }
+  size = file.size()
+  SizedFile { file, size }
+}
 
-  Progress { shortlist, asked, incomplete, .. } = take progress
-  Catalog { header: header.row, finalists: shortlist.finalists(), asked, incomplete }
+// A list that isn't UTF-8 is refused for that reason, whatever else is wrong with it.
+fn refuse(take mistake: Mistake, edit source: Input) -> never {
+  fail if source.is_utf8_to_end() { mistake } else { Mistake.not_utf8 }
 }
 
 // Returns the header, and the number of the line after it.
-fn read_header(edit reader: io.Reader, sizes: Sizes) -> (Header, Size) {
-  mark = catalog.byte_order_mark
-  if reader.fill(mark.size) > 0 and reader.buffered().starts_with(mark) { reader.skip(mark.size) }
-
+fn read_header(edit source: Input) -> (Header, Size) {
+  source.skip_prefix(catalog.byte_order_mark)
   var header: Header? = none, line: Size = 1
-  while header is none {
-    if reader.fill(1) == 0 { fail Mistake.no_header }
-    consume(edit reader, sizes, (bytes, is_last) => {
-      row = findings.first_row(bytes, is_last) else return 0
-      header = catalog.read_header(row, line)
-      line += row.count("\n")
-      row.size
-    })
-  }
+  while header is none and source.consume(short_row, (bytes, is_last) => {
+    row = findings.first_row(bytes, is_last) else return 0
+    header = catalog.read_header(row, line)
+    line += row.count("\n")
+    row.size
+  }) {}
 
-  (header else panic("the loop ends with a header"), line)
+  (header else fail Mistake.no_header, line)
 }
 
-// Reads the rows that start before `end`.
-fn read_piece(
-  edit reader: io.Reader,
-  end: Size,
-  line: Size,
-  search: Search,
-  sizes: Sizes,
-) -> Findings {
+// Reads the rows that start before `limit`.
+fn read_rows(edit source: Input, limit: Size, line: Size, search: Search) -> Findings {
   var found = Findings { line }
-  while reader.position() < end and reader.fill(1) > 0 {
-    limit = end - reader.position()
-    consume(edit reader, sizes, (bytes, is_last) => found.add_rows(search, bytes, limit, is_last))
+  while source.position < limit {
+    left = limit - source.position
+    has_more = source.consume(
+      left + short_row,
+      (bytes, is_last) => found.add_rows(search, bytes, left, is_last),
+    )
+    if not has_more { break }
   }
 
   found
 }
 
-// Shows `use` more and more of the input, and whether that's all of it, until it uses some bytes.
-fn consume(edit reader: io.Reader, sizes: Sizes, use: fn([u8], Bool) -> Size fails Mistake) {
-  var wanted = sizes.buffer
-  loop {
-    available = reader.fill(wanted)
-    used = use(reader.buffered(), available < wanted)
-    if used > 0 { return reader.skip(used) }
-    wanted = 2 * available
+fn Progress.read_alone(edit self, edit source: Input, limit: Size, search: Search, sizes: Sizes) {
+  while @position < limit {
+    piece_limit = min(@position + sizes.piece, limit)
+    found = read_rows(edit source, piece_limit, @line, search) catch Mistake(mistake) {
+      refuse(mistake, edit source)
+    }
+
+    @add(found, source.position, lines_before: 0)
+    if @position < piece_limit { return }
   }
 }
 
-fn is_utf8_to_end(edit reader: io.Reader) -> Bool {
-  var is_valid = true
-  while reader.fill(4) >= 4 {  // Enough for any character.
-    whole = reader.buffered().trim_partial_char()
-    is_valid = is_valid and whole.utf8() is not none
-    reader.skip(whole.size)
-  }
-
-  is_valid and reader.buffered().utf8() is not none
+fn share_round(
+  take earlier: Progress,
+  file: SizedFile,
+  limit: Size,
+  search: Search,
+  sizes: Sizes,
+) -> Progress {
+  first = earlier.position
+  step = ((limit - first) / min_pieces_per_round).clamp(1, sizes.piece)
+  cores.fold(
+    List.filled_by((limit - first).ceil_div(step), n => first + n * step),
+    :in_order,
+    earlier,
+    at => guess_piece(file, at, min(at + step, limit), search, sizes),
+    (edit progress, take piece) => {
+      if piece.start == progress.position and take piece.found is some(found) {
+        progress.add(found, piece.end, lines_before: progress.line)
+      } else {
+        var source = input.of_file(file, progress.position, sizes.buffer)
+        progress.read_alone(edit source, piece.limit, search, sizes)
+      }
+    },
+  )
 }
 
-fn Progress.add(edit self, take found: Findings, end: Size) {
+// Guesses that the first row starts after a line ending, though that may be inside quotes. The
+// piece has to be read again unless the one before it ends there. So does a piece with a mistake,
+// since its line isn't known yet.
+fn guess_piece(file: SizedFile, at: Size, limit: Size, search: Search, sizes: Sizes) -> Piece {
+  var source = input.of_file(file, at - 1, sizes.buffer)
+  source.skip_line(limit)
+  start = source.position
+  var found = read_rows(edit source, limit, 0, search) catch Mistake(_) {
+    return Piece { start, limit, end: start, found: none }
+  }
+
+  shortlist.drop_beaten(edit found.candidates)  // This leaves less for the one running set to do.
+  Piece { start, limit, end: source.position, found }
+}
+
+fn Progress.add(edit self, take found: Findings, end: Size, lines_before: Size) {
+  for edit listing in found.candidates { listing.line += lines_before }
+  for edit listing in found.asked { listing.line += lines_before }
+  for edit listing in found.incomplete { listing.line += lines_before }
+
   for listing in take found.candidates { @shortlist.offer(listing) }
   @asked.append(take found.asked)
   @incomplete.append(take found.incomplete)
-  (@position, @line) = (end, found.line)
+  (@position, @line) = (end, lines_before + found.line)
 }

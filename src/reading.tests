@@ -102,6 +102,7 @@ test "a messy list gets the plain version's answer, however it's cut up" (seed: 
     buffer: 1 + rng.below(999),
     first_round: 1 + rng.below(999),
     piece: 1 + rng.below(999),
+    one_core: rng.below(3000),
   }
 
   expect answer(list, none, sizes) == plain.answer(list)
@@ -118,4 +119,20 @@ test "a list that isn't UTF-8 is refused for that, even long after another mista
   start = header + "a,1\n" + "é€😀,1,1,1,1\n".repeat(5_000)
   expect complaint(start) == "line 2: found 2 cells, but the header has 5"
   expect complaint(concat([start, [each(u8(0xff), 0xc3)]])) == "the list isn't UTF-8 text"
+}
+
+const tiny = Sizes { buffer: 16, first_round: 16, piece: 16, one_core: 0 }
+
+test "lines inside quotes are never taken for listings, wherever a piece starts" {
+  padding = "x".repeat(each(0..16))
+  list = header + "{padding}a,9,9,1,1\n" + "\"b\nc,0,0,9,9\nc,,0,9,9\nd\",8,9,1,1\n".repeat(9)
+  expect answer(list, "c", tiny) == plain.answer(list, "c")
+  expect answer(list, none, tiny) == plain.answer(list)
+}
+
+test "the cores may finish their pieces in any order" (seed: u32) {
+  var rng = random.new(seed)
+  list = samples.messy_list(edit rng, 30)
+  expected = plain.answer(list)
+  expect simulate(only: [], () => answer(list, none, Sizes { ..tiny, piece: 99 })) == expected
 }

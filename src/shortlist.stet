@@ -17,6 +17,13 @@ pub fn sift(tents: [Tent]) -> List<Bool> {
   stays
 }
 
+pub fn drop_beaten(edit listings: List<Listing>) {
+  stays = sift(listings.map(listing => listing.tent))
+  for at, listing in take replace(edit listings, []) {
+    if stays[at] { listings.push(listing) }
+  }
+}
+
 // The running shortlist. `contenders` has each listing that stands, and some that have been beaten
 // since the last time that it was pruned, when `pruned_size` were left.
 pub type Shortlist {
