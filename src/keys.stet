@@ -10,32 +10,52 @@ pub const unread: u64 = 0
 
 const each_byte: u64 = 0x0101_0101_0101_0101
 
-// What a measure's keys are XORed with.
-pub fn flip(measure: Measure) -> u64 {
-  if measure.more_is_better { u64.max_value() } else { 0 }
+// These tables have an entry for each number of digits before the point.
+pub type Table = [u64; 8]
+
+fn table_of(entry: fn(Int) -> u64) -> Table {
+  var entries: Table = [0; 8]
+  for whole_digits in 0..8 { entries[whole_digits] = entry(whole_digits) }
+  entries
 }
 
-// `word` has the eight bytes from the cell's start, with the first at the top. A cell has a key if
-// it fits in them, and is only digits, with no needless zero in front and perhaps a point among or
-// after them. There are no branches, so that this can be a lane of vector code.
-pub inline fn of_cell(word: u64, size: u64, flipped: u64) -> u64 {
-  bits = 8 * min(size, 9)
+fn at_point(whole_digits: Int, byte: u64) -> u64 { byte << (56 - 8 * whole_digits) }
+
+// XORing with these turns digits into their values, and the point into 0.
+const characters = table_of(n => ('0' * each_byte) ^ at_point(n, '0' ^ '.'))
+
+// Adding these carries a value above 9, or a point above 0, into its byte's top bit.
+const headroom = table_of(n => 0x76 * each_byte + at_point(n, 9))
+
+// There has to be a digit in front, which is 0 only if it's alone.
+const lowest_values =
+  table_of(n => if n == 0 { u64.max_value() } else if n == 1 { 0 } else { 1 << 56 })
+
+const lower_tags = table_of(n => u64(n) << 60)
+const higher_tags = table_of(n => ~(u64(n) << 60))
+
+// What a measure's values are XORed with, to make keys.
+pub fn tags(measure: Measure) -> Table {
+  if measure.more_is_better { higher_tags } else { lower_tags }
+}
+
+// `word` has the eight bytes from the cell's start, with the first at the top.
+// A cell has a key if it fits in the word, and has one to seven digits with no
+// needless zero in front, and then perhaps a point and more digits. There are no branches, so that
+// this can be a lane of vector code.
+pub inline fn of_cell(word: u64, size: Size, tags: Table) -> u64 {
+  bits = 8 * u64(size)
   past_end = if bits < 64 { u64.max_value() >> Int(bits) } else { 0 }
-  values = (word ^ ('0' * each_byte)) & ~past_end
 
-  // A byte above 9 carries into its top bit. If it carries further, that bit was set already.
-  non_digits = ((values +% 0x76 * each_byte) | values) & (0x80 * each_byte)
-  whole_bits = min(u64(non_digits.leading_zeros()), bits)
-  point = (non_digits <<% 1) -% (non_digits >> 7)  // Every bit of those bytes.
-  digits = values & ~point
+  // Every digit has bit 4, and the point doesn't. Eight digits count as none, and so are unread.
+  whole_bits = u64(((~word & (0x10 * each_byte)) | past_end).leading_zeros())
+  whole_digits = Int((whole_bits >> 3) & 7)
+  values = (word ^ characters[whole_digits]) & ~past_end
 
-  not_one_point = ((values ^ (('.' ^ '0') * each_byte)) & point) | (non_digits & (non_digits -% 1))
-  starts_well = (digits >= 1 << 56) | (whole_bits == 8)
-  if (not_one_point == 0) & starts_well & (bits <= 64) {
-    (digits | (whole_bits << 57)) ^ flipped
-  } else {
-    unread
-  }
+  // If a byte carries into the next, its own top bit was set already.
+  strays = ((values +% headroom[whole_digits]) | values) & (0x80 * each_byte)
+  is_ordinary = (strays == 0) & (values >= lowest_values[whole_digits]) & (bits <= 64)
+  if is_ordinary { values ^ tags[whole_digits] } else { unread }
 }
 
 // An amount with too many digits is rounded to a worse key. So if the result is at most a cell's

@@ -1,13 +1,13 @@
 import ./tent { Decimal6 }
 
 fn key_of(cell: [u8], measure: Measure, following: u8 = ',') -> u64 {
-  of_cell(concat([cell, [following; 8]]).load_be64(0), u64(cell.size), flip(measure))
+  of_cell(concat([cell, [following; 8]]).load_be64(0), cell.size, tags(measure))
 }
 
 fn is_ordinary(cell: [u8]) -> Bool {
   (whole, fraction) = cell.cut('.')
   cell.size <= 8
-    and (whole.size == 1 or whole.size > 1 and whole[0] != '0')
+    and (whole.size == 1 or 1 < whole.size < 8 and whole[0] != '0')
     and concat([whole, fraction else ""]).all(byte => byte.is_digit())
 }
 
@@ -23,7 +23,9 @@ fn expect_right_key(cell: [u8], following: u8) {
 }
 
 test "a cell has its amount's key if it's ordinary, and is otherwise unread" {
-  for cell in ["", "0", "7", "0.5", "00.5", "10.", "199.99", "0.000001", "99999999", "123456789"] {
+  for cell in [
+    "", "0", "7", "0.5", "00.5", "10.", "199.99", "0.000001", "9999999", "99999999", "123456789",
+  ] {
     expect_right_key(cell, '7')
     for at in 0..cell.size {
       for byte in 0..256 {

@@ -8,8 +8,10 @@ import io
 import unicode
 import ./catalog { Catalog, Header, Incomplete, Listing, Mistake }
 import ./findings { Findings, Search }
+import ./index { Index }
 import ./input { Input, SizedFile, short_row }
 import ./shortlist { Shortlist }
+import ./skim { Skimmer }
 
 // In bytes. These affect only speed and memory, and tests make them small.
 pub data Sizes {
@@ -48,7 +50,7 @@ pub fn read(path: Path?, why: Str?, sizes: Sizes = Sizes {}) -> Catalog {
   name_key = why.map(name => unicode.name_key(name))
   var progress = Progress { position: source.position, line }
   loop {
-    search = Search { columns: header.columns, name_key, known: copy progress.shortlist.survivors }
+    search = Search(header.columns, copy name_key, copy progress.shortlist.survivors)
     start = progress.position
     limit = start + max(start, sizes.first_round)
     if large_file is some(file) and start >= sizes.one_core {
@@ -91,12 +93,19 @@ fn read_header(edit source: Input) -> (Header, Size) {
 
 // Reads the rows that start before `limit`.
 fn read_rows(edit source: Input, limit: Size, line: Size, search: Search) -> Findings {
-  var found = Findings { line }
+  var found = Findings { line }, skimmer = Box.of(Skimmer()), rows = Index()
   while source.position < limit {
     left = limit - source.position
     has_more = source.consume(
       left + short_row,
-      (bytes, is_last) => found.add_rows(search, bytes, left, is_last),
+      (bytes, is_last) => found.add_rows(
+        edit skimmer.value,
+        edit rows,
+        search,
+        bytes,
+        left,
+        is_last,
+      ),
     )
     if not has_more { break }
   }

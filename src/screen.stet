@@ -9,11 +9,18 @@ import ./tent { Measure, Tent }
 const grades = 32
 
 // A key's grade is the number of cuts that it has reached. So grade 0 has no best, and no survivor
-// covers it. The cuts are the levels of a search tree, which suits vector code.
-type Scale { root: u64, second: [u64; 2], third: [u64; 4], fourth: [u64; 8], fifth: [u64; 16] }
+// covers it. The cuts are the levels of a search tree, in which a key's path has a bit for each
+// turn, from the lowest. That's its grade with the bits reversed, and takes the fewest
+// instructions.
+type Scale { root: u64, middle: [[u64; 8]; 3], last: [u64; 16] }
 
-// Waterproofing comes first in `lowest_prices`, as it tends to have few grades.
-pub type Screen { weight: Scale, space: Scale, waterproofing: Scale, lowest_prices: List<u64> }
+// `lowest_prices` is indexed by paths.
+pub type Screen {
+  weight: Scale,
+  space: Scale,
+  waterproofing: Scale,
+  lowest_prices: Box<[u64; grades * grades * grades]>,
+}
 
 pub fn Screen.new(survivors: [Tent]) -> Screen {
   (weights, spaces) = (cuts(survivors, :weight), cuts(survivors, :space))
@@ -22,7 +29,7 @@ pub fn Screen.new(survivors: [Tent]) -> Screen {
     weight: Scale(weights),
     space: Scale(spaces),
     waterproofing: Scale(ratings),
-    lowest_prices: List.filled(place(ratings.size + 1, 0, 0), u64.max_value()),
+    lowest_prices: Box.of([u64.max_value(); grades * grades * grades]),
   }
 
   for survivor in survivors {
@@ -31,12 +38,12 @@ pub fn Screen.new(survivors: [Tent]) -> Screen {
     weight = screen.weight.grade(key(survivor, :weight) - 1) + 1
     space = screen.space.grade(key(survivor, :space) - 1) + 1
     if rating <= ratings.size and weight <= weights.size and space <= spaces.size {
-      edit lowest = screen.lowest_prices[place(rating, weight, space)]
+      edit lowest = screen.lowest_prices.value[place(rating, weight, space)]
       lowest = min(lowest, key(survivor, :price))
     }
   }
 
-  spread(edit screen.lowest_prices, ratings.size, weights.size, spaces.size)
+  spread(edit screen.lowest_prices.value, ratings.size, weights.size, spaces.size)
   screen
 }
 
@@ -48,17 +55,20 @@ pub inline fn Screen.rejects(
   space: u64,
   waterproofing: u64,
 ) -> Bool {
-  at = place(@waterproofing.grade(waterproofing), @weight.grade(weight), @space.grade(space))
-  @lowest_prices[at] < price
+  at = (@waterproofing.path(waterproofing) << 10) | (@weight.path(weight) << 5) | @space.path(space)
+  @lowest_prices.value[at] < price
 }
 
 fn key(survivor: Tent, measure: Measure) -> u64 {
   keys.of_amount(survivor.amount(measure), measure)
 }
 
-inline fn place(rating: Int, weight: Int, space: Int) -> Int {
-  (rating * grades + weight) * grades + space
+fn place(rating: Int, weight: Int, space: Int) -> Int {
+  (reversed[rating] << 10) | (reversed[weight] << 5) | reversed[space]
 }
+
+// Turns a grade into a path, or a path into a grade.
+const reversed: List<Int> = List.filled_by(grades, n => Int(u8(n).reverse_bits() >> 3))
 
 // Gives each entry the lowest price of any whose grades are all as good.
 fn spread(edit prices: [u64], last_rating: Size, last_weight: Size, last_space: Size) {
@@ -68,7 +78,9 @@ fn spread(edit prices: [u64], last_rating: Size, last_weight: Size, last_space: 
       for space in 1..=last_space {
         at = place(rating, weight, space)
         lowest = min(lowest, prices[at])
-        prices[at] = min(lowest, min(prices[at - grades], prices[at - grades * grades]))
+        lighter = prices[place(rating, weight - 1, space)]
+        drier = prices[place(rating - 1, weight, space)]
+        prices[at] = min(lowest, min(lighter, drier))
       }
     }
   }
@@ -90,28 +102,28 @@ fn cuts(survivors: [Tent], measure: Measure) -> List<u64> {
 
 fn Scale.new(rising: [u64]) -> Scale {
   Scale {
-    root: level<1>(rising)[0],
-    second: level<2>(rising),
-    third: level<4>(rising),
-    fourth: level<8>(rising),
-    fifth: level<16>(rising),
+    root: level<1>(rising, 0)[0],
+    middle: [level<8>(rising, 1), level<8>(rising, 2), level<8>(rising, 3)],
+    last: level<16>(rising, 4),
   }
 }
 
 // No key reaches the cuts that are left over.
-fn level<n>(rising: [u64]) -> [u64; n] {
+fn level<n>(rising: [u64], depth: Int) -> [u64; n] {
   var row = [u64.max_value(); n]
-  for at in 0..n {
-    if rising.get((2 * at + 1) * grades / (2 * n) - 1) is some(cut) { row[at] = cut }
+  for path in 0..1 << depth {
+    if rising.get(reversed[path + (1 << depth)] - 1) is some(cut) { row[path] = cut }
   }
 
   row
 }
 
-inline fn Scale.grade(self, key: u64) -> Int {
-  half = Int(key >= @root)
-  quarter = 2 * half + Int(key >= @second[half])
-  eighth = 2 * quarter + Int(key >= @third[quarter])
-  sixteenth = 2 * eighth + Int(key >= @fourth[eighth])
-  2 * sixteenth + Int(key >= @fifth[sixteenth])
+inline fn Scale.path(self, key: u64) -> Int {
+  first = Int(key >= @root)
+  second = if key >= @middle[0][first] { first + 2 } else { first }
+  third = if key >= @middle[1][second] { second + 4 } else { second }
+  fourth = if key >= @middle[2][third] { third + 8 } else { third }
+  if key >= @last[fourth] { fourth + 16 } else { fourth }
 }
+
+fn Scale.grade(self, key: u64) -> Int { reversed[@path(key)] }

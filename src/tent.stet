@@ -35,6 +35,15 @@ pub fn Tent.point(self) -> Point {
   [@penalty(:price), @penalty(:weight), @penalty(:space), @penalty(:waterproofing)]
 }
 
+pub fn of_point(point: Point) -> Tent {
+  Tent {
+    price: Decimal6.units(point[0]),
+    weight: Decimal6.units(point[1]),
+    space: Decimal6.units(-point[2]),
+    waterproofing: Decimal6.units(-point[3]),
+  }
+}
+
 pub fn Tent.beats(self, other: Tent) -> Bool {
   claim result
     == ((@price <= other.price

@@ -1,0 +1,133 @@
+// Finds the rows and the cells of a stretch of CSV, 64 bytes at a time.
+import hint
+import masks
+import cpu/simd512
+
+pub const max_bytes = 16 << 10
+pub const max_rows = 512
+
+// The bytes that have to follow the last that's indexed, since loads are wider than a cell.
+pub const margin = 80
+
+pub type Offset = u16 where it <= max_bytes + 1
+
+// There are `count` rows in the first `size` bytes, and each is one line of valid CSV. `starts` is
+// padded with `size`. `separators` has a bit for each byte, which is set for a comma between cells,
+// for each byte of a line ending, and at `size`. The two flags may be about later bytes too.
+pub type Index {
+  pub readonly size: Size where it <= max_bytes + 1 = 0,
+  pub readonly count: Size where it <= max_rows = 0,
+  pub readonly starts: [Offset; max_rows + 32] = [0; max_rows + 32],
+  separators: [u8; max_bytes / 8 + 16] = [0; max_bytes / 8 + 16],
+  pub readonly is_ascii: Bool = true,
+  pub readonly has_returns: Bool = false,
+}
+
+pub fn Index.new() -> Index { Index {} }
+
+// Indexes some of the whole rows in the first `limit` bytes, which may be none. It stops before a
+// row that has a mistake in its CSV, or a line break in a cell.
+pub simd fn Index.build(edit self, text: [u8], limit: Size) {
+  simd512.enable()
+  size = min(min(limit, max_bytes), text.size - margin)
+  var rows: Size = 0, was_in_quotes: u64 = 0
+  (@is_ascii, @has_returns) = (true, false)
+  for block in 0..size / 64 {
+    at = 64 * block
+    var breaks = masks.bitmask_x64(k => text[at + k] == ',')
+    var line_feeds = masks.bitmask_x64(k => text[at + k] == '\n')
+    unusual = masks.bitmask_x64(k => is_unusual(text[at + k])) ^ line_feeds
+    if unusual | was_in_quotes != 0 {
+      hint.cold_path()
+      quotes = masks.bitmask_x64(k => text[at + k] == '"')
+      in_quotes = running_parity(quotes) ^ was_in_quotes
+      was_in_quotes = 0 -% (in_quotes >> 63)
+      breaks &= ~in_quotes
+      @is_ascii &= masks.bitmask_x64(k => text[at + k] >= 0x80) == 0
+      returns = masks.bitmask_x64(k => text[at + k] == '\r')
+      @has_returns |= returns != 0
+      flaws = find_flaws(text, at, breaks, line_feeds, returns, quotes, in_quotes)
+      breaks |= returns
+      if flaws != 0 {
+        rows = @add_block(at, rows, breaks, line_feeds & (flaws - 1) & ~flaws)
+        break
+      }
+    }
+
+    rows = @add_block(at, rows, breaks, line_feeds)
+    if rows + 64 > max_rows { break }
+  }
+
+  @count = rows
+  end = @starts[rows]
+  @size = end
+  @separators[end / 8] |= u8(1) << (end % 8)
+  @starts[rows..rows + 32].fill(end)
+}
+
+// The first 57 or more of the separators' bits, from `at` on.
+pub inline fn Index.separators_from(self, at: Size) -> u64 {
+  require at <= max_bytes + 1
+
+  @separators.load_le64(at >> 3) >> (at & 7)
+}
+
+// True of a quote, a control character or a byte that isn't ASCII. Flipping a bit swaps the quote
+// with the space, so that one comparison finds them all.
+inline fn is_unusual(byte: u8) -> Bool { i8.wrap(byte ^ 2) <= ' ' }
+
+// Returns the new number of rows.
+inline fn Index.add_block(edit self, at: Size, rows: Size, breaks: u64, line_feeds: u64) -> Size {
+  @separators.store_le64(at / 8, breaks | line_feeds)
+  new_rows = rows + line_feeds.count_ones()
+  var left = line_feeds
+
+  // Two are stored even if there are fewer, which saves a branch that's hard to predict.
+  for k in 1..=2 { @starts[rows + k] = take_start(at, edit left) }
+  var row = rows + 3
+  while left != 0 {
+    hint.cold_path()
+    for k in 0..2 { @starts[row + k] = take_start(at, edit left) }
+    row += 2
+  }
+
+  new_rows
+}
+
+inline fn take_start(at: Size, edit line_feeds: u64) -> Offset {
+  start = at + 1 + masks.first_set_bit(line_feeds)
+  line_feeds = masks.clear_first_set_bit(line_feeds)
+  Offset(start)
+}
+
+// Bit k is set if an odd number of bits 0 to k are.
+inline fn running_parity(bits: u64) -> u64 {
+  var parity = bits
+  for step in 0..6 { parity ^= parity <<% (1 << step) }
+  parity
+}
+
+// Returns a bit for each misplaced quote, each line feed in quotes, and each carriage return with
+// no line feed after it, among the 64 bytes from `at`.
+inline fn find_flaws(
+  text: [u8],
+  at: Size,
+  commas: u64,
+  line_feeds: u64,
+  returns: u64,
+  quotes: u64,
+  in_quotes: u64,
+) -> u64 {
+  edges = commas | line_feeds | quotes
+  next = text[at + 64]
+  after_edge = (edges <<% 1) | u64(at == 0 or edge.has(text[at - 1]))
+  before_edge = ((edges | returns) >> 1) | (u64(edge.has(next) | (next == '\r')) << 63)
+  before_line_feed = (line_feeds >> 1) | (u64(next == '\n') << 63)
+
+  (quotes & in_quotes & ~after_edge)
+    | (quotes & ~in_quotes & ~before_edge)
+    | (line_feeds & in_quotes)
+    | (returns & ~before_line_feed)
+}
+
+const edge = ascii_set(",\n\"")

@@ -1,0 +1,211 @@
+// Reads indexed rows side by side, one in each lane, to find the few that need a closer look. A row
+// is passed over only if it's surely complete, free of mistakes and beaten.
+//
+// It takes a column at a time, in short loops, since the processor overlaps their passes best.
+import masks
+import cpu/simd
+import cpu/simd512
+import ./catalog { Columns }
+import ./index { Index, max_bytes, max_rows }
+import ./keys
+import ./screen { Screen }
+import ./tent { Measure }
+
+const lanes = 8
+const max_groups = max_rows / lanes
+
+type Lane = Size where it < lanes
+type Group = Size where it < max_groups
+type Words = [u64; lanes]
+type Offset = Size where it <= max_bytes + 1
+type Position = Size where it <= 3 * max_bytes
+type Offsets = [Offset; lanes]
+type Positions = [Position; lanes]
+
+pub type Role = name | amount(Measure) | ignored
+
+pub fn roles(columns: Columns) -> List<Role> {
+  var all = List.filled(columns.count, Role.ignored)
+  all[columns.places[0]] = :name
+  for at, measure in Measure.all { all[columns.places[at + 1]] = :amount(measure) }
+  all
+}
+
+// Where each row's next cell starts, and the separators from there on, as far as they're loaded.
+type Cursors {
+  starts: [Positions; max_groups] = [[0; lanes]; max_groups],
+  ahead: [Words; max_groups] = [[0; lanes]; max_groups],
+}
+
+type Keys = [Words; max_groups]
+
+// A bit for each row.
+type RowSet = [u8; max_groups]
+
+// Scratch space, which should be on the heap, where its vectors don't straddle cache lines.
+pub type Skimmer {
+  cursors: Cursors = Cursors {},
+  keys: [Keys; 4] = [[[0; lanes]; max_groups]; 4],
+  doubts: RowSet = [0; max_groups],
+}
+
+pub fn Skimmer.new() -> Skimmer { Skimmer {} }
+
+// Calls `look` with the number of each row that needs a closer look, in order.
+pub fn Skimmer.each_doubt<E>(
+  edit self,
+  text: [u8],
+  rows: Index,
+  columns: [Role],
+  screen: Screen,
+  look: fn(Size) fails E,
+) {
+  @cursors.start(rows)
+  for role in columns {
+    match role {
+      :name => find_unnamed(text, rows, edit @cursors, edit @doubts)
+      :amount(measure) => read_keys(text, rows, edit @cursors, measure, edit @keys[Int(measure)])
+      :ignored => @cursors.skip_cells(rows)
+    }
+  }
+
+  find_miscounted(text, rows, @cursors, edit @doubts)
+  find_unbeaten(rows, screen, @keys, edit @doubts)
+
+  for first in 0..rows.count by 64 {
+    var doubts = @doubts.load_le64(first / 8)
+    while doubts != 0 and first + masks.first_set_bit(doubts) < rows.count {
+      look(first + masks.first_set_bit(doubts))
+      doubts = masks.clear_first_set_bit(doubts)
+    }
+  }
+}
+
+simd fn Cursors.start(edit self, rows: Index) {
+  enable_vectors()
+  for group in 0..rows.count.ceil_div(lanes) {
+    for k in 0..lanes {
+      start = Int(rows.starts[group * lanes + k])
+      @starts[group][k] = start
+      @ahead[group][k] = rows.separators_from(start)
+    }
+  }
+}
+
+// Moves each row's cursor past a cell, and gives `use` the cells' starts, and sizes.
+// A row with too few cells runs on into later rows, as far as the end of the index.
+inline fn Cursors.each_cell(edit self, rows: Index, use: fn(Group, Offsets, Positions)) {
+  limit = rows.size
+  for group in 0..rows.count.ceil_div(lanes) {
+    var starts: Offsets = [0; lanes], sizes: Positions = [0; lanes]
+    var ahead: Words = [0; lanes], skipped: Offsets = [0; lanes]
+    for k in 0..lanes { starts[k] = min(@starts[group][k], limit) }
+    for k in 0..lanes { ahead[k] = @ahead[group][k] }
+    while bitmask(k => ahead[k] == 0) != 0 {
+      for k in 0..lanes {
+        ahead[k] = rows.separators_from(min(starts[k] + skipped[k], limit))
+      }
+
+      for k in 0..lanes {
+        skipped[k] = if ahead[k] == 0 { min(skipped[k] + 56, limit) } else { skipped[k] }
+      }
+    }
+
+    for k in 0..lanes {
+      gap = u64(ahead[k].trailing_zeros())
+      sizes[k] = skipped[k] + Int(gap)
+      @starts[group][k] = starts[k] + sizes[k] + 1
+      @ahead[group][k] = if gap < 64 { (ahead[k] >> 1) >> Int(gap) } else { 0 }
+    }
+
+    use(group, starts, sizes)
+  }
+}
+
+simd fn Cursors.skip_cells(edit self, rows: Index) {
+  enable_vectors()
+  @each_cell(rows, (_, _, _) => {})
+}
+
+simd fn read_keys(
+  text: [u8],
+  rows: Index,
+  edit cursors: Cursors,
+  measure: Measure,
+  edit out: Keys,
+) {
+  require rows.size + 8 <= text.size
+
+  enable_vectors()
+  tags = keys.tags(measure)
+  cursors.each_cell(rows, (group, starts, sizes) => {
+    var words: Words = [0; lanes]
+    for k in 0..lanes { words[k] = text.load_le64(starts[k]) }
+    for k in 0..lanes {
+      out[group][k] = keys.of_cell(words[k].swap_bytes(), sizes[k], tags)
+    }
+  })
+}
+
+// Starts `doubts` off with the rows whose names may be blank. Spaces, quotes and all that can end a
+// cell come no later than the comma in ASCII.
+simd fn find_unnamed(text: [u8], rows: Index, edit cursors: Cursors, edit doubts: RowSet) {
+  require rows.size + 8 <= text.size
+
+  enable_vectors()
+  cursors.each_cell(rows, (group, starts, _) => {
+    var words: Words = [0; lanes]
+    for k in 0..lanes { words[k] = text.load_le64(starts[k]) }
+    for k in 0..lanes {
+      words[k] = if words[k] & 0xff == '"' { words[k] >> 8 } else { words[k] }
+    }
+
+    doubts[group] = bitmask(k => words[k] & 0xff <= ',')
+  })
+}
+
+// A row has the right number of cells if its cursor has just passed the start of its line ending.
+simd fn find_miscounted(text: [u8], rows: Index, cursors: Cursors, edit doubts: RowSet) {
+  require rows.size + 8 <= text.size
+
+  enable_vectors()
+  limit = rows.size
+  for group in 0..rows.count.ceil_div(lanes) {
+    var ends = [0; lanes], words: Words = [0; lanes]
+    for k in 0..lanes { ends[k] = rows.starts[group * lanes + k + 1] }
+    if rows.has_returns {
+      for k in 0..lanes { words[k] = text.load_le64((ends[k] - 2).clamp(0, limit)) }
+      for k in 0..lanes { ends[k] -= Int(words[k] & 0xff == '\r') }
+    }
+
+    doubts[group] |= bitmask(k => cursors.starts[group][k] != ends[k])
+  }
+}
+
+simd fn find_unbeaten(rows: Index, screen: Screen, found: [Keys; 4], edit doubts: RowSet) {
+  enable_vectors()
+  for group in 0..rows.count.ceil_div(lanes) {
+    doubts[group] |= ~bitmask(
+      k => screen.rejects(
+        found[0][group][k],
+        found[1][group][k],
+        found[2][group][k],
+        found[3][group][k],
+      )
+    )
+  }
+}
+
+inline fn enable_vectors() {
+  simd512.enable()
+  simd.enable_gathers()
+}
+
+inline fn bitmask(is_set: fn(Lane) -> Bool) -> u8 {
+  var bits: u8 = 0
+  for k in 0..lanes {
+    bits |= if is_set(k) { u8(1) << k } else { 0 }
+  }
+
+  bits
+}

@@ -1,0 +1,46 @@
+import ./tent { Tent }
+
+// It beats any tent of sensible amounts.
+const champion = Tent { price: 1, weight: 1, space: 9999, waterproofing: 9999 }
+
+// The shop comes after the amounts, or else before them.
+const shop_last = Columns { count: 6, places: [0, 1, 2, 3, 4] }
+const name_last = Columns { count: 6, places: [5, 1, 2, 3, 4] }
+
+fn doubted(lines: [Text], columns: Columns) -> List<Text> {
+  text = lines.join("") + " ".repeat(200)
+  var rows = Index(), skimmer = Skimmer(), found = List<Text>()
+  rows.build(text, max_bytes)
+  expect rows.count == lines.size
+  skimmer.each_doubt(text, rows, roles(columns), Screen([champion]), row => found.push(lines[row]))
+  found
+}
+
+test "ordinary beaten rows are passed over, however long their cells are" {
+  (ending, columns) = (each("\n", "\r\n"), each(shop_last, name_last))
+  lines = List.filled_by(70, n => "a{"é".repeat(n)},19.99,2.5,3,1500,\"b,{"b".repeat(n)}\"{ending}")
+  expect doubted(lines, columns) == []
+}
+
+test "any other row gets a closer look, wherever it is" {
+  ending = each("\n", "\r\n")
+  ordinary = "a,2,2,2,2,b{ending}"
+  odd_rows = [
+    "", "a", "a,2,2,2,2", "a,2,2,2,2,b,", "a,2,2,2,2,b,c", ",2,2,2,2,b", " ,2,2,2,2,b",
+    "\"\",2,2,2,2,b", "\" \",2,2,2,2,b", "a,,2,2,2,b", "a,2,x,2,2,b", "a,2,2,-2,2,b", "a,2,2,2,,b",
+    "a,1,1,9999,9999,b", "a,2,0.9,2,2,b", "a,2,2,10000,2,b", "a,2,2,2,9999.1,b",
+  ]
+
+  for odd_row in odd_rows {
+    for at in [0, 7, 8, 9] {
+      var lines = List.filled(9, ordinary)
+      lines.insert(at, odd_row + ending)
+      expect doubted(lines, shop_last) == [odd_row + ending]
+    }
+  }
+}
+
+test "a blank name is noticed at the end of a line" {
+  lines: List<Text> = ["b,2,2,2,2,\n", "b,2,2,2,2,\r\n", "b,2,2,2,2,\t\n"]
+  expect doubted(lines, name_last) == lines
+}
