@@ -1,25 +1,24 @@
 // Goes through a stretch of rows, and picks out the few that matter.
-import unicode
 import ./catalog { Columns, Incomplete, Listing, Mistake }
 import ./index { Index }
 import ./screen { Screen }
 import ./skim { Role, Skimmer }
 import ./survivors { Survivors }
 import ./tent
+import ./wanted { Wanted }
 
-// What a search knows as it starts. `name_key` is that of the name that --why gave, and `known` has
-// the survivors of some earlier rows.
+// What a search knows as it starts. `known` has the survivors of some earlier rows.
 pub data Search {
   columns: Columns,
-  name_key: Text?,
+  wanted: Wanted?,
   known: Survivors,
   screen: Screen,
   roles: List<Role>,
 }
 
-pub fn Search.new(columns: Columns, take name_key: Text?, take known: Survivors) -> Search {
+pub fn Search.new(columns: Columns, take wanted: Wanted?, take known: Survivors) -> Search {
   screen = Screen(known.points().map(tent.of_point))
-  Search { columns, name_key, known, screen, roles: skim.roles(columns) }
+  Search { columns, wanted, known, screen, roles: skim.roles(columns) }
 }
 
 // `line` is that of the next row. The candidates include every listing that may be a finalist.
@@ -43,11 +42,9 @@ pub fn Findings.add_rows(
 ) -> Size {
   var at: Size = 0
   while at < limit {
-    if search.name_key is none {
-      size = @skim_rows(edit skimmer, edit rows, search, bytes[at..], limit - at)
-      at += size
-      if size > 0 { continue }
-    }
+    size = @skim_rows(edit skimmer, edit rows, search, bytes[at..], limit - at)
+    at += size
+    if size > 0 { continue }
 
     row = first_row(bytes[at..], is_last) else break
     @add_row(search, row, @line)
@@ -69,10 +66,17 @@ fn Findings.skim_rows(
   rows.build(bytes, limit)
   if rows.count == 0 { return 0 }
   if not rows.is_ascii and bytes[..rows.size].utf8() is none { fail Mistake.not_utf8 }
-  skimmer.each_doubt(bytes, rows, search.roles, search.screen, row => {
-    text = bytes[rows.starts[row]..rows.starts[row + 1]].utf8() else fail Mistake.not_utf8
-    @add_row(search, text, @line + row)
-  })
+  skimmer.each_doubt(
+    bytes,
+    rows,
+    search.roles,
+    search.screen,
+    search.wanted?.probes[..] else [],
+    row => {
+      text = bytes[rows.starts[row]..rows.starts[row + 1]].utf8() else fail Mistake.not_utf8
+      @add_row(search, text, @line + row)
+    },
+  )
 
   @line += rows.count
   rows.size
@@ -93,7 +97,7 @@ fn Findings.add_row(edit self, search: Search, row: Str, line: Size) {
         @candidates.push(Listing { name, line, tent: listed, row: catalog.normalized(row) })
       }
 
-      if search.name_key is some(key) and unicode.name_key(name) == key {
+      if search.wanted is some(asked_for) and asked_for.matches(name) {
         @asked.push(Listing { name, line, tent: listed, row: catalog.normalized(row) })
       }
     }

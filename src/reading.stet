@@ -5,13 +5,13 @@
 // The pieces of a large file's rounds are shared among the cores.
 import cores
 import io
-import unicode
 import ./catalog { Catalog, Header, Incomplete, Listing, Mistake }
 import ./findings { Findings, Search }
 import ./index { Index }
 import ./input { Input, SizedFile, short_row }
 import ./shortlist { Shortlist }
 import ./skim { Skimmer }
+import ./wanted { Wanted }
 
 // In bytes. These affect only speed and memory, and tests make them small.
 pub data Sizes {
@@ -47,10 +47,10 @@ pub fn read(path: Path?, why: Str?, sizes: Sizes = Sizes {}) -> Catalog {
   }
 
   (header, line) = read_header(edit source) catch Mistake(mistake) { refuse(mistake, edit source) }
-  name_key = why.map(name => unicode.name_key(name))
   var progress = Progress { position: source.position, line }
   loop {
-    search = Search(header.columns, copy name_key, copy progress.shortlist.survivors)
+    search =
+      Search(header.columns, why.map(name => Wanted(name)), copy progress.shortlist.survivors)
     start = progress.position
     limit = start + max(start, sizes.first_round)
     if large_file is some(file) and start >= sizes.one_core {

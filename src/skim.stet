@@ -1,5 +1,6 @@
 // Reads indexed rows side by side, one in each lane, to find the few that need a closer look. A row
-// is passed over only if it's surely complete, free of mistakes and beaten.
+// is passed over only if it's surely complete, free of mistakes, beaten and not the one asked
+// about.
 //
 // It takes a column at a time, in short loops, since the processor overlaps their passes best.
 import masks
@@ -10,6 +11,7 @@ import ./index { Index, max_bytes, max_rows }
 import ./keys
 import ./screen { Screen }
 import ./tent { Measure }
+import ./wanted { Probe }
 
 const lanes = 8
 const max_groups = max_rows / lanes
@@ -45,6 +47,7 @@ type RowSet = [u8; max_groups]
 // Scratch space, which should be on the heap, where its vectors don't straddle cache lines.
 pub type Skimmer {
   cursors: Cursors = Cursors {},
+  name_starts: [Positions; max_groups] = [[0; lanes]; max_groups],
   keys: [Keys; 4] = [[[0; lanes]; max_groups]; 4],
   doubts: RowSet = [0; max_groups],
 }
@@ -58,17 +61,19 @@ pub fn Skimmer.each_doubt<E>(
   rows: Index,
   columns: [Role],
   screen: Screen,
+  probes: [Probe],
   look: fn(Size) fails E,
 ) {
   @cursors.start(rows)
   for role in columns {
     match role {
-      :name => find_unnamed(text, rows, edit @cursors, edit @doubts)
+      :name => find_unnamed(text, rows, edit @cursors, edit @name_starts, edit @doubts)
       :amount(measure) => read_keys(text, rows, edit @cursors, measure, edit @keys[Int(measure)])
       :ignored => @cursors.skip_cells(rows)
     }
   }
 
+  if not probes.is_empty() { find_wanted(text, rows, @name_starts, probes, edit @doubts) }
   find_miscounted(text, rows, @cursors, edit @doubts)
   find_unbeaten(rows, screen, @keys, edit @doubts)
 
@@ -147,9 +152,15 @@ simd fn read_keys(
   })
 }
 
-// Starts `doubts` off with the rows whose names may be blank. Spaces, quotes and all that can end a
-// cell come no later than the comma in ASCII.
-simd fn find_unnamed(text: [u8], rows: Index, edit cursors: Cursors, edit doubts: RowSet) {
+// Starts `doubts` off with the rows whose names may be blank or start with a space. Spaces, quotes
+// and all that can end a cell come no later than the comma in ASCII.
+simd fn find_unnamed(
+  text: [u8],
+  rows: Index,
+  edit cursors: Cursors,
+  edit name_starts: [Positions; max_groups],
+  edit doubts: RowSet,
+) {
   require rows.size + 8 <= text.size
 
   enable_vectors()
@@ -157,11 +168,41 @@ simd fn find_unnamed(text: [u8], rows: Index, edit cursors: Cursors, edit doubts
     var words: Words = [0; lanes]
     for k in 0..lanes { words[k] = text.load_le64(starts[k]) }
     for k in 0..lanes {
-      words[k] = if words[k] & 0xff == '"' { words[k] >> 8 } else { words[k] }
+      is_quoted = words[k] & 0xff == '"'
+      name_starts[group][k] = if is_quoted { starts[k] + 1 } else { starts[k] }
+      words[k] = if is_quoted { words[k] >> 8 } else { words[k] }
     }
 
     doubts[group] = bitmask(k => words[k] & 0xff <= ',')
   })
+}
+
+simd fn find_wanted(
+  text: [u8],
+  rows: Index,
+  name_starts: [Positions; max_groups],
+  probes: [Probe],
+  edit doubts: RowSet,
+) {
+  require rows.size + 8 <= text.size
+
+  enable_vectors()
+  limit = rows.size
+  for group in 0..rows.count.ceil_div(lanes) {
+    var alike = u8.max_value(), unsure: u8 = 0
+    for probe in probes {
+      var words: Words = [0; lanes]
+      for k in 0..lanes {
+        words[k] = text.load_le64(min(name_starts[group][k] + probe.offset, limit))
+      }
+
+      unsure |= alike & ~bitmask(k => wanted.is_ascii(words[k]))
+      alike &= bitmask(k => probe.allows(words[k]))
+      if alike == 0 { break }
+    }
+
+    doubts[group] |= alike | unsure
+  }
 }
 
 // A row has the right number of cells if its cursor has just passed the start of its line ending.

@@ -1,4 +1,7 @@
+import random
+import ./samples
 import ./tent { Tent }
+import ./wanted { Wanted }
 
 // It beats any tent of sensible amounts.
 const champion = Tent { price: 1, weight: 1, space: 9999, waterproofing: 9999 }
@@ -7,12 +10,19 @@ const champion = Tent { price: 1, weight: 1, space: 9999, waterproofing: 9999 }
 const shop_last = Columns { count: 6, places: [0, 1, 2, 3, 4] }
 const name_last = Columns { count: 6, places: [5, 1, 2, 3, 4] }
 
-fn doubted(lines: [Text], columns: Columns) -> List<Text> {
+fn doubted(lines: [Text], columns: Columns, probes: [Probe] = []) -> List<Text> {
   text = lines.join("") + " ".repeat(200)
   var rows = Index(), skimmer = Skimmer(), found = List<Text>()
   rows.build(text, max_bytes)
   expect rows.count == lines.size
-  skimmer.each_doubt(text, rows, roles(columns), Screen([champion]), row => found.push(lines[row]))
+  skimmer.each_doubt(
+    text,
+    rows,
+    roles(columns),
+    Screen([champion]),
+    probes,
+    row => found.push(lines[row]),
+  )
   found
 }
 
@@ -43,4 +53,54 @@ test "any other row gets a closer look, wherever it is" {
 test "a blank name is noticed at the end of a line" {
   lines: List<Text> = ["b,2,2,2,2,\n", "b,2,2,2,2,\r\n", "b,2,2,2,2,\t\n"]
   expect doubted(lines, name_last) == lines
+}
+
+// A beaten row, with its name first or last.
+fn named(name: Str, columns: Columns) -> Text {
+  needs_quotes = name.has(',') or name.has('"')
+  cell = if needs_quotes { "\"{name.replace("\"", "\"\"")}\"" } else { "{name}" }
+  if columns == name_last { "b,2,2,2,2,{cell}\r\n" } else { "{cell},2,2,2,2,b\n" }
+}
+
+test "--why passes over names that only start alike" {
+  names: List<Text> = ["Ridge 12345678", "Ridge 1234567", "RIDGE 1234567", "Ridge 123456", "R"]
+  lines = names.map(name => named(name, shop_last))
+  expect doubted(lines, shop_last, Wanted("ridge 1234567").probes) == [lines[1], lines[2]]
+}
+
+test "--why never passes over its name, however that's spelled" (seed: u32) {
+  // Each pair are spellings of the same thing.
+  parts = [
+    ("a", "A"),
+    ("tent", "TeNt"),
+    (" ", " "),
+    ("7", "7"),
+    (",", ","),
+    ("\"", "\""),
+    ("\t", "\t"),
+    ("é", "E\u{301}"),
+    ("k", "\u{212a}"),
+    ("ss", "ß"),
+    (";", "\u{37e}"),
+    ("≠", "=\u{338}"),
+  ]
+  spaces: List<Text> = ["", "", "", " ", "\u{b}", "\u{a0}", "\u{3000}"]
+
+  var rng = random.new(seed), spellings: List<Text> = List.filled(12, "")
+  for _ in 0..rng.below(12) {
+    (one, other) = parts[rng.below(if rng.below(3) == 0 { parts.size } else { 4 })]
+    for edit spelling in spellings {
+      spelling.add(if rng.below(2) == 0 { one } else { other })
+    }
+  }
+
+  asked_for = Wanted(spellings[0])
+  columns = if rng.below(2) == 0 { shop_last } else { name_last }
+  var lines = List<Text>()
+  for spelling in spellings {
+    name = samples.pick(edit rng, spaces) + spelling + samples.pick(edit rng, spaces)
+    if asked_for.matches(name) { lines.push(named(name, columns)) }
+  }
+
+  expect doubted(lines, columns, asked_for.probes) == lines
 }
