@@ -93,23 +93,38 @@ fn find_column(header: [Text], name: Str) -> Size {
 // Passes `use` what the row holds.
 pub fn Columns.read_row(self, row: Str, line: Size, use: fn(Row)) {
   if simple_content(row) is some(content) {
-    use(@interpret(content.split(',').list(), line))
+    var cells = Cells {}
+    for cell in content.split(',') { cells.add(cell, self) }
+    use(@interpret(cells, line))
   } else {
-    cells = unquoted_cells(row, line)
-    use(@interpret(cells.map(cell => cell[..]), line))
+    unquoted = unquoted_cells(row, line)
+    var cells = Cells {}
+    for cell in unquoted { cells.add(cell, self) }
+    use(@interpret(cells, line))
   }
 }
 
-fn Columns.interpret(self, cells: [Str], line: Size) -> Row {
-  if cells.all(cell => cell.is_blank()) { return :blank }
+// What matters of a row's cells. `needed` is in the order of `headings`.
+type Cells { needed: [Str; 5] = [""; 5], count: Size = 0, are_blank: Bool = true }
+
+fn Cells.add(edit self, cell: Str, columns: Columns) {
+  from cell
+
+  if columns.places.find(@count) is some(at) { @needed[at] = cell }
+  @count += 1
+  @are_blank = @are_blank and cell.is_blank()
+}
+
+fn Columns.interpret(self, cells: Cells, line: Size) -> Row {
+  if cells.are_blank { return :blank }
 
   // A stray comma, as in 1,299, would move numbers into the wrong columns.
-  if cells.size != @count { fail Mistake.wrong_cell_count(line, cells.size, @count) }
+  if cells.count != @count { fail Mistake.wrong_cell_count(line, cells.count, @count) }
 
-  name = cells[@places[0]].trim()
+  name = cells.needed[0].trim()
   var amounts: [Amount; 4] = [0; 4], blanks = u8(name.is_empty())
   for at, measure in Measure.all {
-    cell = cells[@places[at + 1]].trim()
+    cell = cells.needed[at + 1].trim()
     if cell.is_empty() {
       blanks |= u8(2) << at
     } else {
@@ -124,14 +139,7 @@ fn Columns.interpret(self, cells: [Str], line: Size) -> Row {
 
 fn parse_amount(cell: Str) -> Amount? { Amount.of(try Decimal6.read(cell)) }
 
-pub fn Incomplete.blank_columns(self) -> List<Str> {
-  var columns = List<Str>()
-  for at, heading in headings {
-    if (@blanks >> at) & 1 == 1 { columns.push(heading) }
-  }
-
-  columns
-}
+pub fn Incomplete.is_blank(self, heading: Size) -> Bool { (@blanks >> heading) & 1 == 1 }
 
 // A row that has been read without a mistake, with its quoting and its line ending normalized.
 pub fn normalized(row: Str) -> Text {

@@ -18,11 +18,17 @@ data Options {
 
 Options is cli.Cli { file as "FILE", why as "--why NAME" }
 
+const warnings_per_write = 256
+
 type UnknownTent { name: Text }
 
 fn run(options: Options) {
   list = reading.read(options.file?.path(), options.why)
-  for listing in list.incomplete { io.print_error("tents: {report.set_aside(listing)}") }
+
+  // The report has made the names safe to print, and a failure here has nowhere to be reported.
+  for batch in list.incomplete.chunks(warnings_per_write) {
+    _ = Stderr.write(report.warnings(batch))
+  }
 
   output = match options.why {
     some(name) => report.explain(list, name) else fail UnknownTent { name }

@@ -43,6 +43,19 @@ test "an incomplete listing gets a warning, and knocks nothing out" with scenari
   })
 }
 
+test "no name can control the terminal through a warning" with scenarios {
+  var name = "x"
+  for code in 0..0x2100 {
+    if Char.of(u32(code)) is some(c) and c != '"' { name.push_char(c) }
+  }
+
+  with_tool(() => {
+    warning = run_command("", input: "{header}\"{name}\",,1,1,1\n").stderr
+    expect warning.ends_with("(line 2) wasn't compared, because it has no price\n")
+    expect not warning.trim_end().char_list().any(c => c.is_unsafe_to_print())
+  })
+}
+
 test "a mistake prints no shortlist" with scenarios {
   with_tool(() => {
     expect run_command("", input: shop + "Villa,1,299,2,3,4\n") == CommandResult {

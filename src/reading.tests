@@ -50,6 +50,10 @@ test "a number is never rounded or guessed at" {
       + "9223372036854.775807, with at most 6 decimal places"
 }
 
+fn blank_headings(listing: Incomplete) -> Text {
+  [0, 1, 2, 3, 4].filter(at => listing.is_blank(at)).map(at => catalog.headings[at]).join(" ")
+}
+
 test "a listing with any blank cell is set aside" {
   (row, name, blank_columns) = each(
     (" ,1,2,3,4", "", "name"),
@@ -60,7 +64,7 @@ test "a listing with any blank cell is set aside" {
 
   list = parse(header + row)
   expect list.finalists.is_empty()
-  expect list.incomplete.map(found => (found.name, found.line, found.blank_columns().join(" ")))
+  expect list.incomplete.map(found => (found.name, found.line, blank_headings(found)))
     == [(name, 2, blank_columns)]
 }
 
@@ -84,7 +88,7 @@ fn answer(input: [u8], why: Str?, sizes: Sizes) -> CommandResult {
     return CommandResult { exit_code: 1, stderr: plain.complaint(mistake.message()) }
   }
 
-  stderr = list.incomplete.map(listing => "tents: {report.set_aside(listing)}\n").join("")
+  stderr = report.warnings(list.incomplete)
   name = why else return CommandResult { stdout: report.shortlist_csv(list), stderr }
   stdout = report.explain(list, name) else return CommandResult {
     exit_code: 1,

@@ -28,7 +28,9 @@ pub fn explain(list: Catalog, name: Str) -> Text? {
   }
 
   for listing in list.incomplete {
-    if unicode.name_key(listing.name) == key { output.add("{set_aside(listing)}.\n") }
+    if unicode.name_key(listing.name) != key { continue }
+    add_excuse(edit output, listing)
+    output.add(".\n")
   }
 
   if output.is_empty() { none } else { output }
@@ -54,15 +56,42 @@ fn defeat(winner: Listing, loser: Listing) -> Text {
 
 fn number(amount: Amount) -> Text { amount.text().without_trailing_zeros() }
 
-pub fn set_aside(listing: Incomplete) -> Text {
-  "{label(listing.name, listing.line)} wasn't compared, because it has no "
-    + listing.blank_columns().join(" or ")
+pub fn warnings(listings: [Incomplete]) -> Text {
+  var text = ""
+  for listing in listings {
+    text.add("tents: ")
+    add_excuse(edit text, listing)
+    text.add("\n")
+  }
+
+  text
+}
+
+fn add_excuse(edit text: Text, listing: Incomplete) {
+  add_label(edit text, listing.name, listing.line)
+  var lead = " wasn't compared, because it has no "
+  for at, heading in catalog.headings {
+    if listing.is_blank(at) {
+      text.add("{lead}{heading}")
+      lead = " or "
+    }
+  }
+}
+
+fn label(name: Str, line: Size) -> Text {
+  var text = ""
+  add_label(edit text, name, line)
+  text
 }
 
 // Names needn't be unique, so the line is given too. They come from strangers, and so mustn't be
 // able to control the terminal.
-fn label(name: Str, line: Size) -> Text {
-  if name.is_empty() { "line {line}" } else { "{printf.replace_control_chars(name)} (line {line})" }
+fn add_label(edit text: Text, name: Str, line: Size) {
+  if name.is_empty() {
+    text.add("line {line}")
+  } else {
+    text.add("{printf.replace_control_chars(name)} (line {line})")
+  }
 }
 
 // The shortlist, cheapest first. The row's text settles ties, so the input's order never shows.
