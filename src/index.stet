@@ -30,23 +30,26 @@ pub fn Index.new() -> Index { Index {} }
 pub simd fn Index.build(edit self, text: [u8], limit: Size) {
   simd512.enable()
   size = min(min(limit, max_bytes), text.size - margin)
-  var rows: Size = 0, was_in_quotes: u64 = 0
-  (@is_ascii, @has_returns) = (true, false)
-  for block in 0..size / 64 {
-    at = 64 * block
+  var rows: Size = 0, was_in_quotes: u64 = 0, all_returns: u64 = 0
+  @is_ascii = true
+  for at in 0..size - 63 by 64 {
     var breaks = masks.bitmask_x64(k => text[at + k] == ',')
-    var line_feeds = masks.bitmask_x64(k => text[at + k] == '\n')
+    line_feeds = masks.bitmask_x64(k => text[at + k] == '\n')
     unusual = masks.bitmask_x64(k => is_unusual(text[at + k])) ^ line_feeds
     if unusual | was_in_quotes != 0 {
-      hint.cold_path()
-      quotes = masks.bitmask_x64(k => text[at + k] == '"')
-      in_quotes = running_parity(quotes) ^ was_in_quotes
-      was_in_quotes = 0 -% (in_quotes >> 63)
-      breaks &= ~in_quotes
-      @is_ascii &= masks.bitmask_x64(k => text[at + k] >= 0x80) == 0
       returns = masks.bitmask_x64(k => text[at + k] == '\r')
-      @has_returns |= returns != 0
-      flaws = find_flaws(text, at, breaks, line_feeds, returns, quotes, in_quotes)
+      var flaws = returns & ~masks.bitmask_x64(k => text[at + k + 1] == '\n')
+      if (unusual ^ returns) | was_in_quotes != 0 {
+        quotes = masks.bitmask_x64(k => text[at + k] == '"')
+        in_quotes = running_parity(quotes) ^ was_in_quotes
+        was_in_quotes = 0 -% (in_quotes >> 63)
+        flaws |= misplaced(text, at, quotes, in_quotes, breaks | line_feeds | returns)
+        flaws |= line_feeds & in_quotes
+        breaks &= ~in_quotes
+        @is_ascii &= masks.bitmask_x64(k => text[at + k] >= 0x80) == 0
+      }
+
+      all_returns |= returns
       breaks |= returns
       if flaws != 0 {
         rows = @add_block(at, rows, breaks, line_feeds & (flaws - 1) & ~flaws)
@@ -55,9 +58,10 @@ pub simd fn Index.build(edit self, text: [u8], limit: Size) {
     }
 
     rows = @add_block(at, rows, breaks, line_feeds)
-    if rows + 64 > max_rows { break }
+    if rows > max_rows - 64 { break }
   }
 
+  @has_returns = all_returns != 0
   @count = rows
   end = @starts[rows]
   @size = end
@@ -103,31 +107,24 @@ inline fn take_start(at: Size, edit line_feeds: u64) -> Offset {
 // Bit k is set if an odd number of bits 0 to k are.
 inline fn running_parity(bits: u64) -> u64 {
   var parity = bits
-  for step in 0..6 { parity ^= parity <<% (1 << step) }
+  parity ^= parity <<% 1
+  parity ^= parity <<% 2
+  parity ^= parity <<% 4
+  parity ^= parity <<% 8
+  parity ^= parity <<% 16
+  parity ^= parity <<% 32
   parity
 }
 
-// Returns a bit for each misplaced quote, each line feed in quotes, and each carriage return with
-// no line feed after it, among the 64 bytes from `at`.
-inline fn find_flaws(
-  text: [u8],
-  at: Size,
-  commas: u64,
-  line_feeds: u64,
-  returns: u64,
-  quotes: u64,
-  in_quotes: u64,
-) -> u64 {
-  edges = commas | line_feeds | quotes
-  next = text[at + 64]
-  after_edge = (edges <<% 1) | u64(at == 0 or edge.has(text[at - 1]))
-  before_edge = ((edges | returns) >> 1) | (u64(edge.has(next) | (next == '\r')) << 63)
-  before_line_feed = (line_feeds >> 1) | (u64(next == '\n') << 63)
-
-  (quotes & in_quotes & ~after_edge)
-    | (quotes & ~in_quotes & ~before_edge)
-    | (line_feeds & in_quotes)
-    | (returns & ~before_line_feed)
+// Of the quotes in the 64 bytes from `at`, returns those that open anywhere but after a break or
+// another quote, or close anywhere but before one.
+inline fn misplaced(text: [u8], at: Size, quotes: u64, in_quotes: u64, breaks: u64) -> u64 {
+  edges = breaks | quotes
+  after_edge = (edges <<% 1) | (if at == 0 { 1 } else { edge_bit(text[at - 1]) })
+  before_edge = (edges >> 1) | (edge_bit(text[at + 64]) << 63)
+  quotes & ((in_quotes & ~after_edge) | (~in_quotes & ~before_edge))
 }
 
-const edge = ascii_set(",\n\"")
+inline fn edge_bit(byte: u8) -> u64 { (edge_bytes >> Int(min(byte, 63))) & 1 }
+
+const edge_bytes: u64 = (1 << Int(',')) | (1 << Int('\n')) | (1 << Int('\r')) | (1 << Int('"'))

@@ -53,9 +53,20 @@ pub fn Survivors.offer(edit self, newcomer: Point) -> Bool {
   true
 }
 
-pub fn Survivors.beats(self, point: Point) -> Bool {
-  // If the point beats or equals one survivor, no other can beat it.
-  @find_comparable(0, point) is some(found) and found.as_bad == 0
+pub simd fn Survivors.beats(self, point: Point) -> Bool {
+  simd512.enable()
+  for group, bounds in @bounds {
+    var nearby = as_good(bounds.best, point)
+    while nearby != 0 {
+      at = group * lanes + nearby.trailing_zeros()
+      nearby &= nearby - 1
+      if @blocks.get(at) is some(block) and as_good(block.rows, point) & block.occupied() != 0 {
+        return as_bad(block.rows, point) & block.occupied() == 0  // Or else it's a twin.
+      }
+    }
+  }
+
+  false
 }
 
 pub fn Survivors.points(self) -> List<Point> {
@@ -82,11 +93,10 @@ simd fn Survivors.find_comparable(self, first_block: Size, newcomer: Point) -> M
       if not (first_block <= at < @blocks.size) { continue }
 
       block = @blocks[at]
-      occupied = u16((1 << block.size) - 1)
       found = Match {
         block: at,
-        as_good: as_good(block.rows, newcomer) & occupied,
-        as_bad: as_bad(block.rows, newcomer) & occupied,
+        as_good: as_good(block.rows, newcomer) & block.occupied(),
+        as_bad: as_bad(block.rows, newcomer) & block.occupied(),
       }
 
       if found.as_good | found.as_bad != 0 { return found }
@@ -115,6 +125,8 @@ inline fn as_bad(rows: Rows, point: Point) -> u16 {
       & (rows[3][k] >= point[3])
   )
 }
+
+fn Block.occupied(self) -> u16 { u16((1 << @size) - 1) }
 
 fn get(rows: Rows, lane: Size) -> Point {
   [rows[0][lane], rows[1][lane], rows[2][lane], rows[3][lane]]
