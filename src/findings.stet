@@ -7,17 +7,18 @@ import ./survivors { Survivors }
 import ./tent
 import ./wanted { Wanted }
 
-// What a search knows as it starts. `known` has the survivors of some earlier rows.
+// What a search knows as it starts. `known` has the survivors of some earlier rows. Until
+// there are some, there's no screen and every row is read closely.
 pub data Search {
   columns: Columns,
   wanted: Wanted?,
   known: Survivors,
-  screen: Screen,
+  screen: Screen?,
   roles: List<Role>,
 }
 
 pub fn Search.new(columns: Columns, take wanted: Wanted?, take known: Survivors) -> Search {
-  screen = Screen(known.points().map(tent.of_point))
+  screen = if known.size > 0 { Screen(known.points().map(tent.of_point)) } else { none }
   Search { columns, wanted, known, screen, roles: skim.roles(columns) }
 }
 
@@ -29,12 +30,15 @@ pub data Findings {
   incomplete: List<Incomplete> = [],
 }
 
+pub type Scratch { rows: Index, skimmer: Box<Skimmer> }
+
+pub fn Scratch.new() -> Scratch { Scratch { rows: Index(), skimmer: Box.of(Skimmer()) } }
+
 // Reads the whole rows that start in the first `limit` bytes, and returns their size. The last row
 // of the input needs no line ending.
 pub fn Findings.add_rows(
   edit self,
-  edit skimmer: Skimmer,
-  edit rows: Index,
+  edit scratch: Scratch,
   search: Search,
   bytes: [u8],
   limit: Size,
@@ -42,51 +46,57 @@ pub fn Findings.add_rows(
 ) -> Size {
   var at: Size = 0
   while at < limit {
-    size = @skim_rows(edit skimmer, edit rows, search, bytes[at..], limit - at)
-    at += size
-    if size > 0 { continue }
+    var size = empty_lines(bytes[at..].first_items(limit - at))
+    @line += size
+    if size == 0 {
+      size = @skim_rows(edit scratch, search, bytes[at..], limit - at)
+    }
 
-    row = first_row(bytes[at..], is_last) else break
-    @add_row(search, row, @line)
-    @line += row.count("\n")
-    at += row.size
+    if size == 0 {
+      row = first_row(bytes[at..], is_last) else break
+      @add_row(search, row, @line)
+      @line += row.count("\n")
+      size = row.size
+    }
+
+    at += size
   }
 
   at
 }
 
+// Returns the size of the rows that it has dealt with, which is 0 if the first can't be skimmed.
 fn Findings.skim_rows(
   edit self,
-  edit skimmer: Skimmer,
-  edit rows: Index,
+  edit scratch: Scratch,
   search: Search,
   bytes: [u8],
   limit: Size,
 ) -> Size {
-  rows.build(bytes, limit)
+  screen = search.screen else return 0
+  scratch.rows.build(bytes, limit)
+  rows = scratch.rows
   if rows.count == 0 { return 0 }
-  if not rows.is_ascii and bytes[..rows.size].utf8() is none { fail Mistake.not_utf8 }
-  skimmer.each_doubt(
-    bytes,
-    rows,
-    search.roles,
-    search.screen,
-    search.wanted?.probes[..] else [],
-    row => {
-      text = bytes[rows.starts[row]..rows.starts[row + 1]].utf8() else fail Mistake.not_utf8
-      @add_row(search, text, @line + row)
-    },
-  )
+  if not rows.is_ascii { _ = as_text(bytes[..rows.size]) }
+
+  probes = search.wanted?.probes[..] else []
+  scratch.skimmer.value.each_doubt(bytes, rows, search.roles, screen, probes, row => {
+    @add_row(search, as_text(bytes[rows.starts[row]..rows.starts[row + 1]]), @line + row)
+  })
 
   @line += rows.count
   rows.size
 }
 
+// The number of bare line feeds that come first.
+pub fn empty_lines(bytes: [u8]) -> Size { bytes.skip(0, "\n") }
+
 pub fn first_row(bytes: [u8], is_last: Bool) -> Str? {
   size = catalog.row_size(bytes) else if is_last { bytes.size } else { 0 }
-  if size == 0 { return none }
-  bytes[..size].utf8() else fail Mistake.not_utf8
+  if size == 0 { none } else { as_text(bytes[..size]) }
 }
+
+fn as_text(bytes: [u8]) -> Str { bytes.utf8() else fail Mistake.not_utf8 }
 
 fn Findings.add_row(edit self, search: Search, row: Str, line: Size) {
   search.columns.read_row(row, line, content => match content {

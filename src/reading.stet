@@ -6,11 +6,9 @@
 import cores
 import io
 import ./catalog { Catalog, Header, Incomplete, Listing, Mistake }
-import ./findings { Findings, Search }
-import ./index { Index }
+import ./findings { Findings, Scratch, Search }
 import ./input { Input, SizedFile, short_row }
 import ./shortlist { Shortlist }
-import ./skim { Skimmer }
 import ./wanted { Wanted }
 
 // In bytes. These affect only speed and memory, and tests make them small.
@@ -82,10 +80,12 @@ fn read_header(edit source: Input) -> (Header, Size) {
   source.skip_prefix(catalog.byte_order_mark)
   var header: Header? = none, line: Size = 1
   while header is none and source.consume(short_row, (bytes, is_last) => {
-    row = findings.first_row(bytes, is_last) else return 0
+    skipped = findings.empty_lines(bytes)
+    line += skipped
+    row = findings.first_row(bytes[skipped..], is_last) else return skipped
     header = catalog.read_header(row, line)
     line += row.count("\n")
-    row.size
+    skipped + row.size
   }) {}
 
   (header else fail Mistake.no_header, line)
@@ -93,19 +93,12 @@ fn read_header(edit source: Input) -> (Header, Size) {
 
 // Reads the rows that start before `limit`.
 fn read_rows(edit source: Input, limit: Size, line: Size, search: Search) -> Findings {
-  var found = Findings { line }, skimmer = Box.of(Skimmer()), rows = Index()
+  var found = Findings { line }, scratch = Scratch()
   while source.position < limit {
     left = limit - source.position
     has_more = source.consume(
       left + short_row,
-      (bytes, is_last) => found.add_rows(
-        edit skimmer.value,
-        edit rows,
-        search,
-        bytes,
-        left,
-        is_last,
-      ),
+      (bytes, is_last) => found.add_rows(edit scratch, search, bytes, left, is_last),
     )
     if not has_more { break }
   }
@@ -150,20 +143,24 @@ fn share_round(
   )
 }
 
-// Guesses that the first row starts after a line ending, though that may be inside quotes. The
-// piece has to be read again unless the one before it ends there. So does a piece with a mistake,
-// since its line isn't known yet.
+// Guesses that the first row starts after a line ending. That may be inside quotes, which usually
+// shows as a mistake, and then it tries the next. The piece has to be read again unless the one
+// before it ends where it starts, so that's also how a real mistake is found, with its true line.
 fn guess_piece(file: SizedFile, at: Size, limit: Size, search: Search, sizes: Sizes) -> Piece {
-  var source = input.of_file(file, at - 1, sizes.buffer)
-  source.skip_line(limit)
-  start = source.position
-  var found = read_rows(edit source, limit, 0, search) catch Mistake(_) {
-    return Piece { start, limit, end: start, found: none }
+  var start = at - 1
+  for _ in 0..max_guesses {
+    var source = input.of_file(file, start, sizes.buffer)
+    source.skip_line(limit)
+    start = source.position
+    var found = read_rows(edit source, limit, 0, search) catch Mistake(_) { continue }
+    shortlist.drop_beaten(edit found.candidates)  // This leaves less for the one running set to do.
+    return Piece { start, limit, end: source.position, found }
   }
 
-  shortlist.drop_beaten(edit found.candidates)  // This leaves less for the one running set to do.
-  Piece { start, limit, end: source.position, found }
+  Piece { start, limit, end: start, found: none }
 }
+
+const max_guesses = 8
 
 fn Progress.add(edit self, take found: Findings, end: Size, lines_before: Size) {
   for edit listing in found.candidates { listing.line += lines_before }

@@ -8,16 +8,16 @@ import ./tent { Tent }
 
 const header = "name,price,weight,space,waterproofing\n"
 
-fn parse(input: [u8], why: Str? = none, sizes: Sizes = Sizes {}) -> Catalog {
+fn parse(bytes: [u8], why: Str? = none, sizes: Sizes = Sizes {}) -> Catalog {
   var disk = FakeDisk.new()
-  disk.files["list.csv"] = copy input
+  disk.files["list.csv"] = copy bytes
   with Fs, Disk, FileInfo, FileControl = take disk, Stdin = FakeStdin.new([]) {
     read("list.csv", why, sizes) catch io.Error(error) { panic("the disk never fails") }
   }
 }
 
-fn complaint(input: [u8]) -> Text {
-  _ = parse(input) catch mistake { return mistake.message() }
+fn complaint(bytes: [u8]) -> Text {
+  _ = parse(bytes) catch mistake { return mistake.message() }
   "accepted"
 }
 
@@ -83,8 +83,8 @@ test complaint {
 }
 
 // What the command would print, if it read in steps of these sizes.
-fn answer(input: [u8], why: Str?, sizes: Sizes) -> CommandResult {
-  list = parse(input, why, sizes) catch mistake {
+fn answer(bytes: [u8], why: Str?, sizes: Sizes) -> CommandResult {
+  list = parse(bytes, why, sizes) catch mistake {
     return CommandResult { exit_code: 1, stderr: plain.complaint(mistake.message()) }
   }
 
@@ -139,4 +139,14 @@ test "the cores may finish their pieces in any order" (seed: u32) {
   list = samples.messy_list(edit rng, 30)
   expected = plain.answer(list)
   expect simulate(only: [], () => answer(list, none, Sizes { ..tiny, piece: 99 })) == expected
+}
+
+test "a file that becomes shorter while it's read is an error" {
+  var disk = FakeDisk.new()
+  disk.files["list.csv"] = copy header.bytes
+  with Fs, Disk, FileInfo, FileControl = take disk, Stdin = FakeStdin.new([]) {
+    file = SizedFile { file: io.open("list.csv"), size: header.size + 1 }
+    var source = input.of_file(file, 0, 16)
+    expect source.is_utf8_to_end() fails io.Error { reason: :busy, .. }
+  }
 }

@@ -7,14 +7,14 @@ import ./tent { Amount, Measure, Tent }
 // The header and the surviving rows, as CSV that can be read again.
 pub fn shortlist_csv(list: Catalog) -> Text {
   var output = copy list.header
-  for listing in in_print_order(list.finalists) { output.add(listing.row) }
+  for listing in list.finalists { output.add(listing.row) }
   output
 }
 
 // Says what became of each listing with this name. Returns none if there's no such listing.
 pub fn explain(list: Catalog, name: Str) -> Text? {
   key = unicode.name_key(name)
-  kept = in_print_order(list.finalists)
+  kept = list.finalists
   standing = Set.of(kept.map(finalist => finalist.tent))
 
   var output = ""
@@ -92,17 +92,4 @@ fn add_label(edit text: Text, name: Str, line: Size) {
   } else {
     text.add("{printf.replace_control_chars(name)} (line {line})")
   }
-}
-
-// The shortlist, cheapest first. The row's text settles ties, so the input's order never shows.
-fn in_print_order(finalists: [Listing]) -> List<Listing> {
-  finalists.sorted_by(
-    listing => (
-      listing.tent.penalty(:price),
-      listing.tent.penalty(:weight),
-      listing.tent.penalty(:space),
-      listing.name[..],
-      listing.row[..],
-    )
-  )
 }

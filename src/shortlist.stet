@@ -40,9 +40,20 @@ pub fn Shortlist.offer(edit self, take listing: Listing) {
   if @contenders.size > 2 * @pruned_size { @prune() }
 }
 
-// The listings that no other has beaten, in the order that they were offered.
+// The listings that no other has beaten, cheapest first. The row's text settles ties, so the
+// input's order never shows.
 pub fn Shortlist.finalists(take self) -> List<Listing> {
   @prune()
+  @contenders.sort_by(
+    listing => (
+      listing.tent.penalty(:price),
+      listing.tent.penalty(:weight),
+      listing.tent.penalty(:space),
+      listing.name[..],
+      listing.row[..],
+    )
+  )
+
   take @contenders
 }
 
