@@ -177,6 +177,8 @@ simd fn find_unnamed(
   })
 }
 
+// Each probe goes through the groups that still have a name that's alike. Listing those takes no
+// branch, where leaving each group early would take one that's hard to predict.
 simd fn find_wanted(
   text: [u8],
   rows: Index,
@@ -188,21 +190,29 @@ simd fn find_wanted(
 
   enable_vectors()
   limit = rows.size
-  for group in 0..rows.count.ceil_div(lanes) {
-    var alike = u8.max_value(), unsure: u8 = 0
-    for probe in probes {
+  var alike: RowSet = [u8.max_value(); max_groups]
+  var open_groups = [Group(0); max_groups], open_count = rows.count.ceil_div(lanes)
+  for group in 0..open_count { open_groups[group] = group }
+  for probe in probes {
+    var kept: Size = 0
+    for at in 0..open_count {
+      group = open_groups[at]
       var words: Words = [0; lanes]
       for k in 0..lanes {
         words[k] = text.load_le64(min(name_starts[group][k] + probe.offset, limit))
       }
 
-      unsure |= alike & ~bitmask(k => wanted.is_ascii(words[k]))
-      alike &= bitmask(k => probe.allows(words[k]))
-      if alike == 0 { break }
+      doubts[group] |= alike[group] & ~bitmask(k => wanted.is_ascii(words[k]))
+      alike[group] &= bitmask(k => probe.allows(words[k]))
+      open_groups[kept] = group
+      kept += Int(alike[group] != 0)
     }
 
-    doubts[group] |= alike | unsure
+    open_count = kept
+    if open_count == 0 { return }
   }
+
+  for group in open_groups[..open_count] { doubts[group] |= alike[group] }
 }
 
 // A row has the right number of cells if its cursor has just passed the start of its line ending.
