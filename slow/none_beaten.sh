@@ -1,5 +1,5 @@
 #!/bin/sh
-# The worst case: none of 200,000 tents is beaten, so every pair has to be tested. This takes
+# The worst case: none of 200,000 tents is beaten, and they come in order. This takes
 # seconds in an optimized build but minutes in a test build. Run it with PROGRAM set to the tool.
 set -eu
 

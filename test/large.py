@@ -67,3 +67,4 @@ twins = [f"Twin {number:06},100,2000,3,3000" for number in range(COUNT)]
 assert run("all tied", twins)[1:] == twins
 
 shops.check(COUNT, MAX_SECONDS)
+shops.check_dialects(COUNT // 4)

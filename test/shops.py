@@ -1,6 +1,7 @@
 """Makes up the shop listings that the program is tuned on, and checks its answers for them."""
 import bisect
 import csv
+import io
 import os
 import random
 import subprocess
@@ -104,3 +105,26 @@ def check(count, max_seconds):
         assert run("-", stdin=file) == (printed, warned)
     with subprocess.Popen(["cat", "shops.csv"], stdout=subprocess.PIPE) as pipe:
         assert run("-", stdin=pipe.stdout) == (printed, warned)
+
+
+def check_dialects(count):
+    """The same listings have the same shortlist, however their CSV is written."""
+    rows = [HEADER, *listings(count)]
+
+    def shortlist(table, **dialect):
+        with open("dialect.csv", "w", newline="") as file:
+            csv.writer(file, **dialect).writerows(table)
+        command = [os.environ["PROGRAM"], "dialect.csv"]
+        done = subprocess.run(command, capture_output=True, check=True)
+        printed = csv.DictReader(io.StringIO(done.stdout.decode(), newline=""))
+        return sorted([row[heading] for heading in HEADER] for row in printed)
+
+    expected = shortlist(rows, lineterminator="\n")
+    assert shortlist(rows, lineterminator="\r\n") == expected
+    assert shortlist(rows, quoting=csv.QUOTE_ALL) == expected
+    assert shortlist(row[::-1] for row in rows) == expected
+    assert shortlist([row[5], *row[:5]] for row in rows) == expected
+    assert shortlist(["é" * 70, *row] for row in rows) == expected
+
+    # These lines would beat every tent, if a core took them for listings.
+    assert shortlist([*row, "\nDecoy,0,0,99,99999,Peak,\n"] for row in rows) == expected
