@@ -1,5 +1,4 @@
 // Finds the rows and the cells of a stretch of CSV, 64 bytes at a time.
-import hint
 import masks
 import cpu/simd512
 
@@ -7,7 +6,7 @@ pub const max_bytes = 16 << 10
 pub const max_rows = 512
 
 // The bytes that have to follow the last that's indexed, since loads are wider than a cell.
-pub const margin = 80
+const margin = 80
 
 pub type Offset = u16 where it <= max_bytes + 1
 
@@ -90,7 +89,6 @@ inline fn Index.add_block(edit self, at: Size, rows: Size, breaks: u64, line_fee
   for k in 1..=2 { @starts[rows + k] = take_start(at, edit left) }
   var row = rows + 3
   while left != 0 {
-    hint.cold_path()
     for k in 0..2 { @starts[row + k] = take_start(at, edit left) }
     row += 2
   }

@@ -39,10 +39,9 @@ pub fn tags(measure: Measure) -> Table {
   if measure.more_is_better { higher_tags } else { lower_tags }
 }
 
-// `word` has the eight bytes from the cell's start, with the first at the top.
-// A cell has a key if it fits in the word, and has one to seven digits with no
-// needless zero in front, and then perhaps a point and more digits. There are no branches, so that
-// this can be a lane of vector code.
+// `word` has the eight bytes from the cell's start, with the first at the top. A cell has a key if
+// it fits in the word, and has one to seven digits with no needless zero in front, and then perhaps
+// a point and more digits. There are no branches, so that this can be a lane of vector code.
 pub inline fn of_cell(word: u64, size: Size, tags: Table) -> u64 {
   bits = 8 * u64(size)
   past_end = if bits < 64 { u64.max_value() >> Int(bits) } else { 0 }

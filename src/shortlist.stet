@@ -5,7 +5,7 @@ import ./tent { Tent }
 
 // Says, for each tent, whether it stays on the shortlist.
 pub fn sift(tents: [Tent]) -> List<Bool> {
-  tested claim result.size == tents.size
+  claim result.size == tents.size
   tested claim every at, stays in result {
     stays == every rival in tents { not rival.beats(tents[at]) }
   }

@@ -97,8 +97,8 @@ simd fn Cursors.start(edit self, rows: Index) {
   }
 }
 
-// Moves each row's cursor past a cell, and gives `use` the cells' starts, and sizes.
-// A row with too few cells runs on into later rows, as far as the end of the index.
+// Moves each row's cursor past a cell, and gives `use` the cells' starts and sizes. A row with too
+// few cells runs on into later rows, as far as the end of the index.
 inline fn Cursors.each_cell(edit self, rows: Index, use: fn(Group, Offsets, Positions)) {
   limit = rows.size
   for group in 0..rows.count.ceil_div(lanes) {
@@ -106,6 +106,8 @@ inline fn Cursors.each_cell(edit self, rows: Index, use: fn(Group, Offsets, Posi
     var ahead: Words = [0; lanes], skipped: Offsets = [0; lanes]
     for k in 0..lanes { starts[k] = min(@starts[group][k], limit) }
     for k in 0..lanes { ahead[k] = @ahead[group][k] }
+
+    // A load has at least 57 bits, so an empty one is safely followed by another 56 bytes on.
     while bitmask(k => ahead[k] == 0) != 0 {
       for k in 0..lanes {
         ahead[k] = rows.separators_from(min(starts[k] + skipped[k], limit))
@@ -116,6 +118,7 @@ inline fn Cursors.each_cell(edit self, rows: Index, use: fn(Group, Offsets, Posi
       }
     }
 
+    // `gap` is never 64 here, but saying so lets the shift go without a guard.
     for k in 0..lanes {
       gap = u64(ahead[k].trailing_zeros())
       sizes[k] = skipped[k] + Int(gap)
@@ -225,6 +228,7 @@ simd fn find_miscounted(text: [u8], rows: Index, cursors: Cursors, edit doubts: 
     var ends = [0; lanes], words: Words = [0; lanes]
     for k in 0..lanes { ends[k] = rows.starts[group * lanes + k + 1] }
     if rows.has_returns {
+      // Only a first row that's empty has no byte before its line feed.
       for k in 0..lanes { words[k] = text.load_le64((ends[k] - 2).clamp(0, limit)) }
       for k in 0..lanes { ends[k] -= Int(words[k] & 0xff == '\r') }
     }
