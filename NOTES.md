@@ -25,7 +25,8 @@
 - Zero is a real amount, and doesn't mean unknown. A number may have a sign or an exponent, as in
   `+5` or `1.5e3`. `n/a`, `$20` and `1,299` are mistakes.
 - A row with more or fewer cells than the header is a mistake. Only the first mistake is reported,
-  and no shortlist is printed.
+  and no shortlist or warning is printed. A list that isn't UTF-8 is refused for that, whatever else
+  is wrong with it.
 - A header with no listings gives an empty shortlist, but input with no header is a mistake.
 - Incomplete listings don't change the exit code.
 - `--why` ignores case, and answers for every listing with that name. Of the finalists that win, it

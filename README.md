@@ -34,11 +34,28 @@ The shortlist is CSV too, cheapest first. The exit code is 1 for a mistake in th
 tent, and 2 for a wrong option or if reading or writing fails.
 
 ## Speed
-Each amount is replaced by its 32-bit rank, and src/survivors.stet tests each newcomer against
-blocks of 32 survivors, in both directions, with vector instructions (AVX2 or AVX-512 on x86-64).
+The list is read in rounds that double in size, and a large file's rounds are shared among the cores
+(src/reading.stet). Vector code finds the cells (src/index.stet) and checks eight rows at a time
+(src/skim.stet) against a coarse table of the earlier survivors (src/screen.stet). Only rows that
+may matter, usually under one in a hundred, are read closely. Those that still stand are offered to
+the running set (src/survivors.stet), which tests each newcomer against 16 survivors at a time, in
+both directions.
 
-On one core of a recent Xeon, 200,000 listings that leave 1,254 standing take about 0.1 s. The time
-grows with listings times survivors, so if all 200,000 stand it takes 6 to 9 s.
+These times are for four cores of a recent Xeon with AVX-512, and a file that's in the page cache.
+
+| List | Time | Memory |
+|-|-|-|
+| Ten million shop listings (482 MB) that leave 2,377 standing | 0.051 s | 7 MB |
+| The same, with `--why` | 0.055 s | 7 MB |
+| The same, with AVX2 only | 0.12 s | |
+| The same, through a pipe, which uses one core | 0.2 s | 6 MB |
+| 200,000 shop listings that leave 1,289 standing | 0.006 s | 5 MB |
+| 200,000 listings that all stand | 1 to 2 s | 75 MB |
+
+A row is read closely, which takes ten or more times as long, if a number in it is quoted, padded or
+longer than eight characters, or if a cell has a line break. So are most rows of a list that comes
+worst first. Memory grows with the listings that stand or are incomplete, and with the longest row.
+`STET_CORES=1` keeps the program to one core.
 
 ## What's proved, and what's tested
 **Proved,** for all amounts:
@@ -48,11 +65,14 @@ grows with listings times survivors, so if all 200,000 stand it takes 6 to 9 s.
   given has one. That it's given the right shortlist, and what it prints, are only tested.
 
 **Only tested:**
-- The sifting itself, with its ranks and vector code. Tests compare it with plain pair-by-pair
-  versions on generated lists, and check that ties stay together, that order doesn't matter and that
-  a finalist beats every dropped tent.
-- Reading and printing CSV, and the handling of blank and mistyped cells.
-- Speed. test/large.py checks the built program's time and whole answer on 200,000 listings, and
-  slow/none_beaten.sh runs the worst case.
+- The sifting itself, with its vector code. Tests compare it with plain pair-by-pair versions on
+  generated lists, and check that ties stay together, that order doesn't matter and that a finalist
+  beats every dropped tent.
+- That skimming passes over only rows that are valid, complete, beaten and not asked about.
+- Reading and printing CSV, sharing it among the cores, and the handling of blank and mistyped cells.
+  Tests compare the whole answer with that of src/plain.tests, a plain version of the command, on
+  messy lists that are cut up in many ways.
+- Speed. test/large.py checks the built program's time and whole answer on 200,000 listings,
+  slow/ten_million.py on ten million, and slow/none_beaten.sh runs the worst case.
 
 **Checked at run time:** `--why` stops with a panic if no finalist beats the dropped tent.
