@@ -36,9 +36,13 @@ pub fn explain(list: Catalog, name: Str) -> Text? {
   if output.is_empty() { none } else { output }
 }
 
+// Returns the position of the first candidate that beats the loser.
 fn find_winner(candidates: [Listing], loser: Tent) -> Size? {
   claim (result is none) == every candidate in candidates { not candidate.tent.beats(loser) }
   claim if result is some(at) { at < candidates.size and candidates[at].tent.beats(loser) }
+  claim if result is some(at) {
+    every earlier in candidates[..at] { not earlier.tent.beats(loser) }
+  }
 
   candidates.find_where(candidate => candidate.tent.beats(loser))
 }
