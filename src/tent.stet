@@ -68,3 +68,16 @@ pub proof fn beating_goes_one_way(a: Tent, b: Tent) {
 pub proof fn beating_carries_over(a: Tent, b: Tent, c: Tent) {
   claim if a.beats(b) and b.beats(c) { a.beats(c) }
 }
+
+pub spec fn is_as_good(a: Point, b: Point) -> Bool {
+  a[0] <= b[0] and a[1] <= b[1] and a[2] <= b[2] and a[3] <= b[3]
+}
+
+pub spec fn dominates(a: Point, b: Point) -> Bool { is_as_good(a, b) and not is_as_good(b, a) }
+
+// The sifting compares points, and that comes to the same as comparing their tents.
+pub proof fn points_compare_as_tents(a: Tent, b: Tent) {
+  claim dominates(a.point(), b.point()) == a.beats(b)
+  claim (a.point() == b.point()) == (a == b)
+  claim of_point(a.point()) == a
+}
