@@ -4,7 +4,7 @@
 import masks
 import random
 import cpu/simd512
-import ./tent { Point }
+import ./tent { Point, dominates, is_as_good }
 
 const lanes = 16
 
@@ -33,6 +33,26 @@ pub type Survivors {
   nodes: List<Node> = [:leaf(0, 0)],
   depth: Size = 0,
   pub readonly size: Size = 0,
+}
+  // Each block's bounds cover its points, so a search loses nothing by passing over a block.
+  claim @blocks.size <= lanes * @bounds.size
+  claim every at in 0..@blocks.size { covers(@bounds[at / lanes], at % lanes, @blocks[at]) }
+
+spec fn covers(bounds: Bounds, slot: Int, block: Block) -> Bool {
+  require 0 <= slot < lanes
+
+  every lane in 0..block.size {
+    is_as_good(get(bounds.best, slot), get(block.rows, lane))
+      and is_as_good(get(block.rows, lane), get(bounds.worst, slot))
+  }
+}
+
+spec fn Block.has(self, point: Point) -> Bool {
+  any lane in 0..@size { get(@rows, lane) == point }
+}
+
+spec fn Survivors.has(self, point: Point) -> Bool {
+  any at in 0..@blocks.size { @blocks[at].has(point) }
 }
 
 pub fn Survivors.new() -> Survivors { Survivors {} }
@@ -70,9 +90,22 @@ pub simd fn Survivors.beats(self, point: Point) -> Bool {
 }
 
 pub fn Survivors.points(self) -> List<Point> {
+  claim every p: Point { result.has(p) == @has(p) }
+
   var points = List<Point>()
-  for block in @blocks {
-    for lane in 0..block.size { points.push(get(block.rows, lane)) }
+  for at, block in @blocks {
+    invariant every p: Point {
+      points.has(p) == any earlier in 0..at { @blocks[earlier].has(p) }
+    }
+
+    spec before = points
+    for lane in 0..block.size {
+      invariant every p: Point {
+        points.has(p) == (before.has(p) or any k in 0..lane { get(block.rows, k) == p })
+      }
+
+      points.push(get(block.rows, lane))
+    }
   }
 
   points
@@ -129,16 +162,26 @@ inline fn as_bad(rows: Rows, point: Point) -> u16 {
 fn Block.occupied(self) -> u16 { u16((1 << @size) - 1) }
 
 fn get(rows: Rows, lane: Size) -> Point {
+  require lane < lanes
+
   [rows[0][lane], rows[1][lane], rows[2][lane], rows[3][lane]]
 }
 
 fn set(edit rows: Rows, lane: Size, point: Point) {
+  claim every k in 0..lanes {
+    get(rows, k) == if k == lane { point } else { get(old rows, k) }
+  }
+
   for row in 0..4 { rows[row][lane] = point[row] }
 }
 
 fn Survivors.insert(edit self, point: Point) {
+  claim every p: Point { @has(p) == ((old self).has(p) or p == point) }
+
   var node: Size = 0, depth: Size = 0
   loop {
+    invariant every p: Point { @has(p) == (old self).has(p) }
+
     depth += 1
     match @nodes[node] {
       :fork(measure, pivot, below, rest) => node = if point[measure] < pivot { below } else { rest }
@@ -152,6 +195,13 @@ fn Survivors.insert(edit self, point: Point) {
 }
 
 fn Survivors.push(edit self, at: Size, point: Point) {
+  claim at < @blocks.size and @blocks == (old @blocks).with_item_at(at, @blocks[at])
+  claim every p: Point {
+    @blocks[at].has(p) == ((old @blocks)[at].has(p) or p == point)
+  }
+
+  claim every p: Point { @has(p) == ((old self).has(p) or p == point) }
+
   edit block = @blocks[at]
   set(edit block.rows, block.size, point)
   block.size += 1
@@ -166,17 +216,33 @@ fn Survivors.push(edit self, at: Size, point: Point) {
 
 // Removes the given lanes from a block, and tightens its bounds.
 fn Survivors.remove(edit self, at: Size, unwanted: u16) {
+  claim at < @blocks.size and @blocks == (old @blocks).with_item_at(at, @blocks[at])
+  claim every p: Point {
+    @blocks[at].has(p) == any lane in 0..(old @blocks)[at].size {
+      not has_bit(unwanted, lane) and get((old @blocks)[at].rows, lane) == p
+    }
+  }
+
   block = replace(edit @blocks[at], Block {})
   @size -= block.size
   set(edit @bounds[at / lanes].best, at % lanes, [Int.max_value(); 4])
   set(edit @bounds[at / lanes].worst, at % lanes, [Int.min_value(); 4])
   for lane in 0..block.size {
+    invariant at < @blocks.size and @blocks == (old @blocks).with_item_at(at, @blocks[at])
+    invariant every p: Point {
+      @blocks[at].has(p)
+        == any k in 0..lane { not has_bit(unwanted, k) and get(block.rows, k) == p }
+    }
+
     if (unwanted >> lane) & 1 == 0 { @push(at, get(block.rows, lane)) }
   }
 }
 
 // Moves about half of a full block to a new one, and returns the fork that leads to the two.
 fn Survivors.split(edit self, at: Size, first_choice: Size) -> Node {
+  proved require at < @blocks.size and @blocks[at].size == lanes
+  claim every p: Point { @has(p) == (old self).has(p) }
+
   rows = @blocks[at].rows
   (measure, pivot) = choose_pivot(rows, first_choice)
   new_block = @blocks.size
@@ -184,7 +250,12 @@ fn Survivors.split(edit self, at: Size, first_choice: Size) -> Node {
   if new_block % lanes == 0 { @bounds.push(Bounds {}) }
 
   @remove(at, u16.max_value())
+  spec emptied = self
   for lane in 0..lanes {
+    invariant every p: Point {
+      @has(p) == (emptied.has(p) or any k in 0..lane { get(rows, k) == p })
+    }
+
     @push(if rows[measure][lane] < pivot { at } else { new_block }, get(rows, lane))
   }
 
@@ -214,8 +285,14 @@ fn Survivors.needs_repacking(self) -> Bool {
 }
 
 fn Survivors.repack(edit self) {
+  claim every p: Point { @has(p) == (old self).has(p) }
+
   var points = @points(), rng = random.new(0)
   rng.shuffle(edit points)  // A random order gives a shallow tree.
   self = Survivors()
-  for point in points { @insert(point) }
+  for at, point in points {
+    invariant every p: Point { @has(p) == points[..at].has(p) }
+
+    @insert(point)
+  }
 }
