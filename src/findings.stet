@@ -18,7 +18,7 @@ pub data Search {
 }
 
 pub fn Search.new(columns: Columns, take wanted: Wanted?, take known: Survivors) -> Search {
-  screen = if known.size > 0 { Screen(known.points().map(tent.of_point)) } else { none }
+  screen = if known.size() > 0 { Screen(known.points().map(tent.of_point)) } else { none }
   Search { columns, wanted, known, screen, roles: skim.roles(columns) }
 }
 

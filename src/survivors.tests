@@ -4,7 +4,7 @@ fn sift(points: [Point]) -> Set<Point> {
   var survivors = Survivors()
   for point in points { _ = survivors.offer(point) }
   standing = Set.of(survivors.points())
-  expect standing.size == survivors.size  // No point is held twice.
+  expect standing.size == survivors.size()  // No point is held twice.
   standing
 }
 
@@ -62,9 +62,9 @@ test "a newcomer is turned away just when an earlier point beats it" (seed: u32)
   for _ in 0..100 {
     (a, b, c) = (rng.below(5), rng.below(5), rng.below(5))
     newcomer = point(a, b, c, rng.below(3) - a - b - c)
-    is_beaten = earlier.any(rival => beats(rival, newcomer))
-    expect survivors.beats(newcomer) == is_beaten
-    expect survivors.offer(newcomer) == not is_beaten
+    loses = earlier.any(rival => beats(rival, newcomer))
+    expect survivors.beats(newcomer) == loses
+    expect survivors.offer(newcomer) == not loses
     earlier.push(newcomer)
   }
 }
@@ -76,8 +76,8 @@ test "blocks that have been emptied don't pile up" {
       expect survivors.offer(point(step - 999 * wave, -step - 999 * wave, 0, 0))
     }
 
-    expect survivors.size == 300
-    expect survivors.blocks.size < 100
+    expect survivors.size() == 300
+    expect survivors.tree.blocks.size < 100
   }
 }
 
@@ -85,7 +85,7 @@ test "a sorted list doesn't make the tree a chain" {
   var survivors = Survivors()
   for step in staircase(3000) { expect survivors.offer(step) }
   expect Set.of(survivors.points()) == Set.of(staircase(3000))
-  expect survivors.depth < 200
+  expect survivors.tree.depth < 200
 }
 
 test "the best and worst amounts don't match a vacant lane" {
