@@ -6,20 +6,42 @@ import ./tent { Tent }
 // Says, for each tent, whether it stays on the shortlist.
 pub fn sift(tents: [Tent]) -> List<Bool> {
   claim result.size == tents.size
-  tested claim every at, stays in result {
+  claim every at, stays in result {
     stays == every rival in tents { not rival.beats(tents[at]) }
   }
 
-  var running = Survivors()
-  var stays = tents.map(listed => running.offer(listed.point()))
+  var running = Survivors(), stays = List.filled(tents.size, false)
+  for at, listed in tents {
+    invariant running.offered == tents[..at].map(earlier => earlier.point())
+    invariant every k in 0..at {
+      stays[k] or any rival in tents { rival.beats(tents[k]) }
+    }
+
+    stays[at] = running.offer(listed.point())
+  }
+
   standing = Set.of(running.points())
   for at, listed in tents { stays[at] = stays[at] and standing.has(listed.point()) }
   stays
 }
 
+pub spec fn is_beaten(listed: Tent, rivals: [Listing]) -> Bool {
+  any rival in rivals { rival.tent.beats(listed) }
+}
+
+// The spec's pair-by-pair comparison.
+pub spec fn unbeaten(listings: [Listing]) -> [Listing] {
+  listings.filter(listing => not is_beaten(listing.tent, listings))
+}
+
 pub fn drop_beaten(edit listings: List<Listing>) {
+  claim listings == unbeaten(old listings)
+
+  spec given = listings
   stays = sift(listings.map(listing => listing.tent))
   for at, listing in take replace(edit listings, []) {
+    invariant listings == given[..at].filter(earlier => not is_beaten(earlier.tent, given))
+
     if stays[at] { listings.push(listing) }
   }
 }
