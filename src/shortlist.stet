@@ -47,16 +47,30 @@ pub fn drop_beaten(edit listings: List<Listing>) {
 }
 
 // The running shortlist. `contenders` has each listing that stands, and some that have been beaten
-// since the last time that it was pruned, when `pruned_size` were left.
+// since the last time that it was pruned, when `pruned_size` were left. `offered` is every listing
+// that has been offered, which only proofs can see.
 pub type Shortlist {
   pub readonly survivors: Survivors = Survivors(),
   contenders: List<Listing> = [],
   pruned_size: Size = 0,
+  pub readonly offered: ProofOnly<List<Listing>> = proof_only([]),
+}
+  claim @survivors.offered == @offered.map(listing => listing.tent.point())
+  claim every listing in @contenders { @offered.has(listing) }
+  claim every listing: Listing {
+    is_beaten(listing.tent, @offered) or @contenders.count_of(listing) == @offered.count_of(listing)
+  }
+
+pub fn Shortlist.new() -> Shortlist {
+  claim result.offered == []
+
+  Shortlist {}
 }
 
-pub fn Shortlist.new() -> Shortlist { Shortlist {} }
-
 pub fn Shortlist.offer(edit self, take listing: Listing) {
+  claim @offered == old @offered + [listing]
+
+  @offered = proof_only(@offered + [listing])
   if not @survivors.offer(listing.tent.point()) { return }
   @contenders.push(listing)
   if @contenders.size > 2 * @pruned_size { @prune() }
@@ -65,7 +79,19 @@ pub fn Shortlist.offer(edit self, take listing: Listing) {
 // The listings that no other has beaten, cheapest first. The row's text settles ties, so the
 // input's order never shows.
 pub fn Shortlist.finalists(take self) -> List<Listing> {
+  claim is_permutation(result, unbeaten(@offered))
+  claim is_in_order(result)
+
+  // Each listing is on the list or is beaten by one that is, and never both.
+  claim every listing in @offered { result.has(listing) != is_beaten(listing.tent, result) }
+
   @prune()
+  prove every listing in @offered {
+    is_beaten(listing.tent, @offered) == is_beaten(listing.tent, @contenders)
+  } by {
+    a_contender_wins(self, listing.tent)
+  }
+
   @contenders.sort_by(
     listing => (
       listing.tent.penalty(:price),
@@ -79,8 +105,84 @@ pub fn Shortlist.finalists(take self) -> List<Listing> {
   take @contenders
 }
 
+pub spec fn is_in_order(listings: [Listing]) -> Bool {
+  every at in 1..listings.size { not comes_before(listings[at], listings[at - 1]) }
+}
+
+pub spec fn comes_before(a: Listing, b: Listing) -> Bool {
+  if a.tent.price != b.tent.price { return a.tent.price < b.tent.price }
+  if a.tent.weight != b.tent.weight { return a.tent.weight < b.tent.weight }
+  if a.tent.space != b.tent.space { return a.tent.space > b.tent.space }
+  if a.name != b.name { a.name < b.name } else { a.row < b.row }
+}
+
 fn Shortlist.prune(edit self) {
+  claim @offered == old @offered
+  claim every listing in @contenders { not is_beaten(listing.tent, @offered) }
+
   standing = Set.of(@survivors.points())
   @contenders.retain(listing => standing.has(listing.tent.point()))
   @pruned_size = @contenders.size
+}
+
+proof fn a_contender_wins(running: Shortlist, loser: Tent) {
+  claim if is_beaten(loser, running.offered) { is_beaten(loser, running.contenders) }
+
+  if running.offered.first_where(rival => rival.tent.beats(loser)) is some(rival) {
+    survivors.one_stands_for(running.survivors, rival.tent.point())
+    prove any winner in running.offered {
+      tent.is_as_good(winner.tent.point(), rival.tent.point())
+        and not is_beaten(winner.tent, running.offered)
+    }
+  }
+}
+
+pub proof fn ties_stay_or_go_together(running: Shortlist, a: Listing, b: Listing) {
+  require running.offered.has(a), running.offered.has(b), a.tent == b.tent
+  claim running.finalists().has(a) == running.finalists().has(b)
+}
+
+// All that there is to a listing but its line, which does depend on the order.
+spec fn content(listing: Listing) -> Listing { Listing { ..listing, line: 0 } }
+
+// The same listings in another order give the same rows in the same order.
+pub proof fn order_makes_no_difference(a: Shortlist, b: Shortlist) {
+  require is_permutation(a.offered.map(content), b.offered.map(content))
+  claim a.finalists().map(content) == b.finalists().map(content)
+
+  (all_a, all_b) = (a.offered.map(content), b.offered.map(content))
+  lines_make_no_difference(a.offered)
+  lines_make_no_difference(b.offered)
+  permutation_map(a.finalists(), unbeaten(a.offered), content)
+  permutation_map(b.finalists(), unbeaten(b.offered), content)
+  prove every listed: Tent { is_beaten(listed, all_a) == is_beaten(listed, all_b) }
+  prove is_permutation(unbeaten(all_a), unbeaten(all_b))
+  (kept_a, kept_b) = (a.finalists().map(content), b.finalists().map(content))
+  prove is_permutation(kept_a, kept_b)
+  prove is_in_order(kept_a) and is_in_order(kept_b)
+  prove every x in kept_a {
+    x.line == 0 and every y in kept_a { not x.tent.beats(y.tent) }
+  }
+
+  only_one_order(kept_a, kept_b)
+}
+
+proof fn lines_make_no_difference(listings: [Listing]) {
+  claim unbeaten(listings).map(content) == unbeaten(listings.map(content))
+
+  prove every listed: Tent {
+    is_beaten(listed, listings) == is_beaten(listed, listings.map(content))
+  }
+}
+
+// Finalists that tie on the other three measures have the same waterproofing too.
+proof fn only_one_order(a: [Listing], b: [Listing]) {
+  require is_permutation(a, b), is_in_order(a), is_in_order(b)
+  require every x in a {
+    x.line == 0 and every y in a { not x.tent.beats(y.tent) }
+  }
+
+  claim a == b
+
+  permutation_sorted(a, b, comes_before)
 }
