@@ -5,6 +5,8 @@
 // more is better, the bits are flipped, so that a lower key is always better.
 import ./tent { Amount, Measure }
 
+part proofs/key_order, proofs/key_digits
+
 // The key of a cell that has to be read properly. It's better than any amount's.
 pub const unread: u64 = 0
 
@@ -60,6 +62,9 @@ pub inline fn of_cell(word: u64, size: Size, tags: Table) -> u64 {
 // An amount with too many digits is rounded to a worse key. So if the result is at most a cell's
 // key, the amount is as good as the cell, and if it's lower, the amount is better.
 pub fn of_amount(amount: Amount, measure: Measure) -> u64 {
+  claim result > unread
+  claim never_flatters(result, amount, measure)
+
   (whole, millionths) = (amount.units / 1_000_000, amount.units % 1_000_000)
   var key: u64 = 9 << 60, is_exact = false
   if whole < 100_000_000 {
@@ -69,18 +74,44 @@ pub fn of_amount(amount: Amount, measure: Measure) -> u64 {
     kept = fraction >> (8 * size - 1) >> 1
     key = (u64(size) << 60) | (digits << (64 - 8 * size)) | kept
     is_exact = kept << (8 * size - 1) << 1 == fraction
+    proof joins_whole_and_fraction(digits, eight_digits(millionths), size, key, is_exact)
   }
 
+  proof rounds_to_worse(key, is_exact, amount, measure)
   if measure.more_is_better { ~key } else { key + u64(not is_exact) }
 }
 
 // A digit in each byte. The halves are split side by side, and dividing is done by multiplying.
 fn eight_digits(number: Int) -> u64 {
   require 0 <= number < 100_000_000
+  claim are_digits(result) and number_in(result) == number
 
   fours = (u64(number / 10_000) << 32) | u64(number % 10_000)
   hundreds = ((fours * 10_486) >> 20) & 0x7f_0000_007f
   twos = (hundreds << 16) | (fours - 100 * hundreds)
   tens = ((twos * 103) >> 10) & 0x000f_000f_000f_000f
+  proof splits_into_digits(number, fours, hundreds, twos, tens)
   (tens << 8) | (twos - 10 * tens)
+}
+
+pub spec fn never_flatters(key: u64, amount: Amount, measure: Measure) -> Bool {
+  every cell_key: u64 {
+    every cell: Amount {
+      edge = if measure.more_is_better {
+        amount.units - cell.units
+      } else {
+        cell.units - amount.units
+      }
+
+      if stands_for(cell_key, cell, measure) {
+        (if key <= cell_key { edge >= 0 }) and (if key < cell_key { edge > 0 })
+      }
+    }
+  }
+}
+
+// Whether a cell that holds this amount may have this key.
+pub spec fn stands_for(key: u64, amount: Amount, measure: Measure) -> Bool {
+  plain = unflipped(key, measure)
+  is_well_formed(plain) and whole_digits_of(plain) < 8 and units_of(plain) == amount.units
 }
