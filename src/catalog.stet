@@ -137,7 +137,7 @@ fn Columns.interpret(self, cells: Cells, line: Size) -> Row {
   :complete(name, Tent { price, weight, space, waterproofing })
 }
 
-fn parse_amount(cell: Str) -> Amount? { Amount.of(try Decimal6.read(cell)) }
+pub fn parse_amount(cell: Str) -> Amount? { Amount.of(try Decimal6.read(cell)) }
 
 pub fn Incomplete.is_blank(self, heading: Size) -> Bool { (@blanks >> heading) & 1 == 1 }
 

@@ -3,9 +3,10 @@
 // A key's bytes are an amount's first eight characters, from the top: each digit's value, and 0 for
 // the point and past the end. The top four bits have the number of digits before the point. Where
 // more is better, the bits are flipped, so that a lower key is always better.
+import ./catalog
 import ./tent { Amount, Measure }
 
-part proofs/key_order, proofs/key_digits
+part proofs/key_order, proofs/key_digits, proofs/key_cells
 
 // The key of a cell that has to be read properly. It's better than any amount's.
 pub const unread: u64 = 0
@@ -45,6 +46,9 @@ pub fn tags(measure: Measure) -> Table {
 // it fits in the word, and has one to seven digits with no needless zero in front, and then perhaps
 // a point and more digits. There are no branches, so that this can be a lane of vector code.
 pub inline fn of_cell(word: u64, size: Size, tags: Table) -> u64 {
+  claim if result != unread and tags == lower_tags { spells_word(word, size, result) }
+  claim if result != unread and tags == higher_tags { spells_word(word, size, ~result) }
+
   bits = 8 * u64(size)
   past_end = if bits < 64 { u64.max_value() >> Int(bits) } else { 0 }
 
@@ -56,7 +60,40 @@ pub inline fn of_cell(word: u64, size: Size, tags: Table) -> u64 {
   // If a byte carries into the next, its own top bit was set already.
   strays = ((values +% headroom[whole_digits]) | values) & (0x80 * each_byte)
   is_ordinary = (strays == 0) & (values >= lowest_values[whole_digits]) & (bits <= 64)
+  prove if size <= 8 { whole_digits <= size and past_end == past_end_of(size) } by { cases size }
+  prove higher_tags[whole_digits] == ~lower_tags[whole_digits] by { cases whole_digits }
+  proof if is_ordinary { values_are_digits(word, size, whole_digits, values) }
   if is_ordinary { values ^ tags[whole_digits] } else { unread }
+}
+
+// A cell that has a key is a valid number, and its key stands for just the amount that reading it
+// closely would give.
+pub proof fn cell_has_right_key(cell: [u8], word: u64, measure: Measure) {
+  key = of_cell(word, cell.size, tags(measure))
+
+  require cell.size <= Size.max_items(), starts_with_cell(word, cell)
+
+  claim key == unread or is_key_of(key, cell, measure)
+
+  if key != unread {
+    plain = unflipped(key, measure)
+    prove every at in 0..8 { spells(cell, plain, at) }
+    reads_as_spelled(cell, plain)
+  }
+}
+
+pub spec fn starts_with_cell(word: u64, cell: [u8]) -> Bool {
+  every at in 0..min(cell.size, 8) { byte(word, at) == cell[at] }
+}
+
+pub spec fn is_key_of(key: u64, cell: [u8], measure: Measure) -> Bool {
+  amount_in(cell) is some(amount) and stands_for(key, amount, measure)
+}
+
+// What reading a short cell closely gives.
+pub spec fn amount_in(cell: [u8]) -> Amount? {
+  if cell.size > 8 or not is_utf8(cell) { return none }
+  catalog.parse_amount(cell.trim())
 }
 
 // An amount with too many digits is rounded to a worse key. So if the result is at most a cell's
