@@ -73,7 +73,7 @@ pub proof fn cell_has_right_key(cell: [u8], word: u64, measure: Measure) {
 
   require cell.size <= Size.max_items(), starts_with_cell(word, cell)
 
-  claim key == unread or is_key_of(key, cell, measure)
+  claim is_key_or_unread(key, cell, measure)
 
   if key != unread {
     plain = unflipped(key, measure)
@@ -86,8 +86,8 @@ pub spec fn starts_with_cell(word: u64, cell: [u8]) -> Bool {
   every at in 0..min(cell.size, 8) { byte(word, at) == cell[at] }
 }
 
-pub spec fn is_key_of(key: u64, cell: [u8], measure: Measure) -> Bool {
-  amount_in(cell) is some(amount) and stands_for(key, amount, measure)
+pub spec fn is_key_or_unread(key: u64, cell: [u8], measure: Measure) -> Bool {
+  key == unread or (amount_in(cell) is some(amount) and stands_for(key, amount, measure))
 }
 
 // What reading a short cell closely gives.

@@ -6,7 +6,10 @@
 import ./keys
 import ./tent { Measure, Tent }
 
+part proofs/screen
+
 const grades = 32
+const places = grades * grades * grades
 
 // A key's grade is the number of cuts that it has reached. So grade 0 has no best, and no survivor
 // covers it. The cuts are the levels of a search tree, in which a key's path has a bit for each
@@ -14,25 +17,44 @@ const grades = 32
 // instructions.
 type Scale { root: u64, middle: [[u64; 8]; 3], last: [u64; 16] }
 
-// `lowest_prices` is indexed by paths.
+// `lowest_prices` is indexed by paths. Only proofs can see the survivors that it was made from.
 pub type Screen {
   weight: Scale,
   space: Scale,
   waterproofing: Scale,
-  lowest_prices: Box<[u64; grades * grades * grades]>,
+  lowest_prices: Box<[u64; places]>,
+  pub readonly survivors: ProofOnly<List<Tent>>,
 }
+  claim every at in 0..places {
+    is_backed(@lowest_prices.value[at], at, @waterproofing, @weight, @space, @survivors)
+  }
 
 pub fn Screen.new(survivors: [Tent]) -> Screen {
+  claim result.survivors == survivors
+
   (weights, spaces) = (cuts(survivors, :weight), cuts(survivors, :space))
   ratings = cuts(survivors, :waterproofing)
   var screen = Screen {
     weight: Scale(weights),
     space: Scale(spaces),
     waterproofing: Scale(ratings),
-    lowest_prices: Box.of([u64.max_value(); grades * grades * grades]),
+    lowest_prices: Box.of([u64.max_value(); places]),
+    survivors: proof_only(survivors),
   }
 
   for survivor in survivors {
+    invariant screen.survivors == survivors
+    invariant every at in 0..places {
+      is_backed(
+        screen.lowest_prices.value[at],
+        at,
+        screen.waterproofing,
+        screen.weight,
+        screen.space,
+        survivors,
+      )
+    }
+
     // These are the first grades that hold nothing better than the survivor.
     rating = screen.waterproofing.grade(key(survivor, :waterproofing) - 1) + 1
     weight = screen.weight.grade(key(survivor, :weight) - 1) + 1
@@ -55,8 +77,60 @@ pub inline fn Screen.rejects(
   space: u64,
   waterproofing: u64,
 ) -> Bool {
+  claim if result { @has_lower_keys(price, weight, space, waterproofing) }
+
   at = (@waterproofing.path(waterproofing) << 10) | (@weight.path(weight) << 5) | @space.path(space)
+  proof entry_is_for_keys(self, weight, space, waterproofing, at)
   @lowest_prices.value[at] < price
+}
+
+pub spec fn Screen.has_lower_keys(
+  self,
+  price: u64,
+  weight: u64,
+  space: u64,
+  waterproofing: u64,
+) -> Bool {
+  any survivor in @survivors {
+    key(survivor, :price) < price
+      and key(survivor, :weight) <= weight
+      and key(survivor, :space) <= space
+      and key(survivor, :waterproofing) <= waterproofing
+  }
+}
+
+// Whether four cells are all valid numbers, and make a tent that a survivor beats.
+pub spec fn Screen.is_right_to_reject(
+  self,
+  price: [u8],
+  weight: [u8],
+  space: [u8],
+  waterproofing: [u8],
+) -> Bool {
+  keys.amount_in(price) is some(a)
+    and keys.amount_in(weight) is some(b)
+    and keys.amount_in(space) is some(c)
+    and keys.amount_in(waterproofing) is some(d)
+    and any survivor in @survivors {
+      survivor.beats(Tent { price: a, weight: b, space: c, waterproofing: d })
+    }
+}
+
+// Rejecting a row by its keys never loses a tent that might stand, or hides a mistyped number.
+pub proof fn rejects_only_valid_losers(
+  screen: Screen,
+  found: [u64; 4],
+  price: [u8],
+  weight: [u8],
+  space: [u8],
+  waterproofing: [u8],
+) {
+  require screen.rejects(found[0], found[1], found[2], found[3])
+  require keys.is_key_or_unread(found[0], price, :price)
+  require keys.is_key_or_unread(found[1], weight, :weight)
+  require keys.is_key_or_unread(found[2], space, :space)
+  require keys.is_key_or_unread(found[3], waterproofing, :waterproofing)
+  claim screen.is_right_to_reject(price, weight, space, waterproofing)
 }
 
 fn key(survivor: Tent, measure: Measure) -> u64 {
@@ -64,6 +138,13 @@ fn key(survivor: Tent, measure: Measure) -> u64 {
 }
 
 fn place(rating: Int, weight: Int, space: Int) -> Int {
+  require 0 <= rating < grades, 0 <= weight < grades, 0 <= space < grades
+  claim 0 <= result < places
+  claim grade_at(result, 10) == rating
+    and grade_at(result, 5) == weight
+    and grade_at(result, 0) == space
+
+  proof grades_make_place(rating, weight, space)
   (reversed[rating] << 10) | (reversed[weight] << 5) | reversed[space]
 }
 
@@ -72,10 +153,19 @@ const reversed: List<Int> = List.filled_by(grades, n => Int(u8(n).reverse_bits()
 
 // Gives each entry the lowest price of any whose grades are all as good.
 fn spread(edit prices: [u64], last_rating: Size, last_weight: Size, last_space: Size) {
+  claim is_spread_from(prices, old prices)
+
   for rating in 1..=last_rating {
+    invariant is_spread_from(prices, old prices)
+
     for weight in 1..=last_weight {
+      invariant is_spread_from(prices, old prices)
+
       var lowest = u64.max_value()
       for space in 1..=last_space {
+        invariant is_spread_from(prices, old prices)
+        invariant is_found_by(lowest, old prices, rating, weight, space)
+
         at = place(rating, weight, space)
         lowest = min(lowest, prices[at])
         lighter = prices[place(rating, weight - 1, space)]
