@@ -71,8 +71,27 @@ pub simd fn Index.build(edit self, text: [u8], limit: Size) {
 // The first 57 or more of the separators' bits, from `at` on.
 pub inline fn Index.separators_from(self, at: Size) -> u64 {
   require at <= max_bytes + 1
+  claim every k in 0..64 {
+    has_bit(result, k) == (k < 64 - at % 8 and @is_separator(at + k))
+  }
 
   @separators.load_le64(at >> 3) >> (at & 7)
+}
+
+pub spec fn Index.is_separator(self, at: Int) -> Bool {
+  opaque
+
+  0 <= at < 8 * @separators.size and has_bit(@separators[at / 8], at % 8)
+}
+
+// Where the cell that starts here ends, going by the separators.
+pub spec fn Index.cell_end(self, start: Int) -> Int {
+  decreases @size - start
+  claim result >= start
+  claim every at in start..result { at < @size and not @is_separator(at) }
+  claim result >= @size or @is_separator(result)
+
+  if start >= @size or @is_separator(start) { start } else { @cell_end(start + 1) }
 }
 
 // True of a quote, a control character or a byte that isn't ASCII. Flipping a bit swaps the quote

@@ -13,6 +13,8 @@ import ./screen { Screen }
 import ./tent { Measure }
 import ./wanted { Probe }
 
+part proofs/skim
+
 const lanes = 8
 const max_groups = max_rows / lanes
 
@@ -66,6 +68,8 @@ pub fn Skimmer.each_doubt<E>(
 ) {
   @cursors.start(rows)
   for role in columns {
+    invariant @cursors.are_loaded(rows)
+
     match role {
       :name => find_unnamed(text, rows, edit @cursors, edit @name_starts, edit @doubts)
       :amount(measure) => read_keys(text, rows, edit @cursors, measure, edit @keys[Int(measure)])
@@ -87,8 +91,19 @@ pub fn Skimmer.each_doubt<E>(
 }
 
 simd fn Cursors.start(edit self, rows: Index) {
+  claim @are_loaded(rows)
+  claim every group in 0..groups_in(rows) {
+    every k in 0..lanes { @starts[group][k] == rows.starts[group * lanes + k] }
+  }
+
   enable_vectors()
   for group in 0..rows.count.ceil_div(lanes) {
+    invariant every done in 0..group {
+      every k in 0..lanes {
+        @is_loaded(rows, done, k) and @starts[done][k] == rows.starts[done * lanes + k]
+      }
+    }
+
     for k in 0..lanes {
       start = Int(rows.starts[group * lanes + k])
       @starts[group][k] = start
@@ -97,42 +112,63 @@ simd fn Cursors.start(edit self, rows: Index) {
   }
 }
 
-// Moves each row's cursor past a cell, and gives `use` the cells' starts and sizes. A row with too
-// few cells runs on into later rows, as far as the end of the index.
-inline fn Cursors.each_cell(edit self, rows: Index, use: fn(Group, Offsets, Positions)) {
-  limit = rows.size
-  for group in 0..rows.count.ceil_div(lanes) {
-    var starts: Offsets = [0; lanes], sizes: Positions = [0; lanes]
-    var ahead: Words = [0; lanes], skipped: Offsets = [0; lanes]
-    for k in 0..lanes { starts[k] = min(@starts[group][k], limit) }
-    for k in 0..lanes { ahead[k] = @ahead[group][k] }
-
-    // A load has at least 57 bits, so an empty one is safely followed by another 56 bytes on.
-    while bitmask(k => ahead[k] == 0) != 0 {
-      for k in 0..lanes {
-        ahead[k] = rows.separators_from(min(starts[k] + skipped[k], limit))
-      }
-
-      for k in 0..lanes {
-        skipped[k] = if ahead[k] == 0 { min(skipped[k] + 56, limit) } else { skipped[k] }
-      }
-    }
-
-    // `gap` is never 64 here, but saying so lets the shift go without a guard.
-    for k in 0..lanes {
-      gap = u64(ahead[k].trailing_zeros())
-      sizes[k] = skipped[k] + Int(gap)
-      @starts[group][k] = starts[k] + sizes[k] + 1
-      @ahead[group][k] = if gap < 64 { (ahead[k] >> 1) >> Int(gap) } else { 0 }
-    }
-
-    use(group, starts, sizes)
+// Moves a group's cursors past a cell, and returns the cells' starts and sizes. A row with too few
+// cells runs on into later rows, as far as the end of the index.
+inline fn Cursors.next_cells(edit self, rows: Index, group: Group) -> (Offsets, Positions) {
+  proved require every k in 0..lanes { @is_loaded(rows, group, k) }
+  claim every k in 0..lanes { @is_loaded(rows, group, k) }
+  claim every k in 0..lanes {
+    start = (old @starts)[group][k]
+    @starts[group][k] > rows.size
+      or (result.0[k] == start
+        and start + result.1[k] == rows.cell_end(start)
+        and @starts[group][k] == rows.cell_end(start) + 1)
   }
+
+  claim every k in 0..lanes { result.0[k] <= rows.size }
+  claim @starts == (old @starts).with_item_at(group, @starts[group])
+  claim @ahead == (old @ahead).with_item_at(group, @ahead[group])
+
+  limit = rows.size
+  var starts: Offsets = [0; lanes], sizes: Positions = [0; lanes]
+  var ahead: Words = [0; lanes], skipped: Offsets = [0; lanes]
+  for k in 0..lanes { starts[k] = min(@starts[group][k], limit) }
+  for k in 0..lanes { ahead[k] = @ahead[group][k] }
+
+  // A load has at least 57 bits, so an empty one is safely followed by another 56 bytes on.
+  while bitmask(k => ahead[k] == 0) != 0 {
+    invariant every k in 0..lanes { is_searching(rows, @starts[group][k], skipped[k], ahead[k]) }
+
+    for k in 0..lanes {
+      ahead[k] = rows.separators_from(min(starts[k] + skipped[k], limit))
+    }
+
+    for k in 0..lanes {
+      skipped[k] = if ahead[k] == 0 { min(skipped[k] + 56, limit) } else { skipped[k] }
+    }
+  }
+
+  // `gap` is never 64 here, but saying so lets the shift go without a guard.
+  for k in 0..lanes {
+    gap = u64(ahead[k].trailing_zeros())
+    sizes[k] = skipped[k] + Int(gap)
+    @starts[group][k] = starts[k] + sizes[k] + 1
+    @ahead[group][k] = if gap < 64 { (ahead[k] >> 1) >> Int(gap) } else { 0 }
+  }
+
+  (starts, sizes)
 }
 
 simd fn Cursors.skip_cells(edit self, rows: Index) {
+  proved require @are_loaded(rows)
+  claim @have_moved(old self, rows, groups_in(rows))
+
   enable_vectors()
-  @each_cell(rows, (_, _, _) => {})
+  for group in 0..rows.count.ceil_div(lanes) {
+    invariant @have_moved(old self, rows, group)
+
+    _ = @next_cells(rows, group)
+  }
 }
 
 simd fn read_keys(
@@ -143,16 +179,21 @@ simd fn read_keys(
   edit out: Keys,
 ) {
   require rows.size + 8 <= text.size
+  proved require cursors.are_loaded(rows)
+  claim cursors.have_moved(old cursors, rows, groups_in(rows))
 
   enable_vectors()
   tags = keys.tags(measure)
-  cursors.each_cell(rows, (group, starts, sizes) => {
+  for group in 0..rows.count.ceil_div(lanes) {
+    invariant cursors.have_moved(old cursors, rows, group)
+
+    (starts, sizes) = cursors.next_cells(rows, group)
     var words: Words = [0; lanes]
     for k in 0..lanes { words[k] = text.load_le64(starts[k]) }
     for k in 0..lanes {
       out[group][k] = keys.of_cell(words[k].swap_bytes(), sizes[k], tags)
     }
-  })
+  }
 }
 
 // Starts `doubts` off with the rows whose names may be blank or start with a space. Spaces, quotes
@@ -165,9 +206,14 @@ simd fn find_unnamed(
   edit doubts: RowSet,
 ) {
   require rows.size + 8 <= text.size
+  proved require cursors.are_loaded(rows)
+  claim cursors.have_moved(old cursors, rows, groups_in(rows))
 
   enable_vectors()
-  cursors.each_cell(rows, (group, starts, _) => {
+  for group in 0..rows.count.ceil_div(lanes) {
+    invariant cursors.have_moved(old cursors, rows, group)
+
+    (starts, _) = cursors.next_cells(rows, group)
     var words: Words = [0; lanes]
     for k in 0..lanes { words[k] = text.load_le64(starts[k]) }
     for k in 0..lanes {
@@ -177,7 +223,7 @@ simd fn find_unnamed(
     }
 
     doubts[group] = bitmask(k => words[k] & 0xff <= ',')
-  })
+  }
 }
 
 // Each probe goes through the groups that still have a name that's alike. Listing those takes no
@@ -257,6 +303,8 @@ inline fn enable_vectors() {
 }
 
 inline fn bitmask(is_set: fn(Lane) -> Bool) -> u8 {
+  claim every k in 0..lanes { has_bit(result, k) == is_set(k) }
+
   var bits: u8 = 0
   for k in 0..lanes {
     bits |= if is_set(k) { u8(1) << k } else { 0 }
