@@ -94,6 +94,22 @@ pub spec fn Index.cell_end(self, start: Int) -> Int {
   if start >= @size or @is_separator(start) { start } else { @cell_end(start + 1) }
 }
 
+pub spec fn Index.cell_start(self, row: Int, column: Int) -> Int {
+  require 0 <= row < @count
+  decreases column
+  claim result >= 0
+
+  if column <= 0 { @starts[row] } else { @cell_end(@cell_start(row, column - 1)) + 1 }
+}
+
+// Just past the first byte of the row's line ending.
+pub spec fn Index.past_last_cell(self, text: [u8], row: Int) -> Int {
+  require 0 <= row < @count
+
+  end = @starts[row + 1]
+  if @has_returns and text.get(max(end - 2, 0)) == '\r' { end - 1 } else { end }
+}
+
 // True of a quote, a control character or a byte that isn't ASCII. Flipping a bit swaps the quote
 // with the space, so that one comparison finds them all.
 inline fn is_unusual(byte: u8) -> Bool { i8.wrap(byte ^ 2) <= ' ' }

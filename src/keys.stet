@@ -87,6 +87,8 @@ pub spec fn starts_with_cell(word: u64, cell: [u8]) -> Bool {
 }
 
 pub spec fn is_key_or_unread(key: u64, cell: [u8], measure: Measure) -> Bool {
+  opaque
+
   key == unread or (amount_in(cell) is some(amount) and stands_for(key, amount, measure))
 }
 

@@ -125,7 +125,7 @@ pub proof fn rejects_only_valid_losers(
   space: [u8],
   waterproofing: [u8],
 ) {
-  require screen.rejects(found[0], found[1], found[2], found[3])
+  require screen.has_lower_keys(found[0], found[1], found[2], found[3])
   require keys.is_key_or_unread(found[0], price, :price)
   require keys.is_key_or_unread(found[1], weight, :weight)
   require keys.is_key_or_unread(found[2], space, :space)

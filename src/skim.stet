@@ -9,7 +9,7 @@ import cpu/simd512
 import ./catalog { Columns }
 import ./index { Index, max_bytes, max_rows }
 import ./keys
-import ./screen { Screen }
+import ./screen { Screen, rejects_only_valid_losers }
 import ./tent { Measure }
 import ./wanted { Probe }
 
@@ -66,9 +66,56 @@ pub fn Skimmer.each_doubt<E>(
   probes: [Probe],
   look: fn(Size) fails E,
 ) {
+  @find_doubts(text, rows, columns, screen, probes)
+  for first in 0..rows.count by 64 {
+    var doubts = @doubts.load_le64(first / 8)
+    while doubts != 0 and first + masks.first_set_bit(doubts) < rows.count {
+      look(first + masks.first_set_bit(doubts))
+      doubts = masks.clear_first_set_bit(doubts)
+    }
+  }
+}
+
+// Going by the index, the row has a cell for each column and no more, its name isn't blank, and its
+// amounts are valid numbers that a survivor beats.
+spec fn may_pass_over(text: [u8], rows: Index, row: Int, columns: [Role], screen: Screen) -> Bool {
+  require 0 <= row < rows.count
+
+  if rows.starts[row + 1] <= rows.size {
+    rows.cell_start(row, columns.size) == rows.past_last_cell(text, row)
+      and (if column_of(columns, :name) is some(column) {
+        starts_name(text, rows.cell_start(row, column))
+      })
+      and if column_of(columns, :amount(:price)) is some(price)
+          and column_of(columns, :amount(:weight)) is some(weight)
+          and column_of(columns, :amount(:space)) is some(space)
+          and column_of(columns, :amount(:waterproofing)) is some(waterproofing) {
+            screen.is_right_to_reject(
+              cell(text, rows, row, price),
+              cell(text, rows, row, weight),
+              cell(text, rows, row, space),
+              cell(text, rows, row, waterproofing),
+            )
+          }
+  }
+}
+
+fn Skimmer.find_doubts(
+  edit self,
+  text: [u8],
+  rows: Index,
+  columns: [Role],
+  screen: Screen,
+  probes: [Probe],
+) {
+  claim every row in 0..rows.count {
+    has_row(@doubts, row) or may_pass_over(text, rows, row, columns, screen)
+  }
+
   @cursors.start(rows)
-  for role in columns {
+  for column, role in columns {
     invariant @cursors.are_loaded(rows)
+    invariant every row in 0..rows.count { @has_read(text, rows, row, columns[..column]) }
 
     match role {
       :name => find_unnamed(text, rows, edit @cursors, edit @name_starts, edit @doubts)
@@ -80,13 +127,10 @@ pub fn Skimmer.each_doubt<E>(
   if not probes.is_empty() { find_wanted(text, rows, @name_starts, probes, edit @doubts) }
   find_miscounted(text, rows, @cursors, edit @doubts)
   find_unbeaten(rows, screen, @keys, edit @doubts)
-
-  for first in 0..rows.count by 64 {
-    var doubts = @doubts.load_le64(first / 8)
-    while doubts != 0 and first + masks.first_set_bit(doubts) < rows.count {
-      look(first + masks.first_set_bit(doubts))
-      doubts = masks.clear_first_set_bit(doubts)
-    }
+  prove every row in 0..rows.count {
+    has_row(@doubts, row) or may_pass_over(text, rows, row, columns, screen)
+  } by {
+    sure_row_may_be_passed(self, text, rows, row, columns, screen)
   }
 }
 
@@ -119,7 +163,7 @@ inline fn Cursors.next_cells(edit self, rows: Index, group: Group) -> (Offsets, 
   claim every k in 0..lanes { @is_loaded(rows, group, k) }
   claim every k in 0..lanes {
     start = (old @starts)[group][k]
-    @starts[group][k] > rows.size
+    (@starts[group][k] > rows.size and rows.cell_end(start) >= rows.size)
       or (result.0[k] == start
         and start + result.1[k] == rows.cell_end(start)
         and @starts[group][k] == rows.cell_end(start) + 1)
@@ -181,17 +225,28 @@ simd fn read_keys(
   require rows.size + 8 <= text.size
   proved require cursors.are_loaded(rows)
   claim cursors.have_moved(old cursors, rows, groups_in(rows))
+  claim has_keys(out, text, rows, old cursors, measure, groups_in(rows))
 
   enable_vectors()
   tags = keys.tags(measure)
   for group in 0..rows.count.ceil_div(lanes) {
     invariant cursors.have_moved(old cursors, rows, group)
+    invariant has_keys(out, text, rows, old cursors, measure, group)
 
     (starts, sizes) = cursors.next_cells(rows, group)
     var words: Words = [0; lanes]
     for k in 0..lanes { words[k] = text.load_le64(starts[k]) }
+    spec before = out
     for k in 0..lanes {
+      invariant out == before.with_item_at(group, out[group])
+      invariant every done in 0..k {
+        has_key(out[group][done], text, rows, (old cursors).starts[group][done], measure)
+      }
+
       out[group][k] = keys.of_cell(words[k].swap_bytes(), sizes[k], tags)
+      proof if cursors.starts[group][k] <= rows.size {
+        loads_cell(text, rows, starts[k], sizes[k], measure, out[group][k])
+      }
     }
   }
 }
@@ -208,10 +263,12 @@ simd fn find_unnamed(
   require rows.size + 8 <= text.size
   proved require cursors.are_loaded(rows)
   claim cursors.have_moved(old cursors, rows, groups_in(rows))
+  claim doubts_blank_names(doubts, text, rows, old cursors, groups_in(rows))
 
   enable_vectors()
   for group in 0..rows.count.ceil_div(lanes) {
     invariant cursors.have_moved(old cursors, rows, group)
+    invariant doubts_blank_names(doubts, text, rows, old cursors, group)
 
     (starts, _) = cursors.next_cells(rows, group)
     var words: Words = [0; lanes]
@@ -220,6 +277,10 @@ simd fn find_unnamed(
       is_quoted = words[k] & 0xff == '"'
       name_starts[group][k] = if is_quoted { starts[k] + 1 } else { starts[k] }
       words[k] = if is_quoted { words[k] >> 8 } else { words[k] }
+    }
+
+    prove every k in 0..lanes { starts_name(text, starts[k]) == (words[k] & 0xff > ',') } by {
+      loads_name(text, starts[k])
     }
 
     doubts[group] = bitmask(k => words[k] & 0xff <= ',')
@@ -236,6 +297,7 @@ simd fn find_wanted(
   edit doubts: RowSet,
 ) {
   require rows.size + 8 <= text.size
+  claim keeps_doubts(doubts, old doubts)
 
   enable_vectors()
   limit = rows.size
@@ -243,8 +305,12 @@ simd fn find_wanted(
   var open_groups = [Group(0); max_groups], open_count = rows.count.ceil_div(lanes)
   for group in 0..open_count { open_groups[group] = group }
   for probe in probes {
+    invariant keeps_doubts(doubts, old doubts)
+
     var kept: Size = 0
     for at in 0..open_count {
+      invariant keeps_doubts(doubts, old doubts)
+
       group = open_groups[at]
       var words: Words = [0; lanes]
       for k in 0..lanes {
@@ -261,16 +327,25 @@ simd fn find_wanted(
     if open_count == 0 { return }
   }
 
-  for group in open_groups[..open_count] { doubts[group] |= alike[group] }
+  for group in open_groups[..open_count] {
+    invariant keeps_doubts(doubts, old doubts)
+
+    doubts[group] |= alike[group]
+  }
 }
 
 // A row has the right number of cells if its cursor has just passed the start of its line ending.
 simd fn find_miscounted(text: [u8], rows: Index, cursors: Cursors, edit doubts: RowSet) {
   require rows.size + 8 <= text.size
+  claim keeps_doubts(doubts, old doubts)
+  claim doubts_miscounts(doubts, text, rows, cursors, groups_in(rows))
 
   enable_vectors()
   limit = rows.size
   for group in 0..rows.count.ceil_div(lanes) {
+    invariant keeps_doubts(doubts, old doubts)
+    invariant doubts_miscounts(doubts, text, rows, cursors, group)
+
     var ends = [0; lanes], words: Words = [0; lanes]
     for k in 0..lanes { ends[k] = rows.starts[group * lanes + k + 1] }
     if rows.has_returns {
@@ -284,8 +359,14 @@ simd fn find_miscounted(text: [u8], rows: Index, cursors: Cursors, edit doubts: 
 }
 
 simd fn find_unbeaten(rows: Index, screen: Screen, found: [Keys; 4], edit doubts: RowSet) {
+  claim keeps_doubts(doubts, old doubts)
+  claim doubts_unbeaten(doubts, screen, found, groups_in(rows))
+
   enable_vectors()
   for group in 0..rows.count.ceil_div(lanes) {
+    invariant keeps_doubts(doubts, old doubts)
+    invariant doubts_unbeaten(doubts, screen, found, group)
+
     doubts[group] |= ~bitmask(
       k => screen.rejects(
         found[0][group][k],

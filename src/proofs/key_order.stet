@@ -2,7 +2,7 @@
 part of keys
 
 // Bytes are counted from the top.
-spec fn byte(word: u64, at: Int) -> Int {
+pub spec fn byte(word: u64, at: Int) -> Int {
   opaque
 
   require 0 <= at < 8
