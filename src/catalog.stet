@@ -76,6 +76,10 @@ const quote_or_return = ascii_set("\"\r")
 
 // Returns none for a row of blank cells, which spreadsheets often leave behind.
 pub fn read_header(row: Str, line: Size) -> Header? {
+  claim if succeeds and result is some(header) {
+    header.columns.places.all_distinct(place => place)
+  }
+
   cells = unquoted_cells(row, line)
   if cells.all(cell => cell.is_blank()) { return none }
 
@@ -85,6 +89,10 @@ pub fn read_header(row: Str, line: Size) -> Header? {
 }
 
 fn find_column(header: [Text], name: Str) -> Size {
+  claim if succeeds {
+    result < header.size and header[result].trim().lower_ascii() == name
+  }
+
   found = header.map(heading => heading.trim().lower_ascii())
   if found.count(heading => heading == name) > 1 { fail Mistake.repeated_column(name) }
   found.find_where(heading => heading == name) else fail Mistake.missing_column(name)
@@ -116,6 +124,26 @@ fn Cells.add(edit self, cell: Str, columns: Columns) {
 }
 
 fn Columns.interpret(self, cells: Cells, line: Size) -> Row {
+  // A row is refused just if it has the wrong number of cells, or a number that's mistyped.
+  claim fails
+    == (not cells.are_blank
+      and (cells.count != @count or any at in 1..5 {
+        not cells.needed[at].trim().is_empty() and parse_amount(cells.needed[at].trim()) is none
+      }))
+
+  claim if succeeds {
+    match result {
+      :blank => cells.are_blank
+      :incomplete(_, blanks) => blanks != 0
+        and every at in 0..5 { has_bit(blanks, at) == cells.needed[at].trim().is_empty() }
+      :complete(name, listed) => name == cells.needed[0].trim()
+        and not name.is_empty()
+        and every measure: Measure {
+          parse_amount(cells.needed[Int(measure) + 1].trim()) == listed.amount(measure)
+        }
+    }
+  }
+
   if cells.are_blank { return :blank }
 
   // A stray comma, as in 1,299, would move numbers into the wrong columns.
@@ -137,7 +165,12 @@ fn Columns.interpret(self, cells: Cells, line: Size) -> Row {
   :complete(name, Tent { price, weight, space, waterproofing })
 }
 
-pub fn parse_amount(cell: Str) -> Amount? { Amount.of(try Decimal6.read(cell)) }
+pub fn parse_amount(cell: Str) -> Amount? {
+  claim (result is not none) == (Decimal6.read(cell) is some(exact) and exact >= 0)
+  claim if result is some(amount) { Decimal6.read(cell) == amount }
+
+  Amount.of(try Decimal6.read(cell))
+}
 
 pub fn Incomplete.is_blank(self, heading: Size) -> Bool { (@blanks >> heading) & 1 == 1 }
 

@@ -29,6 +29,13 @@ type Positions = [Position; lanes]
 pub type Role = name | amount(Measure) | ignored
 
 pub fn roles(columns: Columns) -> List<Role> {
+  claim result.size == columns.count
+  claim if columns.places.all_distinct(place => place) {
+    column_of(result, :name) == columns.places[0] and every measure: Measure {
+      column_of(result, :amount(measure)) == columns.places[Int(measure) + 1]
+    }
+  }
+
   var all = List.filled(columns.count, Role.ignored)
   all[columns.places[0]] = :name
   for at, measure in Measure.all { all[columns.places[at + 1]] = :amount(measure) }
@@ -66,15 +73,36 @@ pub fn Skimmer.each_doubt<E>(
   probes: [Probe],
   look: fn(Size) fails E,
 ) {
+  claim if succeeds {
+    every row in 0..rows.count {
+      look_at(row) called or may_pass_over(text, rows, row, columns, screen)
+    }
+  }
+
   @find_doubts(text, rows, columns, screen, probes)
   for first in 0..rows.count by 64 {
+    invariant every row in 0..min(first, rows.count) {
+      look_at(row) called or not has_row(@doubts, row)
+    }
+
     var doubts = @doubts.load_le64(first / 8)
+    prove every k in 0..64 { has_bit(doubts, k) == has_row(@doubts, first + k) } by {
+      loads_row(@doubts, first, k)
+    }
+
     while doubts != 0 and first + masks.first_set_bit(doubts) < rows.count {
-      look(first + masks.first_set_bit(doubts))
+      invariant every row in 0..min(first + 64, rows.count) {
+        look_at(row) called or not has_row(@doubts, row) or has_bit(doubts, row - first)
+      }
+
+      look_at(first + masks.first_set_bit(doubts), look)
       doubts = masks.clear_first_set_bit(doubts)
     }
   }
 }
+
+// A claim can name this function's calls, but not a closure's.
+inline fn look_at<E>(row: Size, look: fn(Size) fails E) { look(row) }
 
 // Going by the index, the row has a cell for each column and no more, its name isn't blank, and its
 // amounts are valid numbers that a survivor beats.

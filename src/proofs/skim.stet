@@ -60,6 +60,12 @@ spec fn keeps_doubts(doubts: RowSet, before: RowSet) -> Bool {
 }
 
 spec fn column_of(columns: [Role], role: Role) -> Int? {
+  claim if result is some(at) {
+    0 <= at < columns.size and columns[at] == role
+  } else {
+    not columns.has(role)
+  }
+
   last = columns.last() else return none
   if last == role { columns.size - 1 } else { column_of(columns[..columns.size - 1], role) }
 }
@@ -225,4 +231,9 @@ proof fn loads_name(text: [u8], start: Size) {
     == ((if word & 0xff == '"' { word >> 8 } else { word }) & 0xff > ',')
 
   prove word & 0xff == text[start] and (word >> 8) & 0xff == text[start + 1]
+}
+
+proof fn loads_row(set: RowSet, first: Int, k: Int) {
+  require 0 <= first < max_rows, first % 64 == 0, 0 <= k < 64
+  claim has_bit(set.load_le64(first / 8), k) == has_row(set, first + k) by { cases k }
 }
