@@ -1,5 +1,5 @@
 // Goes through a stretch of rows, and picks out the few that matter.
-import ./catalog { Columns, Incomplete, Listing, Mistake }
+import ./catalog { Columns, Incomplete, Listing, Mistake, Row }
 import ./index { Index }
 import ./screen { Screen }
 import ./skim { Role, Skimmer }
@@ -9,15 +9,21 @@ import ./wanted { Wanted }
 
 // What a search knows as it starts. `known` has the survivors of some earlier rows. Until
 // there are some, there's no screen and every row is read closely.
-pub data Search {
+pub type Search {
   columns: Columns,
   wanted: Wanted?,
   known: Survivors,
   screen: Screen?,
   roles: List<Role>,
 }
+  // The screen never rejects a row for a tent that wasn't in the list.
+  claim if @screen is some(screen) {
+    every survivor in screen.survivors { @known.offered.has(survivor.point()) }
+  }
 
 pub fn Search.new(columns: Columns, take wanted: Wanted?, take known: Survivors) -> Search {
+  claim result.known.offered == known.offered
+
   screen = if known.size() > 0 { Screen(known.points().map(tent.of_point)) } else { none }
   Search { columns, wanted, known, screen, roles: skim.roles(columns) }
 }
@@ -99,7 +105,24 @@ pub fn first_row(bytes: [u8], is_last: Bool) -> Str? {
 fn as_text(bytes: [u8]) -> Str { bytes.utf8() else fail Mistake.not_utf8 }
 
 fn Findings.add_row(edit self, search: Search, row: Str, line: Size) {
-  search.columns.read_row(row, line, content => match content {
+  search.columns.read_row(row, line, content => @add_content(search, content, row, line))
+}
+
+fn Findings.add_content(edit self, search: Search, content: Row, row: Str, line: Size) {
+  claim @incomplete
+    == old @incomplete
+      + if content is :incomplete(name, blanks) { [Incomplete { name, line, blanks }] } else { [] }
+
+  // A complete listing is a candidate unless an earlier one beats it.
+  claim if content is :complete(name, listed)
+      and not survivors.is_beaten(listed.point(), search.known.offered) {
+    @candidates
+      == old @candidates + [Listing { name, line, tent: listed, row: catalog.normalized(row) }]
+  } else {
+    @candidates == old @candidates
+  }
+
+  match content {
     :blank => {}
     :incomplete(name, blanks) => @incomplete.push(Incomplete { name, line, blanks })
     :complete(name, listed) => {
@@ -111,5 +134,5 @@ fn Findings.add_row(edit self, search: Search, row: Str, line: Size) {
         @asked.push(Listing { name, line, tent: listed, row: catalog.normalized(row) })
       }
     }
-  })
+  }
 }

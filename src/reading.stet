@@ -8,7 +8,7 @@ import io
 import ./catalog { Catalog, Header, Incomplete, Listing, Mistake }
 import ./findings { Findings, Scratch, Search }
 import ./input { Input, SizedFile, short_row }
-import ./shortlist { Shortlist }
+import ./shortlist { Shortlist, content }
 import ./wanted { Wanted }
 
 // In bytes. These affect only speed and memory, and tests make them small.
@@ -163,6 +163,10 @@ fn guess_piece(file: SizedFile, at: Size, limit: Size, search: Search, sizes: Si
 const max_guesses = 8
 
 fn Progress.add(edit self, take found: Findings, end: Size, lines_before: Size) {
+  claim @shortlist.offered.map(content)
+    == ((old @shortlist).offered + found.candidates).map(content)
+  claim @incomplete.size == (old @incomplete).size + found.incomplete.size
+
   for edit listing in found.candidates { listing.line += lines_before }
   for edit listing in found.asked { listing.line += lines_before }
   for edit listing in found.incomplete { listing.line += lines_before }

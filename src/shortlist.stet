@@ -89,7 +89,7 @@ pub fn Shortlist.finalists(take self) -> List<Listing> {
   prove every listing in @offered {
     is_beaten(listing.tent, @offered) == is_beaten(listing.tent, @contenders)
   } by {
-    a_contender_wins(self, listing.tent)
+    an_unbeaten_one_wins(@offered, listing.tent)
   }
 
   @contenders.sort_by(
@@ -125,25 +125,13 @@ fn Shortlist.prune(edit self) {
   @pruned_size = @contenders.size
 }
 
-proof fn a_contender_wins(running: Shortlist, loser: Tent) {
-  claim if is_beaten(loser, running.offered) { is_beaten(loser, running.contenders) }
-
-  if running.offered.first_where(rival => rival.tent.beats(loser)) is some(rival) {
-    survivors.one_stands_for(running.survivors, rival.tent.point())
-    prove any winner in running.offered {
-      tent.is_as_good(winner.tent.point(), rival.tent.point())
-        and not is_beaten(winner.tent, running.offered)
-    }
-  }
-}
-
 pub proof fn ties_stay_or_go_together(running: Shortlist, a: Listing, b: Listing) {
   require running.offered.has(a), running.offered.has(b), a.tent == b.tent
   claim running.finalists().has(a) == running.finalists().has(b)
 }
 
 // All that there is to a listing but its line, which does depend on the order.
-spec fn content(listing: Listing) -> Listing { Listing { ..listing, line: 0 } }
+pub spec fn content(listing: Listing) -> Listing { Listing { ..listing, line: 0 } }
 
 // The same listings in another order give the same rows in the same order.
 pub proof fn order_makes_no_difference(a: Shortlist, b: Shortlist) {
@@ -185,4 +173,50 @@ proof fn only_one_order(a: [Listing], b: [Listing]) {
   claim a == b
 
   permutation_sorted(a, b, comes_before)
+}
+
+// So it does no harm to drop a listing early, for any other in the list that beats it.
+pub proof fn dropping_losers_is_safe(all: [Listing], is_kept: fn(Listing) -> Bool) {
+  require every listing in all { is_kept(listing) or is_beaten(listing.tent, all) }
+  claim unbeaten(all.filter(is_kept)) == unbeaten(all)
+
+  kept = all.filter(is_kept)
+  prove every listing in all {
+    is_beaten(listing.tent, kept) == is_beaten(listing.tent, all)
+  } by {
+    an_unbeaten_one_wins(all, listing.tent)
+  }
+
+  filters_agree(
+    all,
+    is_kept,
+    listing => not is_beaten(listing.tent, kept),
+    listing => not is_beaten(listing.tent, all),
+  )
+}
+
+proof fn filters_agree(
+  all: [Listing],
+  first: fn(Listing) -> Bool,
+  second: fn(Listing) -> Bool,
+  both: fn(Listing) -> Bool,
+) {
+  require every listing in all { both(listing) == (first(listing) and second(listing)) }
+  claim all.filter(first).filter(second) == all.filter(both)
+}
+
+// A chain of winners has to end, since amounts are whole numbers of millionths and have limits.
+proof fn an_unbeaten_one_wins(all: [Listing], loser: Tent) {
+  decreases loser.price.units
+    + loser.weight.units
+    + 2 * Int.max_value()
+    - loser.space.units
+    - loser.waterproofing.units
+  claim if is_beaten(loser, all) {
+    any winner in all { winner.tent.beats(loser) and not is_beaten(winner.tent, all) }
+  }
+
+  if all.first_where(rival => rival.tent.beats(loser)) is some(rival) {
+    an_unbeaten_one_wins(all, rival.tent)
+  }
 }

@@ -77,13 +77,6 @@ pub spec fn stands(point: Point, all: [Point]) -> Bool {
   all.has(point) and not is_beaten(point, all)
 }
 
-pub proof fn one_stands_for(running: Survivors, point: Point) {
-  require running.offered.has(point)
-  claim any winner in running.offered {
-    stands(winner, running.offered) and is_as_good(winner, point)
-  }
-}
-
 pub fn Survivors.new() -> Survivors {
   claim result.offered == []
 
