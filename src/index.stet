@@ -2,6 +2,8 @@
 import masks
 import cpu/simd512
 
+part proofs/index
+
 pub const max_bytes = 16 << 10
 pub const max_rows = 512
 
@@ -21,17 +23,29 @@ pub type Index {
   pub readonly is_ascii: Bool = true,
   pub readonly has_returns: Bool = false,
 }
+  claim @starts[0] == 0
 
 pub fn Index.new() -> Index { Index {} }
 
 // Indexes some of the whole rows in the first `limit` bytes, which may be none. It stops before a
 // row that has a mistake in its CSV, or a line break in a cell.
 pub simd fn Index.build(edit self, text: [u8], limit: Size) {
+  // The rows are the text's first lines, so none is skipped and their line numbers are right.
+  claim @size == @starts[@count] and @size <= limit
+  claim every row in 0..@count {
+    @starts[row + 1] <= @size and is_line(text, @starts[row], @starts[row + 1])
+  }
+
   simd512.enable()
   size = min(min(limit, max_bytes), text.size - margin)
   var rows: Size = 0, was_in_quotes: u64 = 0, all_returns: u64 = 0
   @is_ascii = true
+  spec var done = 0
   for at in 0..size - 63 by 64 {
+    invariant done == at and rows <= max_rows - 64
+    invariant has_lines(@starts, rows, text, done)
+
+    spec (starts_before, rows_before) = (@starts, rows)
     var breaks = masks.bitmask_x64(k => text[at + k] == ',')
     line_feeds = masks.bitmask_x64(k => text[at + k] == '\n')
     unusual = masks.bitmask_x64(k => is_unusual(text[at + k])) ^ line_feeds
@@ -52,14 +66,32 @@ pub simd fn Index.build(edit self, text: [u8], limit: Size) {
       breaks |= returns
       if flaws != 0 {
         rows = @add_block(at, rows, breaks, line_feeds & (flaws - 1) & ~flaws)
+        spec done = at + masks.first_set_bit(flaws)
+        proof {
+          keeps_bits_before(line_feeds, flaws)
+          adds_lines(
+            starts_before,
+            rows_before,
+            @starts,
+            rows,
+            text,
+            at,
+            done,
+            u64(line_feeds & (flaws - 1) & ~flaws),
+          )
+        }
+
         break
       }
     }
 
     rows = @add_block(at, rows, breaks, line_feeds)
+    spec done = at + 64
+    proof adds_lines(starts_before, rows_before, @starts, rows, text, at, done, line_feeds)
     if rows > max_rows - 64 { break }
   }
 
+  prove has_lines(@starts, rows, text, done) and done <= limit
   @has_returns = all_returns != 0
   @count = rows
   end = @starts[rows]
@@ -110,21 +142,45 @@ pub spec fn Index.past_last_cell(self, text: [u8], row: Int) -> Int {
   if @has_returns and text.get(max(end - 2, 0)) == '\r' { end - 1 } else { end }
 }
 
+pub spec fn is_line(text: [u8], start: Int, end: Int) -> Bool {
+  0 <= start < end <= text.size and every at in start..end { (text[at] == '\n') == (at == end - 1) }
+}
+
 // True of a quote, a control character or a byte that isn't ASCII. Flipping a bit swaps the quote
 // with the space, so that one comparison finds them all.
 inline fn is_unusual(byte: u8) -> Bool { i8.wrap(byte ^ 2) <= ' ' }
 
 // Returns the new number of rows.
 inline fn Index.add_block(edit self, at: Size, rows: Size, breaks: u64, line_feeds: u64) -> Size {
+  proved require rows <= max_rows - 64 and @starts[rows] <= at
+  claim rows <= result <= rows + 64
+  claim lists_bits(old @starts, rows, @starts, result, at, line_feeds, 0)
+
   @separators.store_le64(at / 8, breaks | line_feeds)
   new_rows = rows + line_feeds.count_ones()
   var left = line_feeds
 
   // Two are stored even if there are fewer, which saves a branch that's hard to predict.
-  for k in 1..=2 { @starts[rows + k] = take_start(at, edit left) }
+  for k in 1..3 {
+    invariant is_listing(old @starts, rows, @starts, rows + k, at, line_feeds, left)
+
+    spec (before, had) = (@starts, left)
+    @starts[rows + k] = take_start(at, edit left)
+    proof lists_one_more(old @starts, rows, before, @starts, rows + k, at, line_feeds, had, left)
+  }
+
   var row = rows + 3
   while left != 0 {
-    for k in 0..2 { @starts[row + k] = take_start(at, edit left) }
+    invariant is_listing(old @starts, rows, @starts, row, at, line_feeds, left)
+
+    for k in 0..2 {
+      invariant is_listing(old @starts, rows, @starts, row + k, at, line_feeds, left)
+
+      spec (before, had) = (@starts, left)
+      @starts[row + k] = take_start(at, edit left)
+      proof lists_one_more(old @starts, rows, before, @starts, row + k, at, line_feeds, had, left)
+    }
+
     row += 2
   }
 
