@@ -1,4 +1,4 @@
-// Why the index's rows are the text's lines.
+// Why the index's rows are the text's lines, and its separators are in the right places.
 part of index
 
 // The first `rows` rows are all the lines that end before `end`.
@@ -101,4 +101,69 @@ proof fn adds_lines(
   require every k in 0..64 { has_bit(mask, k) == (at + k < end and text[at + k] == '\n') }
   require lists_bits(before, first, starts, last, at, mask, 0)
   claim has_lines(starts, last, text, end)
+}
+
+// The masks are right for the 64 bytes from `at`.
+spec fn is_block(
+  text: [u8],
+  at: Int,
+  separators: u64,
+  flaws: u64,
+  is_ascii: Bool,
+  has_returns: Bool,
+) -> Bool {
+  0 <= at <= text.size - 64 and every k in 0..64 {
+    (has_bit(flaws, k) or is_valid_at(text, at + k))
+      and has_bit(separators, k) == separates(text, at + k)
+      and (text[at + k] < 0x80 or not is_ascii)
+      and (text[at + k] != '\r' or has_returns)
+  }
+}
+
+proof fn stays_outside_quotes(text: [u8], at: Int) {
+  require 0 <= at <= text.size - 64, not is_quoted(text, at - 1)
+  require every k in 0..64 { text[at + k] != '"' }
+  claim every k in 0..64 { not is_quoted(text, at + k) }
+
+  prove every k in 0..64 { not is_quoted(text, at + k) }
+}
+
+proof fn follows_quotes(text: [u8], at: Int, quotes: u64, was_in_quotes: u64, in_quotes: u64) {
+  require 0 <= at <= text.size - 64, in_quotes == running_parity(quotes) ^ was_in_quotes
+  require was_in_quotes == if is_quoted(text, at - 1) { u64.max_value() } else { 0 }
+  require every k in 0..64 { has_bit(quotes, k) == (text[at + k] == '"') }
+  claim every k in 0..64 { has_bit(in_quotes, k) == is_quoted(text, at + k) }
+
+  prove every k in 0..64 {
+    has_bit(running_parity(quotes), k) == (is_quoted(text, at + k) != is_quoted(text, at - 1))
+  }
+}
+
+proof fn stores_separators(before: Index, after: Index, at: Int, mask: u64) {
+  require 0 <= at <= max_bytes, at % 64 == 0
+  require every byte in 0..at / 8 { after.separators[byte] == before.separators[byte] }
+  require after.separators.load_le64(at / 8) == mask
+  claim every byte in 0..at { after.is_separator(byte) == before.is_separator(byte) }
+  claim every k in 0..64 { after.is_separator(at + k) == has_bit(mask, k) }
+
+  prove after.separators_from(at) == mask
+}
+
+proof fn adds_bytes(
+  before: Index,
+  had_returns: Bool,
+  after: Index,
+  has_returns: Bool,
+  text: [u8],
+  at: Int,
+  end: Int,
+  separators: u64,
+  flaws: u64,
+) {
+  require before.has_bytes(text, at, had_returns), end == at + masks.first_set_bit(flaws)
+  require is_block(text, at, separators, flaws, after.is_ascii, has_returns)
+  require before.is_ascii or not after.is_ascii, has_returns or not had_returns
+  require every byte in 0..at { after.is_separator(byte) == before.is_separator(byte) }
+  require every k in 0..end - at { after.is_separator(at + k) == has_bit(separators, k) }
+  claim after.has_bytes(text, end, has_returns)
 }
