@@ -49,6 +49,9 @@ pub const headings: [Str; 5] = ["name", "price", "weight", "space", "waterproofi
 
 // How many cells a row has, and where each of `headings` is among them.
 pub data Columns { count: Size, places: [Size; 5] }
+  where every later in 1..5 {
+    every earlier in 0..later { places[earlier] != places[later] }
+  }
 
 pub data Header { row: Text, columns: Columns }
 
@@ -76,16 +79,14 @@ const quote_or_return = ascii_set("\"\r")
 
 // Returns none for a row of blank cells, which spreadsheets often leave behind.
 pub fn read_header(row: Str, line: Size) -> Header? {
-  claim if succeeds and result is some(header) {
-    header.columns.places.all_distinct(place => place)
-  }
-
   cells = unquoted_cells(row, line)
   if cells.all(cell => cell.is_blank()) { return none }
 
-  var columns = Columns { count: cells.size, places: [0; 5] }
-  for at, heading in headings { columns.places[at] = find_column(cells, heading) }
-  Header { row: csv_line(cells), columns }
+  var places: [Size; 5] = [0; 5]
+  for at, heading in headings { places[at] = find_column(cells, heading) }
+
+  // allow(slow-guard): it compares five numbers, once for each list.
+  Header { row: csv_line(cells), columns: Columns { count: cells.size, places } }
 }
 
 fn find_column(header: [Text], name: Str) -> Size {

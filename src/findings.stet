@@ -16,6 +16,7 @@ pub type Search {
   screen: Screen?,
   roles: List<Role>,
 }
+  claim skim.has_every_role(@roles)
   // The screen never rejects a row for a tent that wasn't in the list.
   claim if @screen is some(screen) {
     every survivor in screen.survivors { @known.offered.has(survivor.point()) }

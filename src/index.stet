@@ -31,10 +31,8 @@ pub fn Index.new() -> Index { Index {} }
 // row that has a mistake in its CSV, or a line break in a cell.
 pub simd fn Index.build(edit self, text: [u8], limit: Size) {
   // The rows are the text's first lines, so none is skipped and their line numbers are right.
-  claim @size == @starts[@count] and @size <= limit
-  claim every row in 0..@count {
-    @starts[row + 1] <= @size and is_line(text, @starts[row], @starts[row + 1])
-  }
+  claim @size == @starts[@count] and @size <= limit and @has_rows_inside()
+  claim every row in 0..@count { is_line(text, @starts[row], @starts[row + 1]) }
 
   // Each is valid CSV, and its separators are its line ending and the commas outside quotes.
   claim @has_bytes(text, @size, @has_returns)
@@ -173,6 +171,10 @@ pub spec fn Index.past_last_cell(self, text: [u8], row: Int) -> Int {
 
   end = @starts[row + 1]
   if @has_returns and text.get(max(end - 2, 0)) == '\r' { end - 1 } else { end }
+}
+
+pub spec fn Index.has_rows_inside(self) -> Bool {
+  every row in 0..@count { @starts[row + 1] <= @size }
 }
 
 pub spec fn is_line(text: [u8], start: Int, end: Int) -> Bool {

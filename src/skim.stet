@@ -30,16 +30,20 @@ pub type Role = name | amount(Measure) | ignored
 
 pub fn roles(columns: Columns) -> List<Role> {
   claim result.size == columns.count
-  claim if columns.places.all_distinct(place => place) {
-    column_of(result, :name) == columns.places[0] and every measure: Measure {
-      column_of(result, :amount(measure)) == columns.places[Int(measure) + 1]
-    }
+  claim has_every_role(result)
+  claim column_of(result, :name) == columns.places[0]
+  claim every measure: Measure {
+    column_of(result, :amount(measure)) == columns.places[Int(measure) + 1]
   }
 
   var all = List.filled(columns.count, Role.ignored)
   all[columns.places[0]] = :name
   for at, measure in Measure.all { all[columns.places[at + 1]] = :amount(measure) }
   all
+}
+
+pub spec fn has_every_role(columns: [Role]) -> Bool {
+  columns.has(:name) and every measure: Measure { columns.has(:amount(measure)) }
 }
 
 // Where each row's next cell starts, and the separators from there on, as far as they're loaded.
@@ -73,6 +77,7 @@ pub fn Skimmer.each_doubt<E>(
   probes: [Probe],
   look: fn(Size) fails E,
 ) {
+  proved require has_every_role(columns), rows.has_rows_inside()
   claim if succeeds {
     every row in 0..rows.count {
       look_at(row) called or may_pass_over(text, rows, row, columns, screen)
@@ -109,23 +114,14 @@ inline fn look_at<E>(row: Size, look: fn(Size) fails E) { look(row) }
 spec fn may_pass_over(text: [u8], rows: Index, row: Int, columns: [Role], screen: Screen) -> Bool {
   require 0 <= row < rows.count
 
-  if rows.starts[row + 1] <= rows.size {
-    rows.cell_start(row, columns.size) == rows.past_last_cell(text, row)
-      and (if column_of(columns, :name) is some(column) {
-        starts_name(text, rows.cell_start(row, column))
-      })
-      and if column_of(columns, :amount(:price)) is some(price)
-          and column_of(columns, :amount(:weight)) is some(weight)
-          and column_of(columns, :amount(:space)) is some(space)
-          and column_of(columns, :amount(:waterproofing)) is some(waterproofing) {
-            screen.is_right_to_reject(
-              cell(text, rows, row, price),
-              cell(text, rows, row, weight),
-              cell(text, rows, row, space),
-              cell(text, rows, row, waterproofing),
-            )
-          }
-  }
+  rows.cell_start(row, columns.size) == rows.past_last_cell(text, row)
+    and starts_name(text, rows.cell_start(row, column_of(columns, :name)))
+    and screen.is_right_to_reject(
+      cell(text, rows, row, column_of(columns, :amount(:price))),
+      cell(text, rows, row, column_of(columns, :amount(:weight))),
+      cell(text, rows, row, column_of(columns, :amount(:space))),
+      cell(text, rows, row, column_of(columns, :amount(:waterproofing))),
+    )
 }
 
 fn Skimmer.find_doubts(
@@ -136,6 +132,7 @@ fn Skimmer.find_doubts(
   screen: Screen,
   probes: [Probe],
 ) {
+  proved require has_every_role(columns), rows.has_rows_inside()
   claim every row in 0..rows.count {
     has_row(@doubts, row) or may_pass_over(text, rows, row, columns, screen)
   }

@@ -59,14 +59,11 @@ spec fn keeps_doubts(doubts: RowSet, before: RowSet) -> Bool {
   }
 }
 
-spec fn column_of(columns: [Role], role: Role) -> Int? {
-  claim if result is some(at) {
-    0 <= at < columns.size and columns[at] == role
-  } else {
-    not columns.has(role)
-  }
+// The last column with this role, or else -1.
+spec fn column_of(columns: [Role], role: Role) -> Int {
+  claim if columns.has(role) { 0 <= result < columns.size and columns[result] == role }
 
-  last = columns.last() else return none
+  last = columns.last() else return -1
   if last == role { columns.size - 1 } else { column_of(columns[..columns.size - 1], role) }
 }
 
@@ -163,11 +160,12 @@ spec fn Skimmer.has_read(self, text: [u8], rows: Index, row: Int, columns: [Role
   (group, k) = (row / lanes, row % lanes)
   if @cursors.starts[group][k] <= rows.size {
     @cursors.starts[group][k] == rows.cell_start(row, columns.size)
-      and (if column_of(columns, :name) is some(column) {
-        has_row(@doubts, row) or starts_name(text, rows.cell_start(row, column))
+      and (if columns.has(:name) {
+        has_row(@doubts, row) or starts_name(text, rows.cell_start(row, column_of(columns, :name)))
       })
       and every measure: Measure {
-        if column_of(columns, :amount(measure)) is some(column) {
+        if columns.has(:amount(measure)) {
+          column = column_of(columns, :amount(measure))
           keys.is_key_or_unread(
             @keys[Int(measure)][group][k],
             cell(text, rows, row, column),
@@ -199,26 +197,22 @@ proof fn sure_row_may_be_passed(
   screen: Screen,
 ) {
   require 0 <= row < rows.count, skimmer.has_read(text, rows, row, columns)
+  require has_every_role(columns), rows.has_rows_inside()
   require doubts_miscounts(skimmer.doubts, text, rows, skimmer.cursors, groups_in(rows))
   require doubts_unbeaten(skimmer.doubts, screen, skimmer.keys, groups_in(rows))
   claim has_row(skimmer.doubts, row) or may_pass_over(text, rows, row, columns, screen)
 
   (group, k, found) = (row / lanes, row % lanes, skimmer.keys)
-  if not has_row(skimmer.doubts, row) and rows.starts[row + 1] <= rows.size {
+  if not has_row(skimmer.doubts, row) {
     prove skimmer.cursors.starts[group][k] == rows.past_last_cell(text, row)
-    if column_of(columns, :amount(:price)) is some(price)
-        and column_of(columns, :amount(:weight)) is some(weight)
-        and column_of(columns, :amount(:space)) is some(space)
-        and column_of(columns, :amount(:waterproofing)) is some(waterproofing) {
-      rejects_only_valid_losers(
-        screen,
-        [found[0][group][k], found[1][group][k], found[2][group][k], found[3][group][k]],
-        cell(text, rows, row, price),
-        cell(text, rows, row, weight),
-        cell(text, rows, row, space),
-        cell(text, rows, row, waterproofing),
-      )
-    }
+    rejects_only_valid_losers(
+      screen,
+      [found[0][group][k], found[1][group][k], found[2][group][k], found[3][group][k]],
+      cell(text, rows, row, column_of(columns, :amount(:price))),
+      cell(text, rows, row, column_of(columns, :amount(:weight))),
+      cell(text, rows, row, column_of(columns, :amount(:space))),
+      cell(text, rows, row, column_of(columns, :amount(:waterproofing))),
+    )
   }
 }
 
