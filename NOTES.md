@@ -28,6 +28,7 @@
   and no shortlist or warning is printed. A list that isn't UTF-8 is refused for that, whatever else
   is wrong with it.
 - A header with no listings gives an empty shortlist, but input with no header is a mistake.
-- Incomplete listings don't change the exit code.
+- Incomplete listings don't change the exit code, unless a warning about one can't be written. Then
+  the answer is still printed, and the exit code is 2.
 - `--why` ignores case, and answers for every listing with that name. Of the finalists that win, it
   names the first in the shortlist's order.

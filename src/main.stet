@@ -21,13 +21,15 @@ Options is cli.Cli { file as "FILE", why as "--why NAME" }
 const warnings_per_write = 256
 
 type UnknownTent { name: Text }
+type LostWarning {}
 
 fn run(options: Options) {
   list = reading.read(options.file?.path(), options.why)
 
-  // The report has made the names safe to print, and a failure here has nowhere to be reported.
+  // The report has made the names safe to print.
+  var has_warned = true
   for batch in list.incomplete.chunks(warnings_per_write) {
-    _ = Stderr.write(report.warnings(batch))
+    if Stderr.write(report.warnings(batch)) is :failed(_) { has_warned = false }
   }
 
   output = match options.why {
@@ -36,6 +38,7 @@ fn run(options: Options) {
   }
 
   io.with_stdout(print => print(output))
+  if not has_warned { fail LostWarning {} }
 }
 
 fn complain(exit_code: u8, message: Str) -> u8 {
@@ -48,6 +51,7 @@ fn main() -> u8 {
     return match failure {
       catalog.Mistake(mistake) => complain(1, mistake.message())
       UnknownTent(unknown) => complain(1, "no tent is called \"{unknown.name}\"")
+      LostWarning(_) => complain(2, "a warning about an incomplete listing couldn't be written")
       io.Error(error) => complain(2, "{error}")
     }
   }

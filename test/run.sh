@@ -30,5 +30,13 @@ diff expected out
 expect_exit 2 "$PROGRAM" missing
 expect_text err 'no such file or folder'
 
+# If the warning about a listing is lost, the exit code is all that's left to tell of it.
+if [ -w /dev/full ]; then
+  echo Mystery,,1,9,9000 | cat in - > incomplete
+  expect_exit 2 sh -c '"$0" incomplete 2> /dev/full' "$PROGRAM"
+  diff expected out
+  expect_exit 0 sh -c '"$0" in 2> /dev/full' "$PROGRAM"
+fi
+
 expect_exit 0 "$PROGRAM" --help
 expect_text out usage
