@@ -68,3 +68,4 @@ assert run("all tied", twins)[1:] == twins
 
 shops.check(COUNT, MAX_SECONDS)
 shops.check_dialects(COUNT // 4)
+shops.check_odd_rows()

@@ -128,3 +128,58 @@ def check_dialects(count):
 
     # These lines would beat every tent, if a core took them for listings.
     assert shortlist([*row, "\nDecoy,0,0,99,99999,Peak,\n"] for row in rows) == expected
+
+
+def check_odd_rows():
+    """One odd row among beaten ones is noticed, in each lane of the real vector instructions."""
+    header = ",".join(HEADER)
+    champion, loser = "Champion,10.5,1.25,9.5,5000,a", "Loser,20,2,3,999,b"
+
+    def run(odd_row, line, *options):
+        rows = [header, champion, *[loser] * (line - 3), odd_row, *[loser] * 100, ""]
+        with open("odd.csv", "w", encoding="utf-8", errors="surrogateescape") as file:
+            file.write("\n".join(rows))
+        command = [os.environ["PROGRAM"], "odd.csv", *options]
+        done = subprocess.run(command, capture_output=True, encoding="utf-8")
+        return done.returncode, done.stdout.splitlines(), done.stderr.removeprefix("tents: ")
+
+    # One core reads the first eight of these lines, and any core may read the rest.
+    for line in [*range(2000, 2008), *range(20_000, 20_008)]:
+        for cell in ["2O", "20.1.", "-20", "2 0", "20/", "20:", "20.0000001", "20000000x"]:
+            assert run(f"Odd,{cell},2,3,999,b", line) == (1, [], (
+                f'line {line}: price is "{cell}", but should be a plain number from 0 to '
+                "9223372036854.775807, with at most 6 decimal places\n"
+            ))
+
+        for row, message in [
+            ("Odd,20,2,3,999", f"line {line}: found 5 cells, but the header has 6"),
+            ("Odd,20,2,3,999,b,", f"line {line}: found 7 cells, but the header has 6"),
+            ('Odd,20,2,3,999,b"c', f"line {line}: an unquoted cell contains a quote"),
+            ("Odd,20,2,3,999,b\rc", f"line {line}: a CR isn't followed by an LF"),
+            ("Odd,20,2,3,999,\udcff", "the list isn't UTF-8 text"),
+        ]:
+            assert run(row, line) == (1, [], message + "\n")
+
+        for row, label, blank in [
+            (" ,20,2,3,999,b", f"line {line}", "name"),
+            ("Odd,20,2,,999,b", f"Odd (line {line})", "space"),
+        ]:
+            warning = f"{label} wasn't compared, because it has no {blank}\n"
+            assert run(row, line) == (0, [header, champion], warning)
+
+        # A twin stays, and so does a tent with the smallest edge on one measure.
+        for row in [
+            "Twin,10.50,1.250,9.5,5000.,b",
+            "Odd,20,1.249999,3,999,b",
+            "Odd,20,2,9.500001,999,b",
+            "Odd,20,2,3,5000.001,b",
+            "Odd,20,2,3,5000.000001,b",
+        ]:
+            assert run(row, line) == (0, [header, champion, row], "")
+        cheaper = "Odd,10.49999,2,3,999,b"
+        assert run(cheaper, line) == (0, [header, cheaper, champion], "")
+
+        for name, asked in [("Loser 2", "LOSER 2"), ("Base Cafe\u0301", "base café")]:
+            code, printed, warned = run(f"{name},20,2,3,999,b", line, "--why", asked)
+            verdict = f"Champion (line 2) beats {name} (line {line}):"
+            assert (code, printed[0], len(printed), warned) == (0, verdict, 5, "")
