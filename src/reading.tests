@@ -150,3 +150,12 @@ test "a file that becomes shorter while it's read is an error" {
     expect source.is_utf8_to_end() fails io.Error { reason: :busy, .. }
   }
 }
+
+test "a piece is read again if no guess finds where its first row starts" {
+  notes = "\"{"not a row\n".repeat(40 * max_guesses)}\""
+  last_row = each("c,0,0,9,9\n", "c,,0,9,9\n", "c,x,0,9,9\n")
+  list = header + "a,9,9,1,1\n" + "{notes},8,9,1,1\n".repeat(3) + last_row
+  sizes = Sizes { ..tiny, piece: 999 }
+  expect answer(list, "c", sizes) == plain.answer(list, "c")
+  expect answer(list, none, sizes) == plain.answer(list)
+}
