@@ -43,6 +43,16 @@ test "an incomplete listing gets a warning, and knocks nothing out" with scenari
   })
 }
 
+test "every incomplete listing gets its warning, however many there are" with scenarios {
+  count = each(warnings_per_write, 2 * warnings_per_write + 1)
+  warnings =
+    List.filled_by(count, n => "tents: line {n + 2} wasn't compared, because it has no name\n")
+  with_tool(() => {
+    expect run_command("", input: header + ",1,1,1,1\n".repeat(count))
+      == CommandResult { stdout: header, stderr: warnings.join("") }
+  })
+}
+
 test "no name can control the terminal through a warning" with scenarios {
   var name = "x"
   for code in 0..0x2100 {

@@ -119,6 +119,11 @@ test "rows that are longer than the buffer are read whole" {
   expect answer(list, "c", Sizes {}) == plain.answer(list, "c")
 }
 
+test "a doubled quote doesn't end a cell that has a line break after it" {
+  row = "\"a\"\"\nb,0,0,9,9\n\",1,1,1,1\n"
+  expect parse(header + row).finalists.map(listing => copy listing.row) == [row]
+}
+
 test "a list that isn't UTF-8 is refused for that, even long after another mistake" {
   start = header + "a,1\n" + "é€😀,1,1,1,1\n".repeat(5_000)
   expect complaint(start) == "line 2: found 2 cells, but the header has 5"

@@ -19,6 +19,7 @@ pub const names: List<Text> = [
   "The \"Big\" One",
   "\"Tipi\"",
   "Two\nlines",
+  "A 7\" peg\nand more",
   "Decoy\nx,0,0,99,99,x\r\ny",
   "\u{feff}Marked",
   "Kestrel Ultralight 2P",
