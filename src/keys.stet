@@ -60,8 +60,8 @@ pub inline fn of_cell(word: u64, size: Size, tags: Table) -> u64 {
   // If a byte carries into the next, its own top bit was set already.
   strays = ((values +% headroom[whole_digits]) | values) & (0x80 * each_byte)
   is_ordinary = (strays == 0) & (values >= lowest_values[whole_digits]) & (bits <= 64)
-  prove if size <= 8 { whole_digits <= size and past_end == past_end_of(size) } by { cases size }
-  prove higher_tags[whole_digits] == ~lower_tags[whole_digits] by { cases whole_digits }
+  prove if size <= 8 { whole_digits <= size and past_end == past_end_of(size) }
+  prove higher_tags[whole_digits] == ~lower_tags[whole_digits]
   proof if is_ordinary { values_are_digits(word, size, whole_digits, values) }
   if is_ordinary { values ^ tags[whole_digits] } else { unread }
 }
@@ -75,11 +75,7 @@ pub proof fn cell_has_right_key(cell: [u8], word: u64, measure: Measure) {
 
   claim is_key_or_unread(key, cell, measure)
 
-  if key != unread {
-    plain = unflipped(key, measure)
-    prove every at in 0..8 { spells(cell, plain, at) }
-    reads_as_spelled(cell, plain)
-  }
+  if key != unread { reads_as_spelled(cell, unflipped(key, measure)) }
 }
 
 pub spec fn starts_with_cell(word: u64, cell: [u8]) -> Bool {

@@ -43,18 +43,6 @@ pub fn Screen.new(survivors: [Tent]) -> Screen {
   }
 
   for survivor in survivors {
-    invariant screen.survivors == survivors
-    invariant every at in 0..places {
-      is_backed(
-        screen.lowest_prices.value[at],
-        at,
-        screen.waterproofing,
-        screen.weight,
-        screen.space,
-        survivors,
-      )
-    }
-
     // These are the first grades that hold nothing better than the survivor.
     rating = screen.waterproofing.grade(key(survivor, :waterproofing) - 1) + 1
     weight = screen.weight.grade(key(survivor, :weight) - 1) + 1
@@ -144,7 +132,6 @@ fn place(rating: Int, weight: Int, space: Int) -> Int {
     and grade_at(result, 5) == weight
     and grade_at(result, 0) == space
 
-  proof grades_make_place(rating, weight, space)
   (reversed[rating] << 10) | (reversed[weight] << 5) | reversed[space]
 }
 
@@ -156,11 +143,7 @@ fn spread(edit prices: [u64], last_rating: Size, last_weight: Size, last_space: 
   claim is_spread_from(prices, old prices)
 
   for rating in 1..=last_rating {
-    invariant is_spread_from(prices, old prices)
-
     for weight in 1..=last_weight {
-      invariant is_spread_from(prices, old prices)
-
       var lowest = u64.max_value()
       for space in 1..=last_space {
         invariant is_spread_from(prices, old prices)

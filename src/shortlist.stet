@@ -142,15 +142,9 @@ pub proof fn order_makes_no_difference(a: Shortlist, b: Shortlist) {
   lines_make_no_difference(a.offered)
   lines_make_no_difference(b.offered)
   permutation_map(a.finalists(), unbeaten(a.offered), content)
-  permutation_map(b.finalists(), unbeaten(b.offered), content)
   prove every listed: Tent { is_beaten(listed, all_a) == is_beaten(listed, all_b) }
-  prove is_permutation(unbeaten(all_a), unbeaten(all_b))
   (kept_a, kept_b) = (a.finalists().map(content), b.finalists().map(content))
   prove is_permutation(kept_a, kept_b)
-  prove is_in_order(kept_a) and is_in_order(kept_b)
-  prove every x in kept_a {
-    x.line == 0 and every y in kept_a { not x.tent.beats(y.tent) }
-  }
 
   only_one_order(kept_a, kept_b)
 }

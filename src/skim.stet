@@ -139,7 +139,6 @@ fn Skimmer.find_doubts(
 
   @cursors.start(rows)
   for column, role in columns {
-    invariant @cursors.are_loaded(rows)
     invariant every row in 0..rows.count { @has_read(text, rows, row, columns[..column]) }
 
     match role {
@@ -167,12 +166,6 @@ simd fn Cursors.start(edit self, rows: Index) {
 
   enable_vectors()
   for group in 0..rows.count.ceil_div(lanes) {
-    invariant every done in 0..group {
-      every k in 0..lanes {
-        @is_loaded(rows, done, k) and @starts[done][k] == rows.starts[done * lanes + k]
-      }
-    }
-
     for k in 0..lanes {
       start = Int(rows.starts[group * lanes + k])
       @starts[group][k] = start
@@ -256,14 +249,11 @@ simd fn read_keys(
   tags = keys.tags(measure)
   for group in 0..rows.count.ceil_div(lanes) {
     invariant cursors.have_moved(old cursors, rows, group)
-    invariant has_keys(out, text, rows, old cursors, measure, group)
 
     (starts, sizes) = cursors.next_cells(rows, group)
     var words: Words = [0; lanes]
     for k in 0..lanes { words[k] = text.load_le64(starts[k]) }
-    spec before = out
     for k in 0..lanes {
-      invariant out == before.with_item_at(group, out[group])
       invariant every done in 0..k {
         has_key(out[group][done], text, rows, (old cursors).starts[group][done], measure)
       }
@@ -304,9 +294,7 @@ simd fn find_unnamed(
       words[k] = if is_quoted { words[k] >> 8 } else { words[k] }
     }
 
-    prove every k in 0..lanes { starts_name(text, starts[k]) == (words[k] & 0xff > ',') } by {
-      loads_name(text, starts[k])
-    }
+    prove every k in 0..lanes { starts_name(text, starts[k]) == (words[k] & 0xff > ',') }
 
     doubts[group] = bitmask(k => words[k] & 0xff <= ',')
   }
@@ -330,12 +318,8 @@ simd fn find_wanted(
   var open_groups = [Group(0); max_groups], open_count = rows.count.ceil_div(lanes)
   for group in 0..open_count { open_groups[group] = group }
   for probe in probes {
-    invariant keeps_doubts(doubts, old doubts)
-
     var kept: Size = 0
     for at in 0..open_count {
-      invariant keeps_doubts(doubts, old doubts)
-
       group = open_groups[at]
       var words: Words = [0; lanes]
       for k in 0..lanes {
@@ -352,11 +336,7 @@ simd fn find_wanted(
     if open_count == 0 { return }
   }
 
-  for group in open_groups[..open_count] {
-    invariant keeps_doubts(doubts, old doubts)
-
-    doubts[group] |= alike[group]
-  }
+  for group in open_groups[..open_count] { doubts[group] |= alike[group] }
 }
 
 // A row has the right number of cells if its cursor has just passed the start of its line ending.
@@ -369,7 +349,6 @@ simd fn find_miscounted(text: [u8], rows: Index, cursors: Cursors, edit doubts: 
   limit = rows.size
   for group in 0..rows.count.ceil_div(lanes) {
     invariant keeps_doubts(doubts, old doubts)
-    invariant doubts_miscounts(doubts, text, rows, cursors, group)
 
     var ends = [0; lanes], words: Words = [0; lanes]
     for k in 0..lanes { ends[k] = rows.starts[group * lanes + k + 1] }
@@ -389,9 +368,6 @@ simd fn find_unbeaten(rows: Index, screen: Screen, found: [Keys; 4], edit doubts
 
   enable_vectors()
   for group in 0..rows.count.ceil_div(lanes) {
-    invariant keeps_doubts(doubts, old doubts)
-    invariant doubts_unbeaten(doubts, screen, found, group)
-
     doubts[group] |= ~bitmask(
       k => screen.rejects(
         found[0][group][k],

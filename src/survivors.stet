@@ -186,11 +186,7 @@ fn Tree.points(self) -> List<Point> {
   claim every p: Point { result.has(p) == @has(p) }
 
   var points = List<Point>()
-  for at, block in @blocks {
-    invariant every p: Point {
-      points.has(p) == any earlier in 0..at { @blocks[earlier].has(p) }
-    }
-
+  for block in @blocks {
     spec before = points
     for lane in 0..block.size {
       invariant every p: Point {
@@ -355,12 +351,6 @@ fn Tree.remove(edit self, at: Size, unwanted: u16) {
   set(edit @bounds[at / lanes].best, at % lanes, [Int.max_value(); 4])
   set(edit @bounds[at / lanes].worst, at % lanes, [Int.min_value(); 4])
   for lane in 0..block.size {
-    invariant at < @blocks.size and @blocks == (old @blocks).with_item_at(at, @blocks[at])
-    invariant every p: Point {
-      @blocks[at].has(p)
-        == any k in 0..lane { not has_bit(unwanted, k) and get(block.rows, k) == p }
-    }
-
     if (unwanted >> lane) & 1 == 0 { @push(at, get(block.rows, lane)) }
   }
 }

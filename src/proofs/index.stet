@@ -124,8 +124,6 @@ proof fn stays_outside_quotes(text: [u8], at: Int) {
   require 0 <= at <= text.size - 64, not is_quoted(text, at - 1)
   require every k in 0..64 { text[at + k] != '"' }
   claim every k in 0..64 { not is_quoted(text, at + k) }
-
-  prove every k in 0..64 { not is_quoted(text, at + k) }
 }
 
 proof fn follows_quotes(text: [u8], at: Int, quotes: u64, was_in_quotes: u64, in_quotes: u64) {
@@ -133,10 +131,6 @@ proof fn follows_quotes(text: [u8], at: Int, quotes: u64, was_in_quotes: u64, in
   require was_in_quotes == if is_quoted(text, at - 1) { u64.max_value() } else { 0 }
   require every k in 0..64 { has_bit(quotes, k) == (text[at + k] == '"') }
   claim every k in 0..64 { has_bit(in_quotes, k) == is_quoted(text, at + k) }
-
-  prove every k in 0..64 {
-    has_bit(running_parity(quotes), k) == (is_quoted(text, at + k) != is_quoted(text, at - 1))
-  }
 }
 
 proof fn stores_separators(before: Index, after: Index, at: Int, mask: u64) {

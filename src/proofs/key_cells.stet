@@ -37,13 +37,10 @@ proof fn values_are_digits(word: u64, size: Int, whole_digits: Int, values: u64)
   prove whole_digits > 0
   prove every at in 0..8 {
     byte(values, at) <= if at == whole_digits { 0 } else { 9 }
-  } by {
-    cases whole_digits
   }
 
-  prove whole_digits_of(key) == whole_digits by { cases whole_digits }
-  prove every at in 0..8 { digit(key, at) == byte(values, at) } by { cases whole_digits }
-  prove whole_digits == 1 or byte(values, 0) > 0 by { cases whole_digits }
+  prove whole_digits_of(key) == whole_digits
+  prove every at in 0..8 { digit(key, at) == byte(values, at) }
   prove every at in 0..8 {
     if at < size { byte(word, at) == character(key, at) } else { digit(key, at) == 0 }
   } by {
@@ -62,14 +59,6 @@ proof fn value_is_digit(word: u64, size: Int, whole_digits: Int, values: u64, at
   } else {
     byte(word, at) == '0' + byte(values, at)
   }
-
-  prove byte(characters[whole_digits], at) == if at == whole_digits { '.' } else { '0' } by {
-    cases whole_digits, at
-  }
-
-  prove byte(past_end_of(size), at) == if at < size { 0 } else { 255 } by { cases size, at }
-
-  cases at
 }
 
 proof fn reads_as_spelled(cell: [u8], key: u64) {
@@ -79,7 +68,6 @@ proof fn reads_as_spelled(cell: [u8], key: u64) {
 
   point = whole_digits_of(key)
   digits = without_point(cell, point)
-  prove every c in cell { c == '.' or '0' <= c <= '9' }
   prove is_utf8(cell)
   prove cell.trim() == cell
   reads_digits(cell, point)
@@ -132,7 +120,6 @@ proof fn pads_to_seven(digits: [u8]) {
   claim value_of_digits(digits, 10) * pow10(7 - digits.size) == first_seven(digits)
 
   if digits.size > 0 { pads_to_seven(digits[..digits.size - 1]) }
-  cases digits.size
 }
 
 proof fn scales_digits(key: u64, digits: [u8]) {
@@ -147,8 +134,6 @@ proof fn scales_digits(key: u64, digits: [u8]) {
 
   claim value_of_digits(digits, 10) * pow10(6 + point - digits.size) == units_of(key)
 
-  prove units_of(key) == first_seven(digits) * pow10(point - 1) by { cases point }
-  prove pow10(6 + point - digits.size) == pow10(7 - digits.size) * pow10(point - 1) by {
-    cases point, digits.size
-  }
+  prove units_of(key) == first_seven(digits) * pow10(point - 1)
+  prove pow10(6 + point - digits.size) == pow10(7 - digits.size) * pow10(point - 1)
 }

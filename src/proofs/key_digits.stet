@@ -44,9 +44,7 @@ proof fn splits_fours(high: Int, low: Int, fours: u64) {
   claim ((fours * 10_486) >> 20) & 0x7f_0000_007f == ((high / 100) << 32) + low / 100
 
   (x, y) = (high * 10_486, low * 10_486)
-  prove fours * 10_486 == (x << 32) + y
   masks_fours(x, y)
-  prove x >> 20 == high / 100 and y >> 20 == low / 100
 }
 
 proof fn masks_fours(x: Int, y: Int) {
@@ -65,20 +63,6 @@ proof fn joins_pairs(high: u64, low: u64, a: Int, b: Int, c: Int, d: Int) {
 proof fn splits_twos(a: Int, b: Int, c: Int, d: Int, twos: u64) {
   require 0 <= a < 100, 0 <= b < 100, 0 <= c < 100, 0 <= d < 100, twos == quarters(a, b, c, d)
   claim ((twos * 103) >> 10) & 0x000f_000f_000f_000f == quarters(a / 10, b / 10, c / 10, d / 10)
-
-  prove twos * 103 == quarters(103 * a, 103 * b, 103 * c, 103 * d)
-
-  masks_twos(103 * a, 103 * b, 103 * c, 103 * d)
-  prove (103 * a) >> 10 == a / 10
-  prove (103 * b) >> 10 == b / 10
-  prove (103 * c) >> 10 == c / 10
-  prove (103 * d) >> 10 == d / 10
-}
-
-proof fn masks_twos(a: Int, b: Int, c: Int, d: Int) {
-  require 0 <= a < 1 << 14, 0 <= b < 1 << 14, 0 <= c < 1 << 14, 0 <= d < 1 << 14
-  claim (u64(quarters(a, b, c, d)) >> 10) & 0x000f_000f_000f_000f
-    == quarters(a >> 10, b >> 10, c >> 10, d >> 10)
 }
 
 proof fn joins_digits(tens: u64, ones: u64, t: [u8; 4], o: [u8; 4]) {
@@ -119,12 +103,6 @@ proof fn joins_whole_and_fraction(
     places_digit(digits, millionths, size, key, at)
   }
 
-  prove is_exact == every at in 0..8 {
-    if at > 8 - size { byte(millionths, at) == 0 }
-  } by {
-    cases size
-  }
-
   adds_up_digits(digits, millionths, size, key, is_exact)
 }
 
@@ -158,7 +136,5 @@ proof fn adds_up_digits(digits: u64, millionths: u64, size: Int, key: u64, is_ex
     if at > 8 - size { byte(millionths, at) == 0 }
   }
 
-  claim is_rounded_down(key, 1_000_000 * number_in(digits) + number_in(millionths), is_exact) by {
-    cases size
-  }
+  claim is_rounded_down(key, 1_000_000 * number_in(digits) + number_in(millionths), is_exact)
 }

@@ -94,10 +94,13 @@ proof fn keys_are_in_order(a: u64, b: u64) {
       or differ_first_at(a, b, 5)
       or differ_first_at(a, b, 6)
       or differ_first_at(a, b, 7) by bits
+
+    // The first digit that differs outweighs all the later ones.
     prove units_of(a) + step_of(a) <= units_of(b) by { cases whole_digits_of(a) }
   } else {
+    // A power of ten lies between them, since the longer has no zero in front.
     prove units_of(a) + step_of(a) <= worth(whole_digits_of(a) + 1) by { cases whole_digits_of(a) }
-    prove worth(whole_digits_of(b)) <= units_of(b) by { cases whole_digits_of(b) }
+    prove worth(whole_digits_of(b)) <= units_of(b)
   }
 }
 
@@ -115,8 +118,6 @@ proof fn rounding_keeps_order(key: u64, units: Int, is_exact: Bool, other: u64) 
   claim if key == other {
     units >= units_of(other) and is_exact == (units == units_of(other))
   }
-
-  prove units_of(other) < 100_000_000_000_000 by { cases whole_digits_of(other) }
 
   if units < 100_000_000_000_000 {
     if key < other { keys_are_in_order(key, other) }

@@ -54,27 +54,11 @@ proof fn paths_make_place(rating: Int, weight: Int, space: Int, at: Int) {
   claim grade_at(at, 10) == reversed[rating]
     and grade_at(at, 5) == reversed[weight]
     and grade_at(at, 0) == reversed[space]
-
-  prove (at >> 10) & 31 == rating and (at >> 5) & 31 == weight and (at >> 0) & 31 == space by bits
 }
 
 // Two keys take the same turns until they part, so this holds whatever the cuts are.
 proof fn grades_rise(scale: Scale, low: u64, high: u64) {
   claim if low <= high { scale.grade(low) <= scale.grade(high) }
-}
-
-proof fn grades_make_place(rating: Int, weight: Int, space: Int) {
-  at = (reversed[rating] << 10) | (reversed[weight] << 5) | reversed[space]
-
-  require 0 <= rating < grades, 0 <= weight < grades, 0 <= space < grades
-
-  claim 0 <= at < places
-  claim grade_at(at, 10) == rating and grade_at(at, 5) == weight and grade_at(at, 0) == space
-
-  paths_make_place(reversed[rating], reversed[weight], reversed[space], at)
-  prove reversed[reversed[rating]] == rating by { cases rating }
-  prove reversed[reversed[weight]] == weight by { cases weight }
-  prove reversed[reversed[space]] == space by { cases space }
 }
 
 proof fn entry_is_for_keys(screen: Screen, weight: u64, space: u64, waterproofing: u64, at: Int) {

@@ -216,18 +216,7 @@ proof fn sure_row_may_be_passed(
   }
 }
 
-proof fn loads_name(text: [u8], start: Size) {
-  word = text.load_le64(start)
-
-  require start + 8 <= text.size <= Size.max_items()
-
-  claim starts_name(text, start)
-    == ((if word & 0xff == '"' { word >> 8 } else { word }) & 0xff > ',')
-
-  prove word & 0xff == text[start] and (word >> 8) & 0xff == text[start + 1]
-}
-
 proof fn loads_row(set: RowSet, first: Int, k: Int) {
   require 0 <= first < max_rows, first % 64 == 0, 0 <= k < 64
-  claim has_bit(set.load_le64(first / 8), k) == has_row(set, first + k) by { cases k }
+  claim has_bit(set.load_le64(first / 8), k) == has_row(set, first + k)
 }
