@@ -58,21 +58,51 @@ worst first. Memory grows with the listings that stand or are incomplete, and wi
 `STET_CORES=1` keeps the program to one core.
 
 ## What's proved, and what's tested
-**Proved,** for all amounts:
-- The comparison of two tents follows the rule above. No two tents beat each other, a tent never
-  beats its twin, and if A beats B and B beats C, then A beats C.
-- The search behind `--why` picks a tent that really wins, and finds one whenever the list that it's
-  given has one. That it's given the right shortlist, and what it prints, are only tested.
+Each proof is about one stage, for all inputs, in the calls that return. The longer ones are in
+src/proofs/.
+
+**Proved:**
+- **Beating.** The comparison of two tents follows the rule above, and so does the vector code's. No
+  two tents beat each other, a tent never beats its twin, and if A beats B and B beats C, then A
+  beats C.
+- **The shortlist.** Of the listings that are offered to the running set, the finalists are exactly
+  those that a pair-by-pair comparison leaves, repeats included, in the order that NOTES.md gives.
+  A finalist beats each of the others, and tents that tie stay or go together. The same listings in
+  another order give the same rows in the same order. That includes the search of the blocks and
+  their bounds, and their splitting and repacking.
+- **Dropping a listing early.** Thinning a piece keeps just the listings that no other in it beats.
+  A complete row that's read closely is dropped only if an earlier listing beats it. Leaving out
+  any listings that others beat doesn't change the pair-by-pair shortlist.
+- **Skimming.** The index's rows are whole lines, with none skipped. Their quotes and line endings
+  are well placed, and their cells end at the commas outside quotes. Each of those rows gets a
+  close look, unless it has the right number of cells, a name that starts with a character after
+  the comma in ASCII, and four numbers that a close look would accept, and a survivor that the
+  screen was made from beats it. This doesn't say that any row is passed over, which only affects
+  the speed.
+- **Numbers.** Given a row's cells, a close look refuses them just if their count is wrong, or a
+  number is mistyped or negative, unless they're all blank. Otherwise it notes exactly which of the
+  five are blank, and if none is, the amounts are those that std's exact decimal reader gives.
+- **`--why`.** The search picks the first tent that wins in the list that it's given, and finds one
+  whenever there is one.
 
 **Only tested:**
-- The sifting itself, with its vector code. Tests compare it with plain pair-by-pair versions on
-  generated lists, and check that ties stay together, that order doesn't matter and that a finalist
-  beats every dropped tent.
-- That skimming passes over only rows that are valid, complete, beaten and not asked about.
-- Reading and printing CSV, sharing it among the cores, and the handling of blank and mistyped cells.
-  Tests compare the whole answer with that of src/plain.tests, a plain version of the command, on
-  messy lists that are cut up in many ways.
-- Speed. test/large.py checks the built program's time and whole answer on 200,000 listings,
-  slow/ten_million.py on ten million, and slow/none_beaten.sh runs the worst case.
+- How the stages are joined: that every row reaches them once, with its true line number, however
+  the input is buffered and shared among the cores. So is the UTF-8 check, and which column the
+  header gives to each measure. Tests compare the whole answer with that of src/plain.tests, a plain
+  version of the command, on messy lists that are cut up in many ways.
+- Splitting a row and picking out its five cells for a close look, and that the CSV library agrees
+  with the index.
+- That the skim never passes over the name that `--why` gave, and that the search for a winner is
+  given the shortlist.
+- All that's printed, including the warnings and the exit code.
+- That the program finishes, and doesn't panic.
+- The machine code. test/large.py checks the built program's whole answer on 200,000 listings, and
+  that it notices one odd row in any lane. test/avx2.sh does the same with a build that has no
+  AVX-512. No script runs the version for processors without AVX2, unless it's run on one.
+- Speed. Those two scripts time 200,000 listings, slow/ten_million.py times ten million, and
+  slow/none_beaten.sh runs the worst case.
 
-**Checked at run time:** `--why` stops with a panic if no finalist beats the dropped tent.
+**Checked at run time:** the program stops with a panic if `--why` finds no finalist that beats a
+dropped tent, if two of the five headings get the same column, if all the survivors in a full block
+are equal, or if a row that was read once can't be read again. So it does if an index or a sum that
+the compiler couldn't prove safe is out of range.
