@@ -43,6 +43,25 @@ test "an incomplete listing gets a warning, and knocks nothing out" with scenari
   })
 }
 
+// An empty cell of a web page's table often holds one of these.
+test "a cell that has only a no-break space is blank" with scenarios {
+  with_tool(() => {
+    expect run_command("", input: shop + "\u{a0},1,1,99,9000\nMyth,\u{a0},1,99,9000\n")
+      == CommandResult {
+        stdout: shop_shortlist,
+        stderr: "tents: line 7 wasn't compared, because it has no name\n"
+          + "tents: Myth (line 8) wasn't compared, because it has no price\n",
+      }
+  })
+}
+
+test "no-break spaces around a heading or a number are ignored" with scenarios {
+  list = "name,price\u{a0},weight,space,waterproofing\nRidge,\u{a0}200\u{a0},1.9,2.8,3000\n"
+  with_tool(() => {
+    expect run_command("", input: list) == CommandResult { stdout: list }
+  })
+}
+
 test "every incomplete listing gets its warning, however many there are" with scenarios {
   count = each(warnings_per_write, 2 * warnings_per_write + 1)
   warnings =
