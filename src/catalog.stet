@@ -1,5 +1,6 @@
 // Says what a row of CSV means: the header, a listing, or a mistake.
 import csv
+import unicode
 import ./tent { Amount, Decimal6, Measure, Tent }
 
 // `row` is the listing as a line of CSV, with the columns that aren't compared too.
@@ -91,7 +92,7 @@ pub fn read_header(row: Str, line: Size) -> Header? {
 
 fn find_column(header: [Text], name: Str) -> Size {
   claim if succeeds {
-    result < header.size and header[result].trim().lower_ascii() == name
+    result < header.size and unicode.trim(header[result]).lower_ascii() == name
   }
 
   found = header.map(heading => heading.trim().lower_ascii())
@@ -129,18 +130,18 @@ fn Columns.interpret(self, cells: Cells, line: Size) -> Row {
   claim fails
     == (not cells.are_blank
       and (cells.count != @count or any at in 1..5 {
-        not cells.needed[at].trim().is_empty() and parse_amount(cells.needed[at].trim()) is none
+        not cells.needed[at].is_blank() and parse_amount(unicode.trim(cells.needed[at])) is none
       }))
 
   claim if succeeds {
     match result {
       :blank => cells.are_blank
       :incomplete(_, blanks) => blanks != 0
-        and every at in 0..5 { has_bit(blanks, at) == cells.needed[at].trim().is_empty() }
-      :complete(name, listed) => name == cells.needed[0].trim()
-        and not name.is_empty()
+        and every at in 0..5 { has_bit(blanks, at) == cells.needed[at].is_blank() }
+      :complete(name, listed) => name == unicode.trim(cells.needed[0])
+        and every at in 0..5 { not cells.needed[at].is_blank() }
         and every measure: Measure {
-          parse_amount(cells.needed[Int(measure) + 1].trim()) == listed.amount(measure)
+          parse_amount(unicode.trim(cells.needed[Int(measure) + 1])) == listed.amount(measure)
         }
     }
   }

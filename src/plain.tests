@@ -63,10 +63,10 @@ fn read_list(input: [u8]) -> (Text, List<Listing>) {
       fail Refusal { message: "line {line}: found {found}, but the header has {header.size}" }
     }
 
-    name = cells[columns[0]].trim()
+    name = visible(cells[columns[0]])
     var listing = Listing { name, line, amounts: [], blank: [], row: csv_line(cells) }
     for at, heading in headings {
-      cell = cells[columns[at]].trim()
+      cell = visible(cells[columns[at]])
       if cell.is_empty() {
         listing.blank.push(heading)
       } else if at > 0 {
@@ -94,13 +94,17 @@ fn next_row(edit reader: csv.Reader) -> Bool {
 }
 
 fn column_of(header: [Text], name: Str) -> Size {
-  found = header.map(heading => heading.trim().lower_ascii())
+  found = header.map(heading => visible(heading).lower_ascii())
   if found.count(heading => heading == name) > 1 {
     fail Refusal { message: "the header has more than one column called {name}" }
   }
 
   found.find_where(heading => heading == name)
     else fail Refusal { message: "the header has no column called {name}" }
+}
+
+fn visible(cell: Str) -> Str {
+  if cell.is_blank() { "" } else { unicode.trim(cell) }
 }
 
 fn read_amount(cell: Str) -> Amount? { Amount.of(try Decimal6.read(cell)) }

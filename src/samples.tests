@@ -34,6 +34,18 @@ const odd_amounts: List<Text> = [
 
 const bad_amounts: List<Text> = ["-1", ".", "1.2.3", "1/2", "3:", "3 4", "$3", "0.0000001", "é"]
 
+// Each looks empty, and the last two aren't spaces.
+const blanks: List<Text> = [
+  " ",
+  "\u{b}",
+  "\u{a0}",
+  "\u{1680}",
+  "\u{202f}",
+  "\u{3000}",
+  "\u{200b}",
+  "\u{feff}",
+]
+
 pub fn pick(edit rng: random.Rng, choices: [Text]) -> Text { choices[rng.below(choices.size)] }
 
 // About one list in three has a mistake in it.
@@ -72,12 +84,19 @@ fn messy_row(edit rng: random.Rng, columns: [Text], oddity: Int) -> List<Text> {
     }
 
     if rng.below(oddity) == 0 { cell = pick(edit rng, odd_amounts) }
+    if rng.below(4 * oddity) == 0 { cell = pick(edit rng, blanks) }
+    if rng.below(4 * oddity) == 0 { cell = padded(edit rng, cell) }
     needs_quotes = cell.has(',') or cell.has('"') or cell.has('\n')
     is_quoted = needs_quotes or rng.below(oddity) == 0
     cells.push(if is_quoted { "\"{cell.replace("\"", "\"\"")}\"" } else { cell })
   }
 
   cells
+}
+
+fn padded(edit rng: random.Rng, cell: Str) -> Text {
+  spaces = blanks[..blanks.size - 2]
+  "{pick(edit rng, spaces)}{cell}{pick(edit rng, spaces)}"
 }
 
 fn spoil(edit rng: random.Rng, edit cells: List<Text>) {

@@ -55,6 +55,15 @@ test "a blank name is noticed at the end of a line" {
   expect doubted(lines, name_last) == lines
 }
 
+test "a blank name is noticed, whichever character it's made of" {
+  for code in 0..0x1_0000 {
+    c = Char.of(u32(code)) else continue
+    if c is '\n' | '\r' or not "{c}".is_blank() { continue }
+    lines: List<Text> = ["{c},2,2,2,2,b\n", "\"{c}\",2,2,2,2,b\n"]
+    expect doubted(lines, shop_last) == lines
+  }
+}
+
 // A beaten row, with its name first or last.
 fn named(name: Str, columns: Columns) -> Text {
   needs_quotes = name.has(',') or name.has('"')

@@ -84,7 +84,15 @@ spec fn cell(text: [u8], rows: Index, row: Int, column: Int) -> [u8] {
 }
 
 spec fn starts_name(text: [u8], start: Int) -> Bool {
-  text.get(if text.get(start) == '"' { start + 1 } else { start }) is some(first) and first > ','
+  text.get(if text.get(start) == '"' { start + 1 } else { start }) is some(first)
+    and first > ','
+    and rules_out_blank(first)
+}
+
+spec fn rules_out_blank(first: u8) -> Bool {
+  every name: Str {
+    if name.get(0) == first { not name.is_blank() }
+  }
 }
 
 spec fn has_key(key: u64, text: [u8], rows: Index, start: Int, measure: Measure) -> Bool {
