@@ -53,8 +53,9 @@ These times are for four cores of a recent Xeon with AVX-512, and a file that's 
 | 200,000 listings that all stand | 1 to 2 s | 75 MB |
 
 A row is read closely, which takes ten or more times as long, if a number in it is quoted, padded or
-longer than eight characters, or if a cell has a line break. So are most rows of a list that comes
-worst first. Memory grows with the listings that stand or are incomplete, and with the longest row.
+longer than eight characters, if a cell has a line break, or if its name starts with the same byte
+as a Unicode space, as one in Japanese kana does. So are most rows of a list that comes worst first.
+Memory grows with the listings that stand or are incomplete, and with the longest row.
 `STET_CORES=1` keeps the program to one core.
 
 ## What's proved, and what's tested
@@ -75,10 +76,9 @@ src/proofs/.
   any listings that others beat doesn't change the pair-by-pair shortlist.
 - **Skimming.** The index's rows are whole lines, with none skipped. Their quotes and line endings
   are well placed, and their cells end at the commas outside quotes. Each of those rows gets a
-  close look, unless it has the right number of cells, a name that starts with a character after
-  the comma in ASCII, and four numbers that a close look would accept, and a survivor that the
-  screen was made from beats it. This doesn't say that any row is passed over, which only affects
-  the speed.
+  close look, unless it has the right number of cells, a name that isn't blank, and four numbers
+  that a close look would accept, and a survivor that the screen was made from beats it. This
+  doesn't say that any row is passed over, which only affects the speed.
 - **Numbers.** Given a row's cells, a close look refuses them just if their count is wrong, or a
   number is mistyped or negative, unless they're all blank. Otherwise it notes exactly which of the
   five are blank, and if none is, the amounts are those that std's exact decimal reader gives.

@@ -95,7 +95,7 @@ fn find_column(header: [Text], name: Str) -> Size {
     result < header.size and unicode.trim(header[result]).lower_ascii() == name
   }
 
-  found = header.map(heading => heading.trim().lower_ascii())
+  found = header.map(heading => unicode.trim(heading).lower_ascii())
   if found.count(heading => heading == name) > 1 { fail Mistake.repeated_column(name) }
   found.find_where(heading => heading == name) else fail Mistake.missing_column(name)
 }
@@ -151,13 +151,14 @@ fn Columns.interpret(self, cells: Cells, line: Size) -> Row {
   // A stray comma, as in 1,299, would move numbers into the wrong columns.
   if cells.count != @count { fail Mistake.wrong_cell_count(line, cells.count, @count) }
 
-  name = cells.needed[0].trim()
-  var amounts: [Amount; 4] = [0; 4], blanks = u8(name.is_empty())
+  is_unnamed = cells.needed[0].is_blank()
+  name = if is_unnamed { "" } else { unicode.trim(cells.needed[0]) }
+  var amounts: [Amount; 4] = [0; 4], blanks = u8(is_unnamed)
   for at, measure in Measure.all {
-    cell = cells.needed[at + 1].trim()
-    if cell.is_empty() {
+    if cells.needed[at + 1].is_blank() {
       blanks |= u8(2) << at
     } else {
+      cell = unicode.trim(cells.needed[at + 1])
       amounts[at] = parse_amount(cell) else fail Mistake.bad_amount(line, measure, cell)
     }
   }

@@ -3,6 +3,7 @@
 // A key's bytes are an amount's first eight characters, from the top: each digit's value, and 0 for
 // the point and past the end. The top four bits have the number of digits before the point. Where
 // more is better, the bits are flipped, so that a lower key is always better.
+import unicode
 import ./catalog
 import ./tent { Amount, Measure }
 
@@ -90,8 +91,8 @@ pub spec fn is_key_or_unread(key: u64, cell: [u8], measure: Measure) -> Bool {
 
 // What reading a short cell closely gives.
 pub spec fn amount_in(cell: [u8]) -> Amount? {
-  if cell.size > 8 or not is_utf8(cell) { return none }
-  catalog.parse_amount(cell.trim())
+  text = try cell.utf8()
+  if cell.size > 8 or text.is_blank() { none } else { catalog.parse_amount(unicode.trim(text)) }
 }
 
 // An amount with too many digits is rounded to a worse key. So if the result is at most a cell's

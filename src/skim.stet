@@ -266,8 +266,7 @@ simd fn read_keys(
   }
 }
 
-// Starts `doubts` off with the rows whose names may be blank or start with a space. Spaces, quotes
-// and all that can end a cell come no later than the comma in ASCII.
+// Starts `doubts` off with the rows whose names may be blank or start with a space.
 simd fn find_unnamed(
   text: [u8],
   rows: Index,
@@ -294,10 +293,21 @@ simd fn find_unnamed(
       words[k] = if is_quoted { words[k] >> 8 } else { words[k] }
     }
 
-    prove every k in 0..lanes { starts_name(text, starts[k]) == (words[k] & 0xff > ',') }
+    prove every k in 0..lanes {
+      may_be_unnamed(words[k] & 0xff) or starts_name(text, starts[k])
+    }
 
-    doubts[group] = bitmask(k => words[k] & 0xff <= ',')
+    doubts[group] = bitmask(k => may_be_unnamed(words[k] & 0xff))
   }
+}
+
+// Goes by a name's first byte. ASCII's spaces, quotes and all that can end a cell come no later
+// than the comma, and Unicode's other blank characters start with one of five bytes.
+inline fn may_be_unnamed(first: u64) -> Bool {
+  require first <= 0xff
+  claim result or (first > ',' and rules_out_blank(u8(first)))
+
+  (first <= ',') | (first == 0xc2) | (first -% 0xe1 < 3) | (first == 0xef)
 }
 
 // Each probe goes through the groups that still have a name that's alike. Listing those takes no
