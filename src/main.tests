@@ -1,5 +1,6 @@
 // These tests run the real main on a simulated machine.
 import random
+import sim
 import server/scenarios { CommandResult, run_command, start_command, write_file }
 import ./plain
 import ./samples
@@ -193,6 +194,31 @@ test "a messy list gets the plain version's whole answer" (seed: u32, rows: u8) 
     write_file("messy.csv", list)
     expect run_command("messy.csv") == plain.answer(list)
     expect run_command("--why '{name}'", input: list) == plain.answer(list, name)
+  })
+}
+
+const refused_as_changed = CommandResult {
+  exit_code: 2,
+  stderr: "tents: \"list.csv\": it has changed since it was read\n",
+}
+
+// Early is the best tent before the save, and Late after it.
+test "a list that's saved over while it's read isn't mixed with the new one" with scenarios {
+  filler = "Dud,9,9,1,1\n".repeat(400)
+  before = "{header}Early,1,1,1,1\n{filler}Late,3,3,1,1\n"
+  after = "{header}Early,4,4,1,1\n{filler}Late,0,2,1,1\n"
+  operation = each(1..=12)
+  with_tool(() => {
+    write_file("list.csv", before)
+    (answer, saved) = sim.pause_at_file_operation(
+      operation,
+      1m,
+      () => run_command("list.csv"),
+      _ => write_file("list.csv", after),
+    )
+
+    if operation == 12 { expect saved is none }  // So no operation was left out.
+    expect [plain.answer(before), plain.answer(after), refused_as_changed].has(answer)
   })
 }
 
