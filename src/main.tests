@@ -222,6 +222,44 @@ test "a list that's saved over while it's read isn't mixed with the new one" wit
   })
 }
 
+// Empty lines spread the rows over many reads, and over the cores if there are enough of them.
+fn spread_out(edit rng: random.Rng, gap: Size) -> Text {
+  var text = copy header
+  for row in 0..7 + rng.below(3) {
+    text.add("\n".repeat(gap + rng.below(2)))
+    text.add("Tent {row},{rng.below(99)},{rng.below(99)},{rng.below(99)},{rng.below(99)}\n")
+  }
+
+  text
+}
+
+test "however and whenever a file changes, the answer is for one version of it" (seed: u32)
+    with scenarios {
+  var rng = random.new(seed)
+  (gap, operations) = if rng.below(4) == 0 { (20_000, 40) } else { (1000, 10) }
+  (before, other) = (spread_out(edit rng, gap), spread_out(edit rng, gap))
+  after = match rng.below(4) {
+    0 => other
+    1 => other.first_bytes(rng.below(other.size))
+    2 => (other + "\n".repeat(before.size)).first_bytes(before.size)
+    else => before + "Best,0,0,99,99\n"
+  }
+
+  operation = 1 + rng.below(operations)
+  with_tool(() => {
+    write_file("list.csv", before)
+    (answer, saved) = sim.pause_at_file_operation(
+      operation,
+      1m,
+      () => run_command("list.csv"),
+      _ => write_file("list.csv", after),
+    )
+
+    if saved is none { expect answer == plain.answer(before) }
+    expect [plain.answer(before), plain.answer(after), refused_as_changed].has(answer)
+  })
+}
+
 test "a reader that goes away ends the tool with 141" with scenarios {
   with_tool(() => {
     process = start_command("shop.csv")
