@@ -28,6 +28,8 @@
 - A row with more or fewer cells than the header is a mistake. Only the first mistake is reported,
   and no shortlist or warning is printed. A list that isn't UTF-8 is refused for that, whatever else
   is wrong with it.
+- If a file is written to while it's read, even at its end, no shortlist is printed and the exit
+  code is 2. If another file is renamed over it, the answer is for the one that was opened.
 - A header with no listings gives an empty shortlist, but input with no header is a mistake.
 - Incomplete listings don't change the exit code, unless a warning about one can't be written. Then
   the answer is still printed, and the exit code is 2.

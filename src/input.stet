@@ -3,10 +3,21 @@
 import io
 import ./catalog { Mistake }
 
-// A file is read up to the size that it had when it was opened.
-pub data SizedFile { file: io.File, size: Size }
+// A file as it was when it was opened. It can't be read once it has changed, so that no answer
+// mixes two versions of a list.
+pub type Snapshot { file: io.File, opened: io.Stat, pub readonly size: Size }
 
-type Source = file(read SizedFile) | stream(io.Reader)
+pub fn Snapshot.new(take file: io.File) -> Snapshot {
+  opened = file.stat()
+  Snapshot { file, opened, size: opened.size }
+}
+
+fn Snapshot.read_at(self, at: Size, edit into: [u8]) {
+  size = @file.read_at(at, edit into)
+  if size < into.size or @file.stat() != @opened { fail @file.error(:changed) }
+}
+
+type Source = file(read Snapshot) | stream(io.Reader)
 
 // `buffer[start..end]` has the bytes from `position` on.
 pub type Input {
@@ -20,7 +31,7 @@ pub type Input {
 }
 
 // `step` is the most that's read at once, unless a row needs more.
-pub fn of_file(file: SizedFile, position: Size, step: Size) -> Input {
+pub fn of_file(file: Snapshot, position: Size, step: Size) -> Input {
   Input { source: :file(file), step, position }
 }
 
@@ -51,10 +62,10 @@ fn Input.load(edit self, size: Size) {
   @buffer.grow_to(size, 0)
   (@start, @end) = (0, kept)
   match edit @source {
-    :file(sized) => {
-      wanted = min(size, sized.size - @position)
-      @end += sized.file.read_at(@position + kept, edit @buffer[kept..wanted])
-      if @end < wanted { fail sized.file.error(:busy) }  // It has become shorter.
+    :file(file) => {
+      wanted = min(size, file.size - @position)
+      file.read_at(@position + kept, edit @buffer[kept..wanted])
+      @end = wanted
     }
     :stream(reader) => while @end < size and reader.fill(1) > 0 {
       arrived = reader.buffered().first_items(size - @end)

@@ -7,7 +7,7 @@ import cores
 import io
 import ./catalog { Catalog, Header, Incomplete, Listing, Mistake }
 import ./findings { Findings, Scratch, Search }
-import ./input { Input, SizedFile, short_row }
+import ./input { Input, Snapshot, short_row }
 import ./shortlist { Shortlist, content }
 import ./wanted { Wanted }
 
@@ -38,8 +38,8 @@ type Piece { start: Size, limit: Size, end: Size, found: Findings? }
 // Reads standard input if there's no path.
 pub fn read(path: Path?, why: Str?, sizes: Sizes = Sizes {}) -> Catalog {
   reader = io.reader_or_stdin(path)
-  large_file = if (reader.size() else 0) > sizes.one_core { open(path) } else { none }
-  var source = match large_file {
+  snapshot = if (reader.size() else 0) > 0 { open(path) } else { none }
+  var source = match snapshot {
     some(file) => input.of_file(file, 0, sizes.buffer)
     none => input.of_stream(reader, sizes.buffer)
   }
@@ -51,7 +51,7 @@ pub fn read(path: Path?, why: Str?, sizes: Sizes = Sizes {}) -> Catalog {
       Search(header.columns, why.map(name => Wanted(name)), copy progress.shortlist.survivors)
     start = progress.position
     limit = start + max(start, sizes.first_round)
-    if large_file is some(file) and start >= sizes.one_core {
+    if snapshot is some(file) and start >= sizes.one_core {
       progress = share_round(progress, file, min(limit, file.size), search, sizes)
     } else {
       progress.read_alone(edit source, limit, search, sizes)
@@ -64,10 +64,8 @@ pub fn read(path: Path?, why: Str?, sizes: Sizes = Sizes {}) -> Catalog {
   Catalog { header: header.row, finalists: running.finalists(), asked, incomplete }
 }
 
-fn open(path: Path?) -> SizedFile? {
-  file = if path is some(name) { io.open(name) } else { try io.open_stdin() }
-  size = file.size()
-  SizedFile { file, size }
+fn open(path: Path?) -> Snapshot? {
+  Snapshot(if path is some(name) { io.open(name) } else { try io.open_stdin() })
 }
 
 // A list that isn't UTF-8 is refused for that reason, whatever else is wrong with it.
@@ -120,7 +118,7 @@ fn Progress.read_alone(edit self, edit source: Input, limit: Size, search: Searc
 
 fn share_round(
   take earlier: Progress,
-  file: SizedFile,
+  file: Snapshot,
   limit: Size,
   search: Search,
   sizes: Sizes,
@@ -146,7 +144,7 @@ fn share_round(
 // Guesses that the first row starts after a line ending. That may be inside quotes, which usually
 // shows as a mistake, and then it tries the next. The piece has to be read again unless the one
 // before it ends where it starts, so that's also how a real mistake is found, with its true line.
-fn guess_piece(file: SizedFile, at: Size, limit: Size, search: Search, sizes: Sizes) -> Piece {
+fn guess_piece(file: Snapshot, at: Size, limit: Size, search: Search, sizes: Sizes) -> Piece {
   var start = at - 1
   for _ in 0..max_guesses {
     var source = input.of_file(file, start, sizes.buffer)

@@ -8,11 +8,17 @@ import ./tent { Tent }
 
 const header = "name,price,weight,space,waterproofing\n"
 
-fn parse(bytes: [u8], why: Str? = none, sizes: Sizes = Sizes {}) -> Catalog {
+fn parse(
+  bytes: [u8],
+  why: Str? = none,
+  sizes: Sizes = Sizes {},
+  is_piped: Bool = false,
+) -> Catalog {
+  path: Path? = if is_piped { none } else { "list.csv" }
   var disk = FakeDisk.new()
   disk.files["list.csv"] = copy bytes
-  with Fs, Disk, FileInfo, FileControl = take disk, Stdin = FakeStdin.new([]) {
-    read("list.csv", why, sizes) catch io.Error(error) { panic("the disk never fails") }
+  with Fs, Disk, FileInfo, FileControl = take disk, Stdin = FakeStdin.new(bytes) {
+    read(path, why, sizes) catch io.Error(error) { panic("the disk never fails") }
   }
 }
 
@@ -83,8 +89,8 @@ test complaint {
 }
 
 // What the command would print, if it read in steps of these sizes.
-fn answer(bytes: [u8], why: Str?, sizes: Sizes) -> CommandResult {
-  list = parse(bytes, why, sizes) catch mistake {
+fn answer(bytes: [u8], why: Str?, sizes: Sizes, is_piped: Bool = false) -> CommandResult {
+  list = parse(bytes, why, sizes, is_piped) catch mistake {
     return CommandResult { exit_code: 1, stderr: plain.complaint(mistake.message()) }
   }
 
@@ -109,14 +115,15 @@ test "a messy list gets the plain version's answer, however it's cut up" (seed: 
     one_core: rng.below(3000),
   }
 
-  expect answer(list, none, sizes) == plain.answer(list)
-  expect answer(list, name, sizes) == plain.answer(list, name)
+  is_piped = each(false, true)
+  expect answer(list, none, sizes, is_piped) == plain.answer(list)
+  expect answer(list, name, sizes, is_piped) == plain.answer(list, name)
 }
 
 test "rows that are longer than the buffer are read whole" {
   long = each("x".repeat(70_000), "\"{"x,\n".repeat(25_000)}\"")
   list = "{long},{header}{long},a,1,1,1,1\n,b,2,1,1,\n,c,2,1,1,1\n"
-  expect answer(list, "c", Sizes {}) == plain.answer(list, "c")
+  expect answer(list, "c", Sizes {}, is_piped: each(false, true)) == plain.answer(list, "c")
 }
 
 test "a doubled quote doesn't end a cell that has a line break after it" {
@@ -150,9 +157,10 @@ test "a file that becomes shorter while it's read is an error" {
   var disk = FakeDisk.new()
   disk.files["list.csv"] = copy header.bytes
   with Fs, Disk, FileInfo, FileControl = take disk, Stdin = FakeStdin.new([]) {
-    file = SizedFile { file: io.open("list.csv"), size: header.size + 1 }
+    file = Snapshot(io.open("list.csv"))
+    io.open_to_write("list.csv").resize(header.size - 1)
     var source = input.of_file(file, 0, 16)
-    expect source.is_utf8_to_end() fails io.Error { reason: :busy, .. }
+    expect source.is_utf8_to_end() fails io.Error { reason: :changed, .. }
   }
 }
 
