@@ -74,6 +74,14 @@ test "a listing with any blank cell is set aside" {
     == [(name, 2, blank_columns)]
 }
 
+test "a row of blank cells is ignored, before the header or after it" {
+  blank = each(" ", "\u{a0}", "\u{200b}")
+  row = "{blank},{blank}\n"
+  list = parse(row + header + row + "a,1,1,1,1\n")
+  expect list.finalists.map(listing => listing.line) == [4]
+  expect list.incomplete.is_empty()
+}
+
 expect parse(header + "a,,heavy,3,4") fails :bad_amount(2, :weight, "heavy")
 
 test complaint {
