@@ -68,7 +68,6 @@ proof fn reads_as_spelled(cell: [u8], key: u64) {
 
   point = whole_digits_of(key)
   digits = without_point(cell, point)
-  prove is_utf8(cell)
   prove cell.utf8() is some(text) and unicode.trim(text) == cell and not text.is_blank()
   reads_digits(cell, point)
   prove every at in 0..7 {

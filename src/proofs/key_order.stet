@@ -96,10 +96,10 @@ proof fn keys_are_in_order(a: u64, b: u64) {
       or differ_first_at(a, b, 7) by bits
 
     // The first digit that differs outweighs all the later ones.
-    prove units_of(a) + step_of(a) <= units_of(b) by { cases whole_digits_of(a) }
+    prove units_of(a) + step_of(a) <= units_of(b)
   } else {
     // A power of ten lies between them, since the longer has no zero in front.
-    prove units_of(a) + step_of(a) <= worth(whole_digits_of(a) + 1) by { cases whole_digits_of(a) }
+    prove units_of(a) + step_of(a) <= worth(whole_digits_of(a) + 1)
     prove worth(whole_digits_of(b)) <= units_of(b)
   }
 }
