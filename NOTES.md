@@ -4,6 +4,10 @@
 - SPEC.md leaves incomplete listings to the builder. They are set aside with a warning, so they
   neither appear on the shortlist nor knock anything off it. Would campers rather see them printed
   with the shortlist, as tents that couldn't be ruled out?
+- The shortlist prints cells unchanged, so a stranger's listing can carry escape codes that erase
+  another finalist from the terminal, or a formula that a spreadsheet runs. Should those be made
+  harmless, as control characters are in warnings and `--why`? Then the output wouldn't be an exact
+  copy of the rows.
 
 ## Rules that must always hold
 1. I never lose a tent that no other beats. One tent beats another if it's at least as good on
@@ -29,7 +33,9 @@
   and no shortlist or warning is printed. A list that isn't UTF-8 is refused for that, whatever else
   is wrong with it.
 - If a file is written to while it's read, even at its end, no shortlist is printed and the exit
-  code is 2. If another file is renamed over it, the answer is for the one that was opened.
+  code is 2. If another file is renamed over it, the answer is for the one that was opened. A change
+  that keeps the file's size and time isn't noticed. Standard input is watched in this way only if
+  it's a read-only file that nothing has read from yet.
 - A header with no listings gives an empty shortlist, but input with no header is a mistake.
 - Incomplete listings don't change the exit code, unless a warning about one can't be written. Then
   the answer is still printed, and the exit code is 2.

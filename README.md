@@ -55,8 +55,10 @@ These times are for four cores of a recent Xeon with AVX-512, and a file that's 
 A row is read closely, which takes ten or more times as long, if a number in it is quoted, padded or
 longer than eight characters, if a cell has a line break, or if its name starts with the same byte
 as a Unicode space, as one in Japanese kana does. So are most rows of a list that comes worst first.
-Memory grows with the listings that stand or are incomplete, and with the longest row.
-`STET_CORES=1` keeps the program to one core.
+Memory grows with the listings that stand so far, are incomplete or have the name that `--why` gave,
+and with the longest row. `--why` goes through the shortlist once for each dropped listing with that
+name, which can take half a minute if there are 100,000 of both. `STET_CORES=1` keeps the program to
+one core.
 
 ## What's proved, and what's tested
 Each proof is about one stage, for all inputs, in the calls that return. The longer ones are in
@@ -79,8 +81,8 @@ src/proofs/.
   close look, unless it has the right number of cells, a name that isn't blank, and four numbers
   that a close look would accept, and a survivor that the screen was made from beats it. This
   doesn't say that any row is passed over, which only affects the speed.
-- **Numbers.** Given a row's cells, a close look refuses them just if their count is wrong, or a
-  number is mistyped or negative, unless they're all blank. Otherwise it notes exactly which of the
+- **Numbers.** Given the cells of a row that isn't all blank, a close look refuses them just if
+  their count is wrong, or a number is mistyped or negative. Otherwise it notes exactly which of the
   five are blank, and if none is, the amounts are those that std's exact decimal reader gives.
 - **`--why`.** The search picks the first tent that wins in the list that it's given, and finds one
   whenever there is one.
@@ -90,10 +92,11 @@ src/proofs/.
   the input is buffered and shared among the cores. So is the UTF-8 check, and which column the
   header gives to each measure. Tests compare the whole answer with that of src/plain.tests, a plain
   version of the command, on messy lists that are cut up in many ways.
-- Splitting a row and picking out its five cells for a close look, and that the CSV library agrees
-  with the index.
-- That the skim never passes over the name that `--why` gave, and that the search for a winner is
-  given the shortlist.
+- That a file which changes while it's read is refused.
+- Splitting a row for a close look, picking out its five cells and seeing whether it's all blank,
+  and that the CSV library agrees with the index.
+- That `--why` finds every listing with the name, that it tells those that stand from those that
+  were dropped, and that the search for a winner is given the shortlist.
 - All that's printed, including the warnings and the exit code.
 - That the program finishes, and doesn't panic.
 - The machine code. test/large.py checks the built program's whole answer on 200,000 listings, and
