@@ -236,7 +236,7 @@ fn spread_out(edit rng: random.Rng, gap: Size) -> Text {
 test "however and whenever a file changes, the answer is for one version of it" (seed: u32)
     with scenarios {
   var rng = random.new(seed)
-  (gap, operations) = if rng.below(4) == 0 { (20_000, 40) } else { (1000, 10) }
+  (gap, operations) = if rng.below(4) == 0 { (20_000, 150) } else { (1000, 14) }
   (before, other) = (spread_out(edit rng, gap), spread_out(edit rng, gap))
   after = match rng.below(4) {
     0 => other
