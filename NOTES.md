@@ -1,27 +1,30 @@
 # Notes
 
 ## Open questions
-- SPEC.md leaves incomplete listings to the builder. They are set aside with a warning, so they
-  neither appear on the shortlist nor knock anything off it. Would campers rather see them printed
-  with the shortlist, as tents that couldn't be ruled out?
-- The shortlist prints cells unchanged, so a stranger's listing can carry escape codes that erase
-  another finalist from the terminal, or a formula that a spreadsheet runs. Should those be made
-  harmless, as control characters are in warnings and `--why`? Then the output wouldn't be an exact
-  copy of the rows.
+None.
 
 ## Rules that must always hold
-1. I never lose a tent that no other beats. One tent beats another if it's at least as good on
-   price, weight, space and waterproofing, and better on at least one.
-2. I'm never shown a tent that another one beats.
-3. Every dropped tent is beaten by one on my final list, and when I ask why, I'm told of such a tent.
+A tent *fits* if it meets every limit that I give, and exactly at a limit fits. An amount at or
+better than its level is *enough*, and counts as the level. One tent *beats* another if its counted
+amounts are at least as good on price, weight, space and waterproofing, and better on at least one.
+If all four tie, the real amounts decide in the same way. A tent that doesn't fit knocks nothing off.
+
+1. I never lose a tent that fits, and that no other that fits beats.
+2. I'm never shown a tent that misses a limit, or that's beaten by another that fits.
+3. Every dropped tent that fits is beaten by one on my final list, and when I ask why, I'm told of
+   such a tent.
 4. Tents that tie on all four measures stay or go together.
 5. The order of my list makes no difference to the shortlist.
-6. A missing or mistyped number is never guessed at or rounded, and I'm always told about it.
-7. Two hundred thousand listings, of which a thousand or so stand, take seconds at most.
+6. A missing or mistyped number is never guessed at or rounded, and I'm always told about it, even
+   if the listing's other cells miss a limit.
+7. Two hundred thousand listings take seconds at most with any needs, even if all of them stand.
+8. Stating needs only ever removes tents from the shortlist that I'd get without them.
+9. If I'm told that a looser limit would let a tent fit, running with it shows that tent, and no
+   smaller loosening shows any.
 
 ## Other rules
-- The shortlist is sorted by price, then weight, then most space. Ties go by name, and then by the
-  rest of the row.
+- The shortlist is sorted by price, then weight, then most space, going by real amounts. Ties go by
+  name, and then by the rest of the row.
 - A surviving row's cells are printed unchanged, and repeated rows are all printed. Only quoting and
   line endings are normalized, so a formula or a control character in a cell passes through.
 - Headings ignore case. Spaces around a heading, a name or a number are ignored, and so are rows
@@ -40,4 +43,12 @@
 - Incomplete listings don't change the exit code, unless a warning about one can't be written. Then
   the answer is still printed, and the exit code is 2.
 - `--why` ignores case, and answers for every listing with that name. Of the finalists that win, it
-  names the first in the shortlist's order.
+  names the first in the shortlist's order. For a listing that doesn't fit, it gives just the limits
+  that are missed. Where two real amounts differ and both are enough, it says so.
+- A limit or a level is written as a number in a cell is. A blank, mistyped or negative one gives
+  exit code 2 and no output. If an option is repeated, the last one counts, so a suggested limit can
+  be added to the end of the command.
+- If there's a limit and no tent fits, even in a list with no complete listing, the header is
+  printed alone and the exit code is 0. After the warnings, standard error says so, and gives the
+  least loosening of each limit that would be enough alone, with the first tent that it would show.
+  If those lines can't be written, the exit code is 2. `--why` doesn't print them.
