@@ -38,10 +38,12 @@ pub fn Mistake.message(self) -> Text {
     :wrong_cell_count(line, found, expected) =>
       "line {line}: found {found.with_noun("cell", "cells")}, but the header has {expected}"
     :bad_amount(line, measure, cell) =>
-      "line {line}: {measure.name} is \"{cell}\", but should be a plain number from 0 to "
-        + "{Decimal6.units(Int.max_value())}, with at most 6 decimal places"
+      "line {line}: {measure.name} is \"{cell}\", but should be {valid_amount}"
   }
 }
+
+pub const valid_amount: Text =
+  "a plain number from 0 to {Decimal6.units(Int.max_value())}, with at most 6 decimal places"
 
 pub const byte_order_mark = "\u{feff}"
 

@@ -2,21 +2,65 @@
 import cli
 import io
 import system
+import unicode
 import ./catalog
+import ./needs { Needs }
 import ./reading
 import ./report
+import ./tent { Amount }
+import ./trip
 
 // Prints the tents that no other beats on price, weight, space and waterproofing together.
 //
 // FILE, or else standard input, is CSV with the columns name, price, weight, space and
 // waterproofing. Any units will do, as long as each column keeps to one. A listing with one of
 // those cells blank is set aside, with a warning.
+//
+// The limits are --max-price, --max-weight, --min-space and --min-waterproofing. A tent fits if it
+// meets all that you give, or is exactly at them. One that doesn't is left out, and beats nothing.
+//
+// N is a number as in a cell, in its column's units. If you repeat an option, the last counts.
 data Options {
   file: cli.FileOrDash?,
-  why: Text?,  // explain what became of this tent, in place of the shortlist
+  why: Text?,                       // explain what became of this tent, in place of the shortlist
+  max_price: List<Number>,          // leave out tents that cost more than N
+  max_weight: List<Number>,         // leave out tents that weigh more than N
+  min_space: List<Number>,          // leave out tents with less space than N
+  min_waterproofing: List<Number>,  // leave out tents with less waterproofing than N
 }
 
-Options is cli.Cli { file as "FILE", why as "--why NAME" }
+Options is cli.Cli {
+  file as "FILE",
+  why as "--why NAME",
+  max_price as "--max-price N",
+  max_weight as "--max-weight N",
+  min_space as "--min-space N",
+  min_waterproofing as "--min-waterproofing N"
+}
+
+fn Options.needs(self) -> Needs {
+  Needs {
+    limits: [last(@max_price), last(@max_weight), last(@min_space), last(@min_waterproofing)],
+  }
+}
+
+// The last use of an option counts. They're all collected so that cli checks the others too.
+fn last(uses: [Number]) -> Amount? { uses.last()?.amount }
+
+// An option's value, which is written as an amount in a cell is.
+type Number { amount: Amount }
+
+Number is Shown {
+  fn text(self) -> Text { @amount.text() }
+}
+
+Number is FromText {
+  misfit = "should be {catalog.valid_amount}"
+
+  fn read(text: Str) -> Number? {
+    Number { amount: try catalog.parse_amount(unicode.trim(text)) }
+  }
+}
 
 const warnings_per_write = 256
 
@@ -24,7 +68,9 @@ type UnknownTent { name: Text }
 type LostWarning {}
 
 fn run(options: Options) {
-  list = reading.read(options.file?.path(), options.why)
+  needs = options.needs()
+  var list = reading.read(options.file?.path(), options.why)
+  trip.narrow(edit list.finalists, needs)
 
   // The report has made the names safe to print.
   var has_warned = true
@@ -33,7 +79,7 @@ fn run(options: Options) {
   }
 
   output = match options.why {
-    some(name) => report.explain(list, name) else fail UnknownTent { name }
+    some(name) => report.explain(list, name, needs) else fail UnknownTent { name }
     none => report.shortlist_csv(list)
   }
 

@@ -197,6 +197,120 @@ test "a messy list gets the plain version's whole answer" (seed: u32, rows: u8) 
   })
 }
 
+const shops_header = "name,price,weight,space,waterproofing,shop\n"
+
+const ridges =
+  "Ridge 2,199.99,1.9,2.8,3000,Big Outdoors\nRidge 2 (green),199.99,1.9,2.8,3000,Tent Barn\n"
+
+const monsoon = "Monsoon 2,240.00,2.4,3,8000,Tent Barn\n"
+const mystery_warning = "tents: Mystery 3 (line 9) wasn't compared, because it has no weight\n"
+
+const shops = shops_header
+  + "Palace 6,450,5.2,9,5000,Big Outdoors\n"
+  + "Soggy 2,220,2.1,2.8,1500,Tent Barn\n"
+  + "Ridge 2,199.99,1.9,2.8,3000,Big Outdoors\n"
+  + "Feather 1,380,0.85,1.9,1200,Gram Counters\n"
+  + "Bargain 2,40,3,2.5,1000,Tent Barn\n"
+  + monsoon
+  + "Ridge 2 (green),199.99,1.9,2.8,3000,Tent Barn\n"
+  + "Mystery 3,950,,4,2000,Tent Barn\n"
+
+test "only tents that fit are shortlisted, and exactly at a limit fits" with scenarios {
+  limits = "--max-price 240 --max-weight 2.4 --min-space 2.8 --min-waterproofing 1.5e3"
+  with_tool(() => {
+    expect run_command(limits, input: shops)
+      == CommandResult { stdout: shops_header + ridges + monsoon, stderr: mystery_warning }
+    expect run_command(
+      "{limits} {each("--max-price 239.999999", "--max-weight 2.399999")}",
+      input: shops,
+    ).stdout == shops_header + ridges
+    expect run_command(
+      "{limits} {each("--min-space 2.800001", "--min-waterproofing 3000.000001")}",
+      input: shops,
+    ).stdout == shops_header + monsoon
+  })
+}
+
+test "--why gives just the limits that a listing misses" with scenarios {
+  limits = "--min-waterproofing 6e3 --min-space 9 --max-price 240.00"
+  with_tool(() => {
+    expect run_command("--why 'Palace 6' {limits}", input: shops) == CommandResult {
+      stdout: "Palace 6 (line 2) doesn't fit:\n"
+        + "  price          450 is over 240\n"
+        + "  waterproofing  5000 is under 6000\n",
+      stderr: mystery_warning,
+    }
+
+    expect run_command("--why 'Mystery 3' {limits}", input: shops)
+      == run_command("--why 'Mystery 3'", input: shops)
+  })
+}
+
+test "a mistake in a listing that misses a limit still stops the run" with scenarios {
+  list = header + "Ridge,199.99,1.9,2.8,3000\nPalace,450,heavy,9,5000\n"
+  with_tool(() => {
+    expect run_command("--max-price 200", input: list) == CommandResult {
+      exit_code: 1,
+      stderr: "tents: line 3: weight is \"heavy\", but {should_be_plain}\n",
+    }
+  })
+}
+
+const should_be_plain =
+  "should be a plain number from 0 to 9223372036854.775807, with at most 6 decimal places"
+
+test "a need is written as a number in a cell is" with scenarios {
+  number = each("+200", "2e2", "0200.", "200.00000000", " 200\u{a0}")
+  with_tool(() => {
+    expect run_command("shop.csv --max-price '{number}'") == run_command("shop.csv --max-price 200")
+  })
+}
+
+test "a blank, mistyped or negative need is refused, even if it's repeated" with scenarios {
+  option = each(samples.limit_options)
+  refused = CommandResult {
+    exit_code: 2,
+    stderr: "tents: {option} {should_be_plain} (see --help)\n",
+  }
+
+  with_tool(() => {
+    for number in [
+      "",
+      " ",
+      "\u{200b}",
+      "$200",
+      "1,299",
+      "-1",
+      "NaN",
+      "0.0000001",
+      "9223372036855",
+    ] {
+      expect run_command("shop.csv {option} '{number}'") == refused
+      expect run_command("shop.csv {option} '{number}' {option} 3") == refused
+    }
+  })
+}
+
+test "--help explains each need" with scenarios {
+  with_tool(() => {
+    help = run_command("--help").stdout
+    for option in samples.limit_options { expect help.contains("\n  {option} N") }
+  })
+}
+
+test "a messy list gets the plain version's whole answer, with any needs" (seed: u32, rows: u8)
+    with scenarios {
+  var rng = random.new(seed)
+  list = samples.messy_list(edit rng, rows)
+  name = samples.pick(edit rng, samples.names)
+  needs = samples.some_needs(edit rng)
+  options = samples.options(needs)
+  with_tool(() => {
+    expect run_command(options, input: list) == plain.answer(list, none, needs)
+    expect run_command("--why '{name}'{options}", input: list) == plain.answer(list, name, needs)
+  })
+}
+
 const refused_as_changed = CommandResult {
   exit_code: 2,
   stderr: "tents: \"list.csv\": it has changed since it was read\n",

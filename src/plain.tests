@@ -5,6 +5,7 @@ import printf
 import system
 import unicode
 import server/scenarios { CommandResult }
+import ./needs { Needs }
 import ./tent { Amount, Decimal6 }
 
 const headings = ["name", "price", "weight", "space", "waterproofing"]
@@ -12,19 +13,15 @@ const headings = ["name", "price", "weight", "space", "waterproofing"]
 type Refusal { message: Text }
 type Listing { name: Text, line: Size, amounts: List<Amount>, blank: List<Text>, row: Text }
 
-pub fn answer(input: [u8], why: Str? = none) -> CommandResult {
+// Of `needs`, only the numbers are used, and none of the methods.
+pub fn answer(input: [u8], why: Str? = none, needs: Needs = Needs {}) -> CommandResult {
   (header, all) = read_list(input) catch refusal {
     return CommandResult { exit_code: 1, stderr: complaint(refusal.message) }
   }
 
   complete = all.filter(listing => listing.blank.is_empty())
   incomplete = all.filter(listing => not listing.blank.is_empty())
-  finalists = complete
-    .filter(listing => not complete.any(rival => rival.beats(listing)))
-    .sorted_by(
-      kept => (kept.penalty(0), kept.penalty(1), kept.penalty(2), kept.name[..], kept.row[..])
-    )
-
+  finalists = shortlist(complete, needs)
   stderr = incomplete.map(listing => "tents: {listing.excuse()}\n").join("")
   name = why else return CommandResult {
     stdout: header + finalists.map(kept => copy kept.row).join(""),
@@ -41,7 +38,16 @@ pub fn answer(input: [u8], why: Str? = none) -> CommandResult {
     }
   }
 
-  CommandResult { stdout: asked.map(listing => listing.verdict(finalists)).join(""), stderr }
+  CommandResult { stdout: asked.map(listing => listing.verdict(finalists, needs)).join(""), stderr }
+}
+
+fn shortlist(complete: [Listing], needs: Needs) -> List<Listing> {
+  fitting = complete.filter(listing => listing.misses(needs).is_empty())
+  fitting
+    .filter(listing => not fitting.any(rival => rival.beats(listing)))
+    .sorted_by(
+      kept => (kept.penalty(0), kept.penalty(1), kept.penalty(2), kept.name[..], kept.row[..])
+    )
 }
 
 pub fn complaint(message: Str) -> Text { "tents: {system.unquoted_line(message)}\n" }
@@ -127,6 +133,21 @@ fn Listing.beats(self, other: Listing) -> Bool {
   @amounts != other.amounts
 }
 
+// A line of `--why` for each limit that the listing misses.
+fn Listing.misses(self, needs: Needs) -> List<Text> {
+  var lines = List<Text>()
+  for at, amount in @amounts {
+    limit = needs.limits[at] else continue
+    start = "  {headings[at + 1].pad_end(13)}  {number(amount)}"
+    if at < 2 and amount > limit { lines.push("{start} is over {number(limit)}\n") }
+    if at >= 2 and amount < limit { lines.push("{start} is under {number(limit)}\n") }
+  }
+
+  lines
+}
+
+fn number(amount: Amount) -> Text { amount.text().without_trailing_zeros() }
+
 fn Listing.label(self) -> Text {
   if @name.is_empty() { return "line {@line}" }
   "{printf.replace_control_chars(@name)} (line {@line})"
@@ -136,15 +157,17 @@ fn Listing.excuse(self) -> Text {
   "{@label()} wasn't compared, because it has no {@blank.join(" or ")}"
 }
 
-fn Listing.verdict(self, finalists: [Listing]) -> Text {
+fn Listing.verdict(self, finalists: [Listing], needs: Needs) -> Text {
   if not @blank.is_empty() { return "{@excuse()}.\n" }
+  misses = @misses(needs)
+  if not misses.is_empty() { return "{@label()} doesn't fit:\n{misses.join("")}" }
+
   winner = finalists.first_where(finalist => finalist.beats(self))
     else return "{@label()} is on the shortlist: no tent beats it.\n"
 
   var text = "{winner.label()} beats {@label()}:\n"
   for at in 0..4 {
-    won = winner.amounts[at].text().without_trailing_zeros()
-    lost = @amounts[at].text().without_trailing_zeros()
+    (won, lost) = (number(winner.amounts[at]), number(@amounts[at]))
     comparison = if won == lost { "for both" } else { "against {lost}" }
     text.add("  {headings[at + 1].pad_end(13)}  {won} {comparison}\n")
   }

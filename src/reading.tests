@@ -1,6 +1,7 @@
 import random
 import system { FakeDisk, FakeStdin }
 import server/scenarios { CommandResult }
+import ./needs { Needs }
 import ./plain
 import ./report
 import ./samples
@@ -104,7 +105,7 @@ fn answer(bytes: [u8], why: Str?, sizes: Sizes, is_piped: Bool = false) -> Comma
 
   stderr = report.warnings(list.incomplete)
   name = why else return CommandResult { stdout: report.shortlist_csv(list), stderr }
-  stdout = report.explain(list, name) else return CommandResult {
+  stdout = report.explain(list, name, Needs {}) else return CommandResult {
     exit_code: 1,
     stderr: stderr + plain.complaint("no tent is called \"{name}\""),
   }

@@ -2,6 +2,7 @@
 import printf
 import unicode
 import ./catalog { Catalog, Incomplete, Listing }
+import ./needs { Needs }
 import ./tent { Amount, Measure, Tent }
 
 // The header and the surviving rows, as CSV that can be read again.
@@ -12,14 +13,17 @@ pub fn shortlist_csv(list: Catalog) -> Text {
 }
 
 // Says what became of each listing with this name. Returns none if there's no such listing.
-pub fn explain(list: Catalog, name: Str) -> Text? {
+// The finalists have to be those for these needs.
+pub fn explain(list: Catalog, name: Str, needs: Needs) -> Text? {
   key = unicode.name_key(name)
   kept = list.finalists
   standing = Set.of(kept.map(finalist => finalist.tent))
 
   var output = ""
   for listing in list.asked {
-    if standing.has(listing.tent) {
+    if not needs.fits(listing.tent) {
+      output.add(misfit(listing, needs))
+    } else if standing.has(listing.tent) {
       output.add("{label(listing.name, listing.line)} is on the shortlist: no tent beats it.\n")
     } else {
       at = find_winner(kept, listing.tent) else panic("a finalist beats every dropped tent")
@@ -47,15 +51,30 @@ fn find_winner(candidates: [Listing], loser: Tent) -> Size? {
   candidates.find_where(candidate => candidate.tent.beats(loser))
 }
 
+fn misfit(listing: Listing, needs: Needs) -> Text {
+  var text = "{label(listing.name, listing.line)} doesn't fit:\n"
+  for measure in Measure.all {
+    limit = needs.missed_limit(listing.tent, measure) else continue
+    side = if measure.more_is_better { "under" } else { "over" }
+    text.add(detail(measure, listing.tent.amount(measure), "is {side} {number(limit)}"))
+  }
+
+  text
+}
+
 fn defeat(winner: Listing, loser: Listing) -> Text {
   var text = "{label(winner.name, winner.line)} beats {label(loser.name, loser.line)}:\n"
   for measure in Measure.all {
     (won, lost) = (winner.tent.amount(measure), loser.tent.amount(measure))
     comparison = if won == lost { "for both" } else { "against {number(lost)}" }
-    text.add("  {measure.name.pad_end(13)}  {number(won)} {comparison}\n")
+    text.add(detail(measure, won, comparison))
   }
 
   text
+}
+
+fn detail(measure: Measure, amount: Amount, comparison: Str) -> Text {
+  "  {measure.name.pad_end(13)}  {number(amount)} {comparison}\n"
 }
 
 fn number(amount: Amount) -> Text { amount.text().without_trailing_zeros() }

@@ -1,5 +1,7 @@
 // Makes up lists that are mostly ordinary, with every oddity that CSV and the numbers allow.
 import random
+import ./needs { Needs }
+import ./tent { Amount }
 
 // Several of these are one name to `--why`.
 pub const names: List<Text> = [
@@ -107,4 +109,38 @@ fn spoil(edit rng: random.Rng, edit cells: List<Text>) {
     2 => cells[at] = pick(edit rng, bad_amounts)
     else => cells[at] = pick(edit rng, ["a\"b", "a\"b\"", "\"a\"b", "\"a", "a\rb", "\"a\nb\" "])
   }
+}
+
+// For each measure, amounts that are at, between and beyond those of a messy list.
+const thresholds: [List<Amount>; 4] = [
+  [0, 3, 96, 98, 99.1, 99.099999, 101, 104],
+  [0, 0.499999, 0.5, 1.5, 2, 2.5, 3.000001, 4],
+  [3, 8, 9, 9.000001, 10, 11, 12, 99999.991],
+  [0, 9000, 9500, 10000, 11000, 11000.000001, 12345678, 9223372036854.775807],
+]
+
+pub fn some_needs(edit rng: random.Rng) -> Needs { Needs { limits: some_thresholds(edit rng) } }
+
+fn some_thresholds(edit rng: random.Rng) -> [Amount?; 4] {
+  var chosen: [Amount?; 4] = [none; 4]
+  rarity = 1 + rng.below(4)
+  for at, choices in thresholds {
+    if rng.below(rarity) == 0 { chosen[at] = choices[rng.below(choices.size)] }
+  }
+
+  chosen
+}
+
+pub const limit_options: List<Text> = [
+  "--max-price", "--max-weight", "--min-space", "--min-waterproofing",
+]
+
+// The command line that states these needs.
+pub fn options(needs: Needs) -> Text {
+  var line = ""
+  for at in 0..4 {
+    if needs.limits[at] is some(limit) { line.add(" {limit_options[at]} {limit}") }
+  }
+
+  line
 }

@@ -13,6 +13,10 @@ pub table Measure | more_is_better: Bool {
   waterproofing   | true
 }
 
+pub fn Measure.is_worse(self, amount: Amount, other: Amount) -> Bool {
+  if @more_is_better { amount < other } else { amount > other }
+}
+
 pub fn Tent.amount(self, measure: Measure) -> Amount {
   match measure {
     :price => @price
