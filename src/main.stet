@@ -19,6 +19,10 @@ import ./trip
 // The limits are --max-price, --max-weight, --min-space and --min-waterproofing. A tent fits if it
 // meets all that you give, or is exactly at them. One that doesn't is left out, and beats nothing.
 //
+// The levels are the four options that end in -enough. An amount at or better than its level counts
+// as the level, so more than you need wins nothing, unless two tents then tie on all four measures.
+// Limits and the shortlist's order go by the real amounts.
+//
 // N is a number as in a cell, in its column's units. If you repeat an option, the last counts.
 data Options {
   file: cli.FileOrDash?,
@@ -27,6 +31,10 @@ data Options {
   max_weight: List<Number>,         // leave out tents that weigh more than N
   min_space: List<Number>,          // leave out tents with less space than N
   min_waterproofing: List<Number>,  // leave out tents with less waterproofing than N
+  cheap_enough: List<Number>,       // count any price below N as N
+  light_enough: List<Number>,       // count any weight below N as N
+  roomy_enough: List<Number>,       // count any space above N as N
+  dry_enough: List<Number>,         // count any waterproofing above N as N
 }
 
 Options is cli.Cli {
@@ -35,12 +43,17 @@ Options is cli.Cli {
   max_price as "--max-price N",
   max_weight as "--max-weight N",
   min_space as "--min-space N",
-  min_waterproofing as "--min-waterproofing N"
+  min_waterproofing as "--min-waterproofing N",
+  cheap_enough as "--cheap-enough N",
+  light_enough as "--light-enough N",
+  roomy_enough as "--roomy-enough N",
+  dry_enough as "--dry-enough N"
 }
 
 fn Options.needs(self) -> Needs {
   Needs {
     limits: [last(@max_price), last(@max_weight), last(@min_space), last(@min_waterproofing)],
+    levels: [last(@cheap_enough), last(@light_enough), last(@roomy_enough), last(@dry_enough)],
   }
 }
 

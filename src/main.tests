@@ -246,6 +246,65 @@ test "--why gives just the limits that a listing misses" with scenarios {
   })
 }
 
+test "a tent doesn't stay for space or waterproofing that isn't needed" with scenarios {
+  needs = "--max-weight 2.4 --min-space 2.5 --roomy-enough 2.8 --dry-enough 3000"
+  with_tool(() => {
+    expect run_command(needs, input: shops)
+      == CommandResult { stdout: shops_header + ridges, stderr: mystery_warning }
+  })
+}
+
+test "real amounts settle a tie on the counted ones, and give the order" with scenarios {
+  (barn, tunnel) = ("Barn,100,2,3.2,5000\n", "Tunnel,100,2,4,3000\n")
+  damp = "Damp,99,2,3,2999.999999\n"
+  list = header + "Dome,100,2,3.5,3000\n" + barn + "Cave,100.01,2,9,9000\n" + tunnel + damp
+  with_tool(() => {
+    expect run_command("--roomy-enough 3 --dry-enough 3000", input: list)
+      == CommandResult { stdout: header + damp + tunnel + barn }
+  })
+}
+
+test "a limit goes by real amounts, and a tent that misses it knocks nothing off" with scenarios {
+  (sound, roomy) = ("Sound,100,2,3,3000\n", "Roomy,150,2,4,3000\n")
+  list = header + "Heavy,50,2.000001,9,9000\nCheap,60,1,3,2000\n{sound}Wisp,150,0.5,3,3000\n{roomy}"
+  with_tool(() => {
+    expect run_command("--max-weight 2 --light-enough 3 --cheap-enough 100", input: list)
+      == CommandResult { stdout: header + sound + roomy }
+  })
+}
+
+test "--why answers for the needs, and says where both amounts are enough" with scenarios {
+  needs = "--max-price 240.00 --min-waterproofing 2000 --roomy-enough 2.8 --dry-enough 3000"
+  list = header
+    + "Dome,450,5.2,9,1500\n"
+    + "Ridge,199.99,1.9,2.8,3000\n"
+    + "Dome,240,2.4,3,3000\n"
+    + "Dome,999,,4,2000\n"
+    + "Dome,90,3,2.5,2000\n"
+    + "Dome,210,1.9,2.7,8000\n"
+  warning = "Dome (line 5) wasn't compared, because it has no weight"
+  with_tool(() => {
+    expect run_command("--why dome {needs}", input: list) == CommandResult {
+      stdout: "Dome (line 2) doesn't fit:\n"
+        + "  price          450 is over 240\n"
+        + "  waterproofing  1500 is under 2000\n"
+        + "Ridge (line 3) beats Dome (line 4):\n"
+        + "  price          199.99 against 240\n"
+        + "  weight         1.9 against 2.4\n"
+        + "  space          2.8 against 3 (both enough)\n"
+        + "  waterproofing  3000 for both\n"
+        + "Dome (line 6) is on the shortlist: no tent beats it.\n"
+        + "Ridge (line 3) beats Dome (line 7):\n"
+        + "  price          199.99 against 210\n"
+        + "  weight         1.9 for both\n"
+        + "  space          2.8 against 2.7\n"
+        + "  waterproofing  3000 against 8000 (both enough)\n"
+        + "{warning}.\n",
+      stderr: "tents: {warning}\n",
+    }
+  })
+}
+
 test "a mistake in a listing that misses a limit still stops the run" with scenarios {
   list = header + "Ridge,199.99,1.9,2.8,3000\nPalace,450,heavy,9,5000\n"
   with_tool(() => {
@@ -267,7 +326,7 @@ test "a need is written as a number in a cell is" with scenarios {
 }
 
 test "a blank, mistyped or negative need is refused, even if it's repeated" with scenarios {
-  option = each(samples.limit_options)
+  option = each(samples.need_options)
   refused = CommandResult {
     exit_code: 2,
     stderr: "tents: {option} {should_be_plain} (see --help)\n",
@@ -294,7 +353,7 @@ test "a blank, mistyped or negative need is refused, even if it's repeated" with
 test "--help explains each need" with scenarios {
   with_tool(() => {
     help = run_command("--help").stdout
-    for option in samples.limit_options { expect help.contains("\n  {option} N") }
+    for option in samples.need_options { expect help.contains("\n  {option} N") }
   })
 }
 

@@ -1,10 +1,11 @@
 // What a camper needs of a tent for one trip.
 import ./tent { Amount, Measure, Tent }
 
-// The limits are in the order of `Measure.all`.
-pub data Needs { limits: [Amount?; 4] = [none; 4] }
+// Both are in the order of `Measure.all`.
+pub data Needs { limits: [Amount?; 4] = [none; 4], levels: [Amount?; 4] = [none; 4] }
 
 pub fn Needs.limit(self, measure: Measure) -> Amount? { @limits[Int(measure)] }
+pub fn Needs.level(self, measure: Measure) -> Amount? { @levels[Int(measure)] }
 
 // Returns the limit on this measure, if the tent misses it.
 pub fn Needs.missed_limit(self, listed: Tent, measure: Measure) -> Amount? {
@@ -20,4 +21,24 @@ pub fn Needs.fits(self, listed: Tent) -> Bool {
       and (if @limit(:waterproofing) is some(least) { listed.waterproofing >= least }))
 
   Measure.all.all(measure => @missed_limit(listed, measure) is none)
+}
+
+pub fn Needs.is_enough(self, amount: Amount, measure: Measure) -> Bool {
+  @level(measure) is some(level) and not measure.is_worse(amount, level)
+}
+
+// An amount that's enough counts as its level.
+pub fn Needs.counted(self, listed: Tent) -> Tent {
+  Tent {
+    price: max(listed.price, @level(:price) else listed.price),
+    weight: max(listed.weight, @level(:weight) else listed.weight),
+    space: min(listed.space, @level(:space) else listed.space),
+    waterproofing: min(listed.waterproofing, @level(:waterproofing) else listed.waterproofing),
+  }
+}
+
+// Whether the first tent beats the second, supposing that both fit.
+pub fn Needs.prefers(self, first: Tent, second: Tent) -> Bool {
+  (a, b) = (@counted(first), @counted(second))
+  if a == b { first.beats(second) } else { a.beats(b) }
 }

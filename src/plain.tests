@@ -44,7 +44,7 @@ pub fn answer(input: [u8], why: Str? = none, needs: Needs = Needs {}) -> Command
 fn shortlist(complete: [Listing], needs: Needs) -> List<Listing> {
   fitting = complete.filter(listing => listing.misses(needs).is_empty())
   fitting
-    .filter(listing => not fitting.any(rival => rival.beats(listing)))
+    .filter(listing => not fitting.any(rival => rival.beats(listing, needs)))
     .sorted_by(
       kept => (kept.penalty(0), kept.penalty(1), kept.penalty(2), kept.name[..], kept.row[..])
     )
@@ -125,12 +125,31 @@ fn Listing.penalty(self, at: Size) -> Int {
   if at < 2 { @amounts[at].units } else { -@amounts[at].units }
 }
 
-fn Listing.beats(self, other: Listing) -> Bool {
+fn Listing.is_enough(self, at: Size, needs: Needs) -> Bool {
+  level = needs.levels[at] else return false
+  if at < 2 { @amounts[at] <= level } else { @amounts[at] >= level }
+}
+
+fn Listing.counted(self, needs: Needs) -> [Amount; 4] {
+  var amounts: [Amount; 4] = [0; 4]
   for at in 0..4 {
-    if @penalty(at) > other.penalty(at) { return false }
+    amounts[at] = if needs.levels[at] is some(level) and @is_enough(at, needs) {
+      level
+    } else {
+      @amounts[at]
+    }
   }
 
-  @amounts != other.amounts
+  amounts
+}
+
+fn Listing.beats(self, other: Listing, needs: Needs) -> Bool {
+  (own, others) = (@counted(needs), other.counted(needs))
+  wins(own, others) or (own == others and wins(@amounts, other.amounts))
+}
+
+fn wins(a: [Amount], b: [Amount]) -> Bool {
+  a[0] <= b[0] and a[1] <= b[1] and a[2] >= b[2] and a[3] >= b[3] and a != b
 }
 
 // A line of `--why` for each limit that the listing misses.
@@ -162,13 +181,17 @@ fn Listing.verdict(self, finalists: [Listing], needs: Needs) -> Text {
   misses = @misses(needs)
   if not misses.is_empty() { return "{@label()} doesn't fit:\n{misses.join("")}" }
 
-  winner = finalists.first_where(finalist => finalist.beats(self))
+  winner = finalists.first_where(finalist => finalist.beats(self, needs))
     else return "{@label()} is on the shortlist: no tent beats it.\n"
 
   var text = "{winner.label()} beats {@label()}:\n"
   for at in 0..4 {
     (won, lost) = (number(winner.amounts[at]), number(@amounts[at]))
-    comparison = if won == lost { "for both" } else { "against {lost}" }
+    var comparison = if won == lost { "for both" } else { "against {lost}" }
+    if won != lost and winner.is_enough(at, needs) and @is_enough(at, needs) {
+      comparison.add(" (both enough)")
+    }
+
     text.add("  {headings[at + 1].pad_end(13)}  {won} {comparison}\n")
   }
 

@@ -26,8 +26,8 @@ pub fn explain(list: Catalog, name: Str, needs: Needs) -> Text? {
     } else if standing.has(listing.tent) {
       output.add("{label(listing.name, listing.line)} is on the shortlist: no tent beats it.\n")
     } else {
-      at = find_winner(kept, listing.tent) else panic("a finalist beats every dropped tent")
-      output.add(defeat(kept[at], listing))
+      at = find_winner(kept, listing.tent, needs) else panic("a finalist beats every dropped tent")
+      output.add(defeat(kept[at], listing, needs))
     }
   }
 
@@ -41,14 +41,22 @@ pub fn explain(list: Catalog, name: Str, needs: Needs) -> Text? {
 }
 
 // Returns the position of the first candidate that beats the loser.
-fn find_winner(candidates: [Listing], loser: Tent) -> Size? {
-  claim (result is none) == every candidate in candidates { not candidate.tent.beats(loser) }
-  claim if result is some(at) { at < candidates.size and candidates[at].tent.beats(loser) }
+fn find_winner(candidates: [Listing], loser: Tent, needs: Needs) -> Size? {
+  claim (result is none)
+    == every candidate in candidates { not needs.prefers(candidate.tent, loser) }
   claim if result is some(at) {
-    every earlier in candidates[..at] { not earlier.tent.beats(loser) }
+    at < candidates.size and needs.prefers(candidates[at].tent, loser)
   }
 
-  candidates.find_where(candidate => candidate.tent.beats(loser))
+  claim if result is some(at) {
+    every earlier in candidates[..at] { not needs.prefers(earlier.tent, loser) }
+  }
+
+  // A winner has to reach the loser's counted amounts, which is much quicker to test.
+  bar = needs.counted(loser)
+  candidates.find_where(
+    candidate => candidate.tent.is_as_good_as(bar) and needs.prefers(candidate.tent, loser)
+  )
 }
 
 fn misfit(listing: Listing, needs: Needs) -> Text {
@@ -62,11 +70,13 @@ fn misfit(listing: Listing, needs: Needs) -> Text {
   text
 }
 
-fn defeat(winner: Listing, loser: Listing) -> Text {
+fn defeat(winner: Listing, loser: Listing, needs: Needs) -> Text {
   var text = "{label(winner.name, winner.line)} beats {label(loser.name, loser.line)}:\n"
   for measure in Measure.all {
     (won, lost) = (winner.tent.amount(measure), loser.tent.amount(measure))
-    comparison = if won == lost { "for both" } else { "against {number(lost)}" }
+    are_enough = needs.is_enough(won, measure) and needs.is_enough(lost, measure)
+    remark = if are_enough { " (both enough)" } else { "" }
+    comparison = if won == lost { "for both" } else { "against {number(lost)}{remark}" }
     text.add(detail(measure, won, comparison))
   }
 

@@ -119,7 +119,9 @@ const thresholds: [List<Amount>; 4] = [
   [0, 9000, 9500, 10000, 11000, 11000.000001, 12345678, 9223372036854.775807],
 ]
 
-pub fn some_needs(edit rng: random.Rng) -> Needs { Needs { limits: some_thresholds(edit rng) } }
+pub fn some_needs(edit rng: random.Rng) -> Needs {
+  Needs { limits: some_thresholds(edit rng), levels: some_thresholds(edit rng) }
+}
 
 fn some_thresholds(edit rng: random.Rng) -> [Amount?; 4] {
   var chosen: [Amount?; 4] = [none; 4]
@@ -131,15 +133,18 @@ fn some_thresholds(edit rng: random.Rng) -> [Amount?; 4] {
   chosen
 }
 
-pub const limit_options: List<Text> = [
+// The limits, and then the levels.
+pub const need_options: List<Text> = [
   "--max-price", "--max-weight", "--min-space", "--min-waterproofing",
+  "--cheap-enough", "--light-enough", "--roomy-enough", "--dry-enough",
 ]
 
 // The command line that states these needs.
 pub fn options(needs: Needs) -> Text {
   var line = ""
   for at in 0..4 {
-    if needs.limits[at] is some(limit) { line.add(" {limit_options[at]} {limit}") }
+    if needs.limits[at] is some(limit) { line.add(" {need_options[at]} {limit}") }
+    if needs.levels[at] is some(level) { line.add(" {need_options[4 + at]} {level}") }
   }
 
   line

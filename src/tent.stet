@@ -59,7 +59,11 @@ pub fn Tent.beats(self, other: Tent) -> Bool {
         or @space > other.space
         or @waterproofing > other.waterproofing))
 
-  self != other and Measure.all.all(measure => @penalty(measure) <= other.penalty(measure))
+  self != other and @is_as_good_as(other)
+}
+
+pub fn Tent.is_as_good_as(self, other: Tent) -> Bool {
+  Measure.all.all(measure => @penalty(measure) <= other.penalty(measure))
 }
 
 // Two tents can't knock each other off the list, and a tent can't knock out its twin.

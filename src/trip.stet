@@ -4,7 +4,15 @@
 // list is read and sifted with no thought for the needs, and only its finalists are looked at here.
 import ./catalog { Listing }
 import ./needs { Needs }
+import ./shortlist
 
 pub fn narrow(edit finalists: List<Listing>, needs: Needs) {
   finalists.retain(listing => needs.fits(listing.tent))
+  if finalists.all(listing => needs.counted(listing.tent) == listing.tent) { return }
+
+  // No finalist beats another on real amounts, so those whose counted amounts tie all stay.
+  stays = shortlist.sift(finalists.map(listing => needs.counted(listing.tent)))
+  for at, listing in take replace(edit finalists, []) {
+    if stays[at] { finalists.push(listing) }
+  }
 }
