@@ -18,6 +18,7 @@ import ./trip
 //
 // The limits are --max-price, --max-weight, --min-space and --min-waterproofing. A tent fits if it
 // meets all that you give, or is exactly at them. One that doesn't is left out, and beats nothing.
+// If no tent fits, standard error says which looser limits would help.
 //
 // The levels are the four options that end in -enough. An amount at or better than its level counts
 // as the level, so more than you need wins nothing, unless two tents then tie on all four measures.
@@ -79,10 +80,12 @@ const warnings_per_write = 256
 
 type UnknownTent { name: Text }
 type LostWarning {}
+type LostAdvice {}
 
 fn run(options: Options) {
   needs = options.needs()
   var list = reading.read(options.file?.path(), options.why)
+  advice = if options.why is none { trip.advice(list.finalists, needs) } else { none }
   trip.narrow(edit list.finalists, needs)
 
   // The report has made the names safe to print.
@@ -91,6 +94,9 @@ fn run(options: Options) {
     if Stderr.write(report.warnings(batch)) is :failed(_) { has_warned = false }
   }
 
+  is_advice_lost =
+    advice is some(loosenings) and Stderr.write(report.nothing_fits(loosenings)) is :failed(_)
+
   output = match options.why {
     some(name) => report.explain(list, name, needs) else fail UnknownTent { name }
     none => report.shortlist_csv(list)
@@ -98,6 +104,7 @@ fn run(options: Options) {
 
   io.with_stdout(print => print(output))
   if not has_warned { fail LostWarning {} }
+  if is_advice_lost { fail LostAdvice {} }
 }
 
 fn complain(exit_code: u8, message: Str) -> u8 {
@@ -111,6 +118,7 @@ fn main() -> u8 {
       catalog.Mistake(mistake) => complain(1, mistake.message())
       UnknownTent(unknown) => complain(1, "no tent is called \"{unknown.name}\"")
       LostWarning(_) => complain(2, "a warning about an incomplete listing couldn't be written")
+      LostAdvice(_) => complain(2, "no tent fits, and what would help couldn't be written")
       io.Error(error) => complain(2, "{error}")
     }
   }

@@ -305,6 +305,70 @@ test "--why answers for the needs, and says where both amounts are enough" with 
   })
 }
 
+const no_tent_fits = "tents: no tent fits\n"
+
+test "when nothing fits, each limit that could help alone is loosened" with scenarios {
+  with_tool(() => {
+    expect run_command("--max-price 150 --max-weight 2.5 --min-space 2.5", input: shops)
+      == CommandResult {
+        stdout: shops_header,
+        stderr: mystery_warning
+          + no_tent_fits
+          + "tents: with --max-price 199.99, Ridge 2 (line 4) would fit\n"
+          + "tents: with --max-weight 3, Bargain 2 (line 6) would fit\n",
+      }
+
+    expect run_command("shop.csv --max-price 1 --min-space 99")
+      == CommandResult { stdout: header, stderr: no_tent_fits }
+  })
+}
+
+test "the tent that would fit is the first that the levels leave, and its name is safe"
+    with scenarios {
+  list = header + "Cheap,50,3,4,3000\nLight\u{1b}[2J,90,2,4.00,3000\n"
+  with_tool(() => {
+    expect run_command("--min-space 5", input: list).stderr
+      == no_tent_fits + "tents: with --min-space 4, Cheap (line 2) would fit\n"
+    expect run_command("--min-space 5 --cheap-enough 100", input: list).stderr
+      == no_tent_fits + "tents: with --min-space 4, Light\u{fffd}[2J (line 3) would fit\n"
+  })
+}
+
+test "nothing fits in an empty list, but that's only said if there's a limit" with scenarios {
+  with_tool(() => {
+    expect run_command("--max-price 1", input: header)
+      == CommandResult { stdout: header, stderr: no_tent_fits }
+    expect run_command("--cheap-enough 1", input: header) == CommandResult { stdout: header }
+  })
+}
+
+test "running with a suggested limit shows its tent, and a tighter one shows none" (
+  models: List<Model>,
+  limits: [Small; 4],
+  levels: [Small?; 4],
+) with scenarios {
+  var options = ""
+  for at in 0..4 {
+    options.add(" {samples.need_options[at]} {limits[at]}")
+    if levels[at] is some(level) { options.add(" {samples.need_options[4 + at]} {level}") }
+  }
+
+  list = as_csv(models)
+  with_tool(() => {
+    for line in run_command(options, input: list).stderr.lines() {
+      ["tents:", "with", option, limit_and_comma, _, "(line", place, ..] =
+        line.words().list() else continue
+      limit = limit_and_comma.trim_suffix(",").to_int() else panic("the amounts are whole")
+      named = models[(place.trim_suffix(")").to_int() else panic("it's a line number")) - 2]
+      shown = run_command("{options} {option} {limit}", input: list).stdout
+      expect shown.starts_with(header + named.row())
+
+      tighter = if option.starts_with("--max") { "{limit - 1}.999999" } else { "{limit}.000001" }
+      expect run_command("{options} {option} {tighter}", input: list).stdout == header
+    }
+  })
+}
+
 test "a mistake in a listing that misses a limit still stops the run" with scenarios {
   list = header + "Ridge,199.99,1.9,2.8,3000\nPalace,450,heavy,9,5000\n"
   with_tool(() => {

@@ -7,6 +7,12 @@ pub data Needs { limits: [Amount?; 4] = [none; 4], levels: [Amount?; 4] = [none;
 pub fn Needs.limit(self, measure: Measure) -> Amount? { @limits[Int(measure)] }
 pub fn Needs.level(self, measure: Measure) -> Amount? { @levels[Int(measure)] }
 
+pub fn Needs.with_limit(self, measure: Measure, limit: Amount?) -> Needs {
+  var limits = @limits
+  limits[Int(measure)] = limit
+  Needs { ..self, limits }
+}
+
 // Returns the limit on this measure, if the tent misses it.
 pub fn Needs.missed_limit(self, listed: Tent, measure: Measure) -> Amount? {
   limit = try @limit(measure)

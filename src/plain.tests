@@ -25,7 +25,7 @@ pub fn answer(input: [u8], why: Str? = none, needs: Needs = Needs {}) -> Command
   stderr = incomplete.map(listing => "tents: {listing.excuse()}\n").join("")
   name = why else return CommandResult {
     stdout: header + finalists.map(kept => copy kept.row).join(""),
-    stderr,
+    stderr: if finalists.is_empty() { stderr + advice(complete, needs) } else { stderr },
   }
 
   asked = (complete + incomplete).filter(
@@ -48,6 +48,28 @@ fn shortlist(complete: [Listing], needs: Needs) -> List<Listing> {
     .sorted_by(
       kept => (kept.penalty(0), kept.penalty(1), kept.penalty(2), kept.name[..], kept.row[..])
     )
+}
+
+// Tries each listing's amount as each limit, from the tightest to the loosest.
+fn advice(complete: [Listing], needs: Needs) -> Text {
+  if needs.limits == [none; 4] { return "" }
+
+  var text = "tents: no tent fits\n"
+  for at, option in ["max-price", "max-weight", "min-space", "min-waterproofing"] {
+    if needs.limits[at] is none { continue }
+    var looser = needs
+    for listing in complete.sorted_by(tried => tried.penalty(at)) {
+      looser.limits[at] = listing.amounts[at]
+      if shortlist(complete, looser).first() is some(first) {
+        text.add(
+          "tents: with --{option} {number(listing.amounts[at])}, {first.label()} would fit\n"
+        )
+        break
+      }
+    }
+  }
+
+  text
 }
 
 pub fn complaint(message: Str) -> Text { "tents: {system.unquoted_line(message)}\n" }

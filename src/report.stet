@@ -4,6 +4,7 @@ import unicode
 import ./catalog { Catalog, Incomplete, Listing }
 import ./needs { Needs }
 import ./tent { Amount, Measure, Tent }
+import ./trip { Loosening }
 
 // The header and the surviving rows, as CSV that can be read again.
 pub fn shortlist_csv(list: Catalog) -> Text {
@@ -95,6 +96,18 @@ pub fn warnings(listings: [Incomplete]) -> Text {
     text.add("tents: ")
     add_excuse(edit text, listing)
     text.add("\n")
+  }
+
+  text
+}
+
+pub fn nothing_fits(advice: [Loosening]) -> Text {
+  var text = "tents: no tent fits\n"
+  for loosening in advice {
+    Loosening { measure, limit, first } = loosening
+    bound = if measure.more_is_better { "min" } else { "max" }
+    option = "--{bound}-{measure.name} {number(limit)}"
+    text.add("tents: with {option}, {label(first.name, first.line)} would fit\n")
   }
 
   text

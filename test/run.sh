@@ -36,6 +36,11 @@ if [ -w /dev/full ]; then
   expect_exit 2 sh -c '"$0" incomplete 2> /dev/full' "$PROGRAM"
   diff expected out
   expect_exit 0 sh -c '"$0" in 2> /dev/full' "$PROGRAM"
+
+  # So it is with the lines that say that nothing fits, which --why doesn't print.
+  expect_exit 2 sh -c '"$0" in --max-price 1 2> /dev/full' "$PROGRAM"
+  echo $header | diff - out
+  expect_exit 0 sh -c '"$0" in --max-price 1 --why Ridge 2> /dev/full' "$PROGRAM"
 fi
 
 expect_exit 0 "$PROGRAM" --help
