@@ -37,6 +37,8 @@ type Piece { start: Size, limit: Size, end: Size, found: Findings? }
 
 // Reads standard input if there's no path.
 pub fn read(path: Path?, why: Str?, sizes: Sizes = Sizes {}) -> Catalog {
+  claim if succeeds { shortlist.is_sifted(result.finalists) }
+
   reader = io.reader_or_stdin(path)
   snapshot = if (reader.size() else 0) > 0 { open(path) } else { none }
   var source = match snapshot {

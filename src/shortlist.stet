@@ -34,6 +34,10 @@ pub spec fn unbeaten(listings: [Listing]) -> [Listing] {
   listings.filter(listing => not is_beaten(listing.tent, listings))
 }
 
+pub spec fn is_sifted(listings: [Listing]) -> Bool {
+  every listing in listings { not is_beaten(listing.tent, listings) }
+}
+
 pub fn drop_beaten(edit listings: List<Listing>) {
   claim listings == unbeaten(old listings)
 
@@ -189,7 +193,7 @@ pub proof fn dropping_losers_is_safe(all: [Listing], is_kept: fn(Listing) -> Boo
   )
 }
 
-proof fn filters_agree(
+pub proof fn filters_agree(
   all: [Listing],
   first: fn(Listing) -> Bool,
   second: fn(Listing) -> Bool,
@@ -200,7 +204,7 @@ proof fn filters_agree(
 }
 
 // A chain of winners has to end, since amounts are whole numbers of millionths and have limits.
-proof fn an_unbeaten_one_wins(all: [Listing], loser: Tent) {
+pub proof fn an_unbeaten_one_wins(all: [Listing], loser: Tent) {
   decreases loser.price.units
     + loser.weight.units
     + 2 * Int.max_value()

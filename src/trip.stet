@@ -3,38 +3,174 @@
 // A tent that's as good as another on every measure meets any need that the other does. So the
 // list is read and sifted with no thought for the needs, and only its finalists are looked at here.
 import ./catalog { Listing }
-import ./needs { Needs }
-import ./shortlist
-import ./tent { Amount, Measure }
+import ./needs { Needs, plain_wins_stand, preferring_is_an_order }
+import ./shortlist { is_in_order, is_sifted, unbeaten }
+import ./tent { Amount, Measure, Tent }
+
+part proofs/trip
+
+pub spec fn is_knocked_off(listed: Tent, rivals: [Listing], needs: Needs) -> Bool {
+  any rival in rivals { needs.fits(rival.tent) and needs.prefers(rival.tent, listed) }
+}
+
+// The pair-by-pair comparison of the tents that fit.
+pub spec fn suited(listings: [Listing], needs: Needs) -> [Listing] {
+  listings.filter(
+    listing => needs.fits(listing.tent) and not is_knocked_off(listing.tent, listings, needs)
+  )
+}
 
 pub fn narrow(edit finalists: List<Listing>, needs: Needs) {
+  proved require is_sifted(finalists)
+  claim finalists == suited(old finalists, needs)
+
+  spec given = finalists
   finalists.retain(listing => needs.fits(listing.tent))
   if finalists.all(listing => needs.counted(listing.tent) == listing.tent) { return }
 
   // No finalist beats another on real amounts, so those whose counted amounts tie all stay.
   stays = shortlist.sift(finalists.map(listing => needs.counted(listing.tent)))
+  spec fitting = finalists
   for at, listing in take replace(edit finalists, []) {
+    invariant finalists
+      == fitting[..at].filter(earlier => not is_knocked_off(earlier.tent, given, needs))
+
     if stays[at] { finalists.push(listing) }
+  }
+
+  proof shortlist.filters_agree(
+    given,
+    listing => needs.fits(listing.tent),
+    listing => not is_knocked_off(listing.tent, given, needs),
+    listing => needs.fits(listing.tent) and not is_knocked_off(listing.tent, given, needs),
+  )
+}
+
+// Narrowing the ordinary shortlist gives what comparing all the listings would have, in order.
+pub proof fn finalists_are_enough(all: [Listing], finalists: [Listing], needs: Needs) {
+  require is_permutation(finalists, unbeaten(all)), is_in_order(finalists)
+  claim is_permutation(suited(finalists, needs), suited(all, needs))
+  claim is_in_order(suited(finalists, needs))
+  claim none_fits(finalists, needs) == none_fits(all, needs)
+
+  prove every listed: Tent {
+    is_knocked_off(listed, finalists, needs) == is_knocked_off(listed, all, needs)
+  } by {
+    a_finalist_knocks_off(all, listed, needs)
+  }
+
+  needs_only_remove(all, needs)
+  no_tent_is_lost(all, needs)
+  permutation_filter(
+    finalists,
+    unbeaten(all),
+    listing => needs.fits(listing.tent) and not is_knocked_off(listing.tent, all, needs),
+  )
+  filter_same(
+    finalists,
+    listing => needs.fits(listing.tent) and not is_knocked_off(listing.tent, finalists, needs),
+    listing => needs.fits(listing.tent) and not is_knocked_off(listing.tent, all, needs),
+  )
+  shortlist.filters_agree(
+    all,
+    listing => not shortlist.is_beaten(listing.tent, all),
+    listing => needs.fits(listing.tent) and not is_knocked_off(listing.tent, all, needs),
+    listing => needs.fits(listing.tent) and not is_knocked_off(listing.tent, all, needs),
+  )
+  filtering_keeps_order(
+    finalists,
+    listing => needs.fits(listing.tent) and not is_knocked_off(listing.tent, finalists, needs),
+  )
+}
+
+pub proof fn needs_only_remove(all: [Listing], needs: Needs) {
+  claim every listing in suited(all, needs) { unbeaten(all).has(listing) }
+
+  prove every listing in all {
+    every rival in all {
+      if rival.tent.beats(listing.tent) and needs.fits(listing.tent) {
+        needs.fits(rival.tent) and needs.prefers(rival.tent, listing.tent)
+      }
+    }
+  }
+}
+
+// A tent that fits is on the list or is beaten by one that is, and never both.
+pub proof fn no_tent_is_lost(all: [Listing], needs: Needs) {
+  claim every listing in suited(all, needs) { needs.fits(listing.tent) }
+  claim every listing in all {
+    if needs.fits(listing.tent) {
+      suited(all, needs).has(listing) != is_knocked_off(listing.tent, suited(all, needs), needs)
+    }
+  } by {
+    a_suited_one_wins(all, listing.tent, needs)
   }
 }
 
 // With this limit in place of the one that was given, `first` would head the shortlist.
 pub data Loosening { measure: Measure, limit: Amount, first: Listing }
 
+pub spec fn none_fits(listings: [Listing], needs: Needs) -> Bool {
+  every listing in listings { not needs.fits(listing.tent) }
+}
+
+// Running with this limit shows the tent first, and running with any tighter one shows none.
+pub spec fn Loosening.is_least(self, finalists: [Listing], needs: Needs) -> Bool {
+  suited(finalists, needs.with_limit(@measure, @limit)).first() == @first
+    and every tighter: Amount {
+      if @measure.is_worse(@limit, tighter) {
+        none_fits(finalists, needs.with_limit(@measure, tighter))
+      }
+    }
+}
+
 // Returns none if a tent fits, or if there's no limit to blame.
 pub fn advice(finalists: [Listing], needs: Needs) -> List<Loosening>? {
+  proved require is_sifted(finalists)
+  claim (result is not none)
+    == (none_fits(finalists, needs) and any measure: Measure { needs.limit(measure) is not none })
+  claim if result is some(given) {
+    every loosening in given { loosening.is_least(finalists, needs) }
+  }
+
+  claim if result is some(given) {
+    given.map(loosening => loosening.measure)
+      == Measure.all.filter(measure => not none_fits(finalists, needs.with_limit(measure, none)))
+  }
+
   if needs.limits.all(limit => limit is none) { return none }
   if finalists.any(listing => needs.fits(listing.tent)) { return none }
 
-  Measure.all.filter_map(measure => least_loosening(finalists, needs, measure))
+  var found = List<Loosening>()
+  for at, measure in Measure.all {
+    invariant every loosening in found { loosening.is_least(finalists, needs) }
+    invariant found.map(loosening => loosening.measure) == Measure.all[..at].filter(
+      earlier => not none_fits(finalists, needs.with_limit(earlier, none))
+    )
+
+    if least_loosening(finalists, needs, measure) is some(loosening) { found.push(loosening) }
+  }
+
+  found
 }
 
 fn least_loosening(finalists: [Listing], needs: Needs, measure: Measure) -> Loosening? {
+  proved require is_sifted(finalists)
+  claim (result is none) == none_fits(finalists, needs.with_limit(measure, none))
+  claim if result is some(found) {
+    found.measure == measure and found.is_least(finalists, needs)
+  }
+
   others = needs.with_limit(measure, none)
   var near_misses = finalists.filter(listing => others.fits(listing.tent))
   nearest = try near_misses.min_by(listing => listing.tent.penalty(measure))
   limit = nearest.tent.amount(measure)
 
+  proof leaving_out_misfits(
+    finalists,
+    listing => others.fits(listing.tent),
+    needs.with_limit(measure, limit),
+  )
   narrow(edit near_misses, needs.with_limit(measure, limit))
   Loosening { measure, limit, first: near_misses[0] }
 }
