@@ -13,3 +13,11 @@ awk 'BEGIN {
 
 "$PROGRAM" "$folder/in" > "$folder/out"
 cmp "$folder/in" "$folder/out"
+
+# A level has them all sifted again, and so does finding the tent that a looser limit would show.
+"$PROGRAM" "$folder/in" --max-price 200000 --dry-enough 2000 > "$folder/out"
+cmp "$folder/in" "$folder/out"
+
+"$PROGRAM" "$folder/in" --min-space 4 --dry-enough 2000 > "$folder/out" 2> "$folder/err"
+head -n 1 "$folder/in" | cmp - "$folder/out"
+printf 'tents: %s\n' 'no tent fits' 'with --min-space 3, Step 0 (line 2) would fit' | cmp - "$folder/err"

@@ -29,6 +29,12 @@ def penalties(row):
     return price, weight, -space, -water
 
 
+def counted(row):
+    """The same, if 2000 is light enough and dry enough."""
+    price, weight, space, water = penalties(row)
+    return price, max(weight, 2000), space, max(water, -2000)
+
+
 def unbeaten(rows, rivals):
     is_beaten = shops.judge(map(penalties, rivals))
     return [row for row in rows if not is_beaten(penalties(row))]
@@ -63,8 +69,19 @@ winner = next(row for row in finalists if not unbeaten([loser], [row]))
 labels = [f"{row.split(',')[0]} (line {rows.index(row) + 2})" for row in (winner, loser)]
 assert run("why", rows, "--why", loser.split(",")[0])[0] == " beats ".join(labels) + ":"
 
+# A win on real amounts is also one on counted amounts, or else it settles their tie.
+needs = "--max-price 600 --min-space 3 --light-enough 2000 --dry-enough 2000".split()
+suited = run("needs", rows, *needs)[1:]
+fitting = [row for row in rows if penalties(row)[0] <= 600 and penalties(row)[2] <= -3]
+is_beaten_as_counted = shops.judge(map(counted, suited))
+standing = [row for row in unbeaten(fitting, suited) if not is_beaten_as_counted(counted(row))]
+assert sorted(standing) == sorted(suited)
+assert 100 <= len(suited) and suited == [row for row in finalists if row in suited]
+
 twins = [f"Twin {number:06},100,2000,3,3000" for number in range(COUNT)]
 assert run("all tied", twins)[1:] == twins
+assert run("all tied, with needs", twins, *needs)[1:] == twins
+assert run("nothing fits", twins, *needs, "--max-price", "99") == [HEADER]
 
 shops.check(COUNT, MAX_SECONDS)
 shops.check_dialects(COUNT // 4)
