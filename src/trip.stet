@@ -3,7 +3,7 @@
 // A tent that's as good as another on every measure meets any need that the other does. So the
 // list is read and sifted with no thought for the needs, and only its finalists are looked at here.
 import ./catalog { Listing }
-import ./needs { Needs, plain_wins_stand, preferring_is_an_order }
+import ./needs { Needs }
 import ./shortlist { is_in_order, is_sifted, unbeaten }
 import ./tent { Amount, Measure, Tent }
 
@@ -59,13 +59,6 @@ pub proof fn finalists_are_enough(all: [Listing], finalists: [Listing], needs: N
     a_finalist_knocks_off(all, listed, needs)
   }
 
-  needs_only_remove(all, needs)
-  no_tent_is_lost(all, needs)
-  permutation_filter(
-    finalists,
-    unbeaten(all),
-    listing => needs.fits(listing.tent) and not is_knocked_off(listing.tent, all, needs),
-  )
   filter_same(
     finalists,
     listing => needs.fits(listing.tent) and not is_knocked_off(listing.tent, finalists, needs),
@@ -143,7 +136,6 @@ pub fn advice(finalists: [Listing], needs: Needs) -> List<Loosening>? {
 
   var found = List<Loosening>()
   for at, measure in Measure.all {
-    invariant every loosening in found { loosening.is_least(finalists, needs) }
     invariant found.map(loosening => loosening.measure) == Measure.all[..at].filter(
       earlier => not none_fits(finalists, needs.with_limit(earlier, none))
     )

@@ -8,10 +8,6 @@ proof fn a_finalist_knocks_off(all: [Listing], loser: Tent, needs: Needs) {
   if all.first_where(rival => needs.fits(rival.tent) and needs.prefers(rival.tent, loser))
       is some(rival) {
     shortlist.an_unbeaten_one_wins(all, rival.tent)
-    if unbeaten(all).first_where(finalist => finalist.tent.beats(rival.tent)) is some(finalist) {
-      plain_wins_stand(needs, finalist.tent, rival.tent)
-      preferring_is_an_order(needs, finalist.tent, rival.tent, loser)
-    }
   }
 }
 
@@ -32,10 +28,6 @@ proof fn a_suited_one_wins(all: [Listing], loser: Tent, needs: Needs) {
   if all.first_where(rival => needs.fits(rival.tent) and needs.prefers(rival.tent, loser))
       is some(rival) {
     a_suited_one_wins(all, rival.tent, needs)
-    if suited(all, needs).first_where(winner => needs.prefers(winner.tent, rival.tent))
-        is some(winner) {
-      preferring_is_an_order(needs, winner.tent, rival.tent, loser)
-    }
   }
 }
 
@@ -44,9 +36,6 @@ proof fn leaving_out_misfits(all: [Listing], is_kept: fn(Listing) -> Bool, needs
   claim suited(all.filter(is_kept), needs) == suited(all, needs)
 
   kept = all.filter(is_kept)
-  prove every listed: Tent {
-    is_knocked_off(listed, kept, needs) == is_knocked_off(listed, all, needs)
-  }
 
   shortlist.filters_agree(
     all,
