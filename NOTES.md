@@ -1,13 +1,15 @@
 # Notes
 
 ## Open questions
-None.
+- Does rule 7 cover `--why` for a name that 100,000 dropped listings share, when 100,000 others
+  stand? That can take half a minute or more, with or without needs.
 
 ## Rules that must always hold
 A tent *fits* if it meets every limit that I give, and exactly at a limit fits. An amount at or
 better than its level is *enough*, and counts as the level. One tent *beats* another if its counted
 amounts are at least as good on price, weight, space and waterproofing, and better on at least one.
-If all four tie, the real amounts decide in the same way. A tent that doesn't fit knocks nothing off.
+If all four tie, the real amounts decide in the same way. A tent that doesn't fit knocks nothing
+off.
 
 1. I never lose a tent that fits, and that no other that fits beats.
 2. I'm never shown a tent that misses a limit, or that's beaten by another that fits.

@@ -21,6 +21,38 @@ good on price, weight, space and waterproofing, and better on at least one.
       space          2.8 for both
       waterproofing  3000 against 1500
 
+## Needs for a trip
+| Measure | Limit | Level |
+|-|-|-|
+| price | `--max-price` | `--cheap-enough` |
+| weight | `--max-weight` | `--light-enough` |
+| space | `--min-space` | `--roomy-enough` |
+| waterproofing | `--min-waterproofing` | `--dry-enough` |
+
+Each takes a number that's written as in a cell, and any may be combined. A tent *fits* if it meets
+every limit, or is exactly at it. One that doesn't is never shortlisted, and knocks nothing off.
+
+An amount at or better than its level is *enough*, and counts as the level. Tents are then compared
+on their counted amounts, and on the real ones only if all four of those tie. Limits and the order
+of the shortlist go by real amounts. Below, Bargain 2 is dropped because 199.99 is cheap enough.
+
+    $ tmp/tents examples/tents.csv --max-weight 4 --min-space 2.5 --cheap-enough 200
+    tents: Mystery 3 (line 9) wasn't compared, because it has no weight
+    name,price,weight,space,waterproofing,shop
+    Ridge 2,199.99,1.9,2.8,3000,Big Outdoors
+    Ridge 2 (green),199.99,1.9,2.8,3000,Tent Barn
+
+`--why` answers for the needs: it gives the limits that a listing misses, or else names a winner and
+marks the amounts that are both enough. If nothing fits, the header is printed alone, and standard
+error has the least loosening of each limit that would help by itself.
+
+    $ tmp/tents examples/tents.csv --max-price 150 --max-weight 2.5 --min-space 2.5
+    tents: Mystery 3 (line 9) wasn't compared, because it has no weight
+    tents: no tent fits
+    tents: with --max-price 199.99, Ridge 2 (line 4) would fit
+    tents: with --max-weight 3, Bargain 2 (line 6) would fit
+    name,price,weight,space,waterproofing,shop
+
 ## Input and output
 The list is CSV, from a file or standard input. Its header names the five columns `name`, `price`,
 `weight`, `space` and `waterproofing` in any order, and other columns are carried along. Less price
@@ -33,13 +65,17 @@ blank is set aside, with a warning on standard error. Any other mistake stops th
 The shortlist is CSV too, cheapest first. The exit code is 1 for a mistake in the list or an unknown
 tent, and 2 for a wrong option or if reading or writing fails.
 
+**Take care with a stranger's list.** The shortlist's rows are exact copies, so escape codes and
+formulas pass through. An escape code can erase or fake a row in your terminal, and a spreadsheet
+may run a formula. Names in warnings, suggested limits and `--why` have control characters replaced.
+
 ## Speed
 The list is read in rounds that double in size, and a large file's rounds are shared among the cores
 (src/reading.stet). Vector code finds the cells (src/index.stet) and checks eight rows at a time
 (src/skim.stet) against a coarse table of the earlier survivors (src/screen.stet). Only rows that
 may matter, usually under one in a hundred, are read closely. Those that still stand are offered to
 the running set (src/survivors.stet), which tests each newcomer against 16 survivors at a time, in
-both directions.
+both directions. Needs are applied afterwards, to the finalists alone (src/trip.stet).
 
 These times are for four cores of a recent Xeon with AVX-512, and a file that's in the page cache.
 
@@ -55,6 +91,7 @@ These times are for four cores of a recent Xeon with AVX-512, and a file that's 
 A row is read closely, which takes ten or more times as long, if a number in it is quoted, padded or
 longer than eight characters, if a cell has a line break, or if its name starts with the same byte
 as a Unicode space, as one in Japanese kana does. So are most rows of a list that comes worst first.
+A level has the finalists sifted a second time, which can double the time if all 200,000 stand.
 Memory grows with the listings that stand so far, are incomplete or have the name that `--why` gave,
 and with the longest row. `--why` goes through the shortlist once for each dropped listing with that
 name, which can take half a minute if there are 100,000 of both. `STET_CORES=1` keeps the program to
@@ -84,8 +121,15 @@ src/proofs/.
 - **Numbers.** Given the cells of a row that isn't all blank, a close look refuses them just if
   their count is wrong, or a number is mistyped or negative. Otherwise it notes exactly which of the
   five are blank, and if none is, the amounts are those that std's exact decimal reader gives.
-- **`--why`.** The search picks the first tent that wins in the list that it's given, and finds one
-  whenever there is one.
+- **Needs.** Fitting, being enough and beating follow the rules above. Cutting the ordinary
+  shortlist down leaves exactly what a pair-by-pair comparison of all the listings that fit would,
+  in order. So no tent on it misses a limit, one that fits is dropped only if a tent on it wins, and
+  needs only ever remove tents.
+- **Looser limits.** They're worked out just when there's a limit and nothing fits, and there's one
+  for each limit that can help alone, in order. With it, the named tent heads the shortlist, and
+  with any tighter one, nothing fits.
+- **`--why`.** The search picks the first tent that wins, for the needs, in the list that it's
+  given, and finds one whenever there is one.
 
 **Only tested:**
 - How the stages are joined: that every row reaches them once, with its true line number, however
@@ -96,14 +140,15 @@ src/proofs/.
 - Splitting a row for a close look, picking out its five cells and seeing whether it's all blank,
   and that the CSV library agrees with the index.
 - That `--why` finds every listing with the name, that it tells those that stand from those that
-  were dropped, and that the search for a winner is given the shortlist.
-- All that's printed, including the warnings and the exit code.
+  were dropped or don't fit, and that the search for a winner is given the shortlist.
+- Reading the options, which need each one sets, and that the command passes those needs on.
+- All that's printed, including the warnings, the suggested limits and the exit code.
 - That the program finishes, and doesn't panic.
 - The machine code. test/large.py checks the built program's whole answer on 200,000 listings, and
   that it notices one odd row in any lane. test/avx2.sh does the same with a build that has no
   AVX-512. No script runs the version for processors without AVX2, unless it's run on one.
 - Speed. Those two scripts time 200,000 listings, slow/ten_million.py times ten million, and
-  slow/none_beaten.sh runs the worst case.
+  slow/none_beaten.sh runs the worst case, with and without needs.
 
 **Checked at run time:** the program stops with a panic if `--why` finds no finalist that beats a
 dropped tent, if two of the five headings get the same column, if all the survivors in a full block

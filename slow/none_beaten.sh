@@ -20,4 +20,5 @@ cmp "$folder/in" "$folder/out"
 
 "$PROGRAM" "$folder/in" --min-space 4 --dry-enough 2000 > "$folder/out" 2> "$folder/err"
 head -n 1 "$folder/in" | cmp - "$folder/out"
-printf 'tents: %s\n' 'no tent fits' 'with --min-space 3, Step 0 (line 2) would fit' | cmp - "$folder/err"
+printf 'tents: %s\n' 'no tent fits' 'with --min-space 3, Step 0 (line 2) would fit' |
+  cmp - "$folder/err"
