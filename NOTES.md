@@ -1,28 +1,31 @@
 # Notes
 
 ## Open questions
-- Does rule 7 cover `--why` for a name that 100,000 dropped listings share, when 100,000 others
-  stand? That can take half a minute or more, with or without needs.
+- Should a tent that only sold-out tents beat come onto the shortlist? The ticket for `--sold-out`
+  doesn't say. It does come on, as if their rows had been deleted, since otherwise it would be
+  dropped with nothing on the final list to beat it, against rule 3 and SPEC.md.
 
 ## Rules that must always hold
-A tent *fits* if it meets every limit that I give, and exactly at a limit fits. An amount at or
-better than its level is *enough*, and counts as the level. One tent *beats* another if its counted
-amounts are at least as good on price, weight, space and waterproofing, and better on at least one.
-If all four tie, the real amounts decide in the same way. A tent that doesn't fit knocks nothing
-off.
+A tent *fits* if I haven't said that it's sold out and it meets every limit that I give, and exactly
+at a limit fits. An amount at or better than its level is *enough*, and counts as the level. One
+tent *beats* another if its counted amounts are at least as good on price, weight, space and
+waterproofing, and better on at least one. If all four tie, the real amounts decide in the same way.
+A tent that doesn't fit knocks nothing off. My *needs* are my limits and levels.
 
 1. I never lose a tent that fits, and that no other that fits beats.
 2. I'm never shown a tent that misses a limit, or that's beaten by another that fits.
 3. Every dropped tent that fits is beaten by one on my final list, and when I ask why, I'm told of
    such a tent.
-4. Tents that tie on all four measures stay or go together.
+4. Tents that tie on all four measures stay or go together, apart from any that are sold out.
 5. The order of my list makes no difference to the shortlist.
 6. A missing or mistyped number is never guessed at or rounded, and I'm always told about it, even
    if the listing's other cells miss a limit.
-7. Two hundred thousand listings take seconds at most with any needs, even if all of them stand.
+7. Two hundred thousand listings take seconds at most with any needs, even if all of them stand. That
+   doesn't cover `--why` for a name that many thousands of dropped listings share.
 8. Stating needs only ever removes tents from the shortlist that I'd get without them.
 9. If I'm told that a looser limit would let a tent fit, running with it shows that tent, and no
    smaller loosening shows any.
+10. A tent that I've said is sold out is never on my shortlist.
 
 ## Other rules
 - The shortlist is sorted by price, then weight, then most space, going by real amounts. Ties go by
@@ -47,10 +50,16 @@ off.
 - `--why` ignores case, and answers for every listing with that name. Of the finalists that win, it
   names the first in the shortlist's order. For a listing that doesn't fit, it gives just the limits
   that are missed. Where two real amounts differ and both are enough, it says so.
+- `--sold-out` covers every listing with the name, which is matched as `--why` matches it. Every use
+  of it counts. A name that no listing has is accepted silently, and a blank one gives exit code 2
+  and no output.
+- Of a complete listing that's sold out, `--why` says only that. An incomplete one keeps its warning
+  and its `--why` answer, and a mistake in a sold-out row still stops the run.
 - A limit or a level is written as a number in a cell is. A blank, mistyped or negative one gives
-  exit code 2 and no output. If an option is repeated, the last one counts, so a suggested limit can
-  be added to the end of the command.
+  exit code 2 and no output. If one is repeated, the last counts, so a suggested limit can be added
+  to the end of the command.
 - If there's a limit and no tent fits, even in a list with no complete listing, the header is
   printed alone and the exit code is 0. After the warnings, standard error says so, and gives the
   least loosening of each limit that would be enough alone, with the first tent that it would show.
-  If those lines can't be written, the exit code is 2. `--why` doesn't print them.
+  If those lines can't be written, the exit code is 2. `--why` doesn't print them. With no limit, a
+  list that's all sold out gives the header alone, and none of those lines.
