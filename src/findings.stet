@@ -3,6 +3,7 @@ import ./catalog { Columns, Incomplete, Listing, Mistake, Row }
 import ./index { Index }
 import ./screen { Screen }
 import ./skim { Role, Skimmer }
+import ./stock { SoldOut }
 import ./survivors { Survivors }
 import ./tent
 import ./wanted { Wanted }
@@ -12,6 +13,7 @@ import ./wanted { Wanted }
 pub type Search {
   columns: Columns,
   wanted: Wanted?,
+  sold_out: read SoldOut,
   known: Survivors,
   screen: Screen?,
   roles: List<Role>,
@@ -22,11 +24,16 @@ pub type Search {
     every survivor in screen.survivors { @known.offered.has(survivor.point()) }
   }
 
-pub fn Search.new(columns: Columns, take wanted: Wanted?, take known: Survivors) -> Search {
+pub fn Search.new(
+  columns: Columns,
+  take wanted: Wanted?,
+  sold_out: SoldOut,
+  take known: Survivors,
+) -> Search {
   claim result.known.offered == known.offered
 
   screen = if known.size() > 0 { Screen(known.points().map(tent.of_point)) } else { none }
-  Search { columns, wanted, known, screen, roles: skim.roles(columns) }
+  Search { columns, wanted, sold_out, known, screen, roles: skim.roles(columns) }
 }
 
 // `line` is that of the next row. The candidates include every listing that may be a finalist.
@@ -114,8 +121,9 @@ fn Findings.add_content(edit self, search: Search, content: Row, row: Str, line:
     == old @incomplete
       + if content is :incomplete(name, blanks) { [Incomplete { name, line, blanks }] } else { [] }
 
-  // A complete listing is a candidate unless an earlier one beats it.
+  // A complete listing is a candidate unless it's sold out or an earlier one beats it.
   claim if content is :complete(name, listed)
+      and not search.sold_out.has(name)
       and not survivors.is_beaten(listed.point(), search.known.offered) {
     @candidates
       == old @candidates + [Listing { name, line, tent: listed, row: catalog.normalized(row) }]
@@ -127,7 +135,8 @@ fn Findings.add_content(edit self, search: Search, content: Row, row: Str, line:
     :blank => {}
     :incomplete(name, blanks) => @incomplete.push(Incomplete { name, line, blanks })
     :complete(name, listed) => {
-      if not search.known.beats(listed.point()) {
+      // A sold-out listing is left out before any sifting, so that it knocks nothing off.
+      if not search.known.beats(listed.point()) and not search.sold_out.has(name) {
         @candidates.push(Listing { name, line, tent: listed, row: catalog.normalized(row) })
       }
 

@@ -7,6 +7,7 @@ import ./catalog
 import ./needs { Needs }
 import ./reading
 import ./report
+import ./stock { SoldOut }
 import ./tent { Amount }
 import ./trip
 
@@ -24,10 +25,15 @@ import ./trip
 // as the level, so more than you need wins nothing, unless two tents then tie on all four measures.
 // Limits and the shortlist's order go by the real amounts.
 //
-// N is a number as in a cell, in its column's units. If you repeat an option, the last counts.
+// N is a number as in a cell, in its column's units. If you repeat a limit or a level, the last
+// counts.
+//
+// --sold-out leaves out every listing with that whole name, ignoring case and the spaces around it.
+// Repeat it for each tent. A sold-out tent beats nothing, so others may take its place.
 data Options {
   file: cli.FileOrDash?,
   why: Text?,                       // explain what became of this tent, in place of the shortlist
+  sold_out: List<Name>,             // leave out every listing with this name
   max_price: List<Number>,          // leave out tents that cost more than N
   max_weight: List<Number>,         // leave out tents that weigh more than N
   min_space: List<Number>,          // leave out tents with less space than N
@@ -41,6 +47,7 @@ data Options {
 Options is cli.Cli {
   file as "FILE",
   why as "--why NAME",
+  sold_out as "--sold-out NAME",
   max_price as "--max-price N",
   max_weight as "--max-weight N",
   min_space as "--min-space N",
@@ -60,6 +67,8 @@ fn Options.needs(self) -> Needs {
 
 // The last use of an option counts. They're all collected so that cli checks the others too.
 fn last(uses: [Number]) -> Amount? { uses.last()?.amount }
+
+type Name = Text where not it.is_blank(), "can't be blank"
 
 // An option's value, which is written as an amount in a cell is.
 type Number { amount: Amount }
@@ -84,7 +93,8 @@ type LostAdvice {}
 
 fn run(options: Options) {
   needs = options.needs()
-  var list = reading.read(options.file?.path(), options.why)
+  sold_out = SoldOut(options.sold_out)
+  var list = reading.read(options.file?.path(), options.why, sold_out)
   advice = if options.why is none { trip.advice(list.finalists, needs) } else { none }
   trip.narrow(edit list.finalists, needs)
 
@@ -98,7 +108,7 @@ fn run(options: Options) {
     advice is some(loosenings) and Stderr.write(report.nothing_fits(loosenings)) is :failed(_)
 
   output = match options.why {
-    some(name) => report.explain(list, name, needs) else fail UnknownTent { name }
+    some(name) => report.explain(list, name, needs, sold_out) else fail UnknownTent { name }
     none => report.shortlist_csv(list)
   }
 

@@ -9,6 +9,7 @@ import ./catalog { Catalog, Header, Incomplete, Listing, Mistake }
 import ./findings { Findings, Scratch, Search }
 import ./input { Input, Snapshot, short_row }
 import ./shortlist { Shortlist, content }
+import ./stock { SoldOut }
 import ./wanted { Wanted }
 
 // In bytes. These affect only speed and memory, and tests make them small.
@@ -36,7 +37,7 @@ type Progress {
 type Piece { start: Size, limit: Size, end: Size, found: Findings? }
 
 // Reads standard input if there's no path.
-pub fn read(path: Path?, why: Str?, sizes: Sizes = Sizes {}) -> Catalog {
+pub fn read(path: Path?, why: Str?, sold_out: SoldOut, sizes: Sizes = Sizes {}) -> Catalog {
   claim if succeeds { shortlist.is_sifted(result.finalists) }
 
   reader = io.reader_or_stdin(path)
@@ -49,8 +50,8 @@ pub fn read(path: Path?, why: Str?, sizes: Sizes = Sizes {}) -> Catalog {
   (header, line) = read_header(edit source) catch Mistake(mistake) { refuse(mistake, edit source) }
   var progress = Progress { position: source.position, line }
   loop {
-    search =
-      Search(header.columns, why.map(name => Wanted(name)), copy progress.shortlist.survivors)
+    asked_for = why.map(name => Wanted(name))
+    search = Search(header.columns, asked_for, sold_out, copy progress.shortlist.survivors)
     start = progress.position
     limit = start + max(start, sizes.first_round)
     if snapshot is some(file) and start >= sizes.one_core {

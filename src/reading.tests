@@ -19,7 +19,7 @@ fn parse(
   var disk = FakeDisk.new()
   disk.files["list.csv"] = copy bytes
   with Fs, Disk, FileInfo, FileControl = take disk, Stdin = FakeStdin.new(bytes) {
-    read(path, why, sizes) catch io.Error(error) { panic("the disk never fails") }
+    read(path, why, SoldOut([]), sizes) catch io.Error(error) { panic("the disk never fails") }
   }
 }
 
@@ -105,7 +105,7 @@ fn answer(bytes: [u8], why: Str?, sizes: Sizes, is_piped: Bool = false) -> Comma
 
   stderr = report.warnings(list.incomplete)
   name = why else return CommandResult { stdout: report.shortlist_csv(list), stderr }
-  stdout = report.explain(list, name, Needs {}) else return CommandResult {
+  stdout = report.explain(list, name, Needs {}, SoldOut([])) else return CommandResult {
     exit_code: 1,
     stderr: stderr + plain.complaint("no tent is called \"{name}\""),
   }

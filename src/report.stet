@@ -3,6 +3,7 @@ import printf
 import unicode
 import ./catalog { Catalog, Incomplete, Listing }
 import ./needs { Needs }
+import ./stock { SoldOut }
 import ./tent { Amount, Measure, Tent }
 import ./trip { Loosening }
 
@@ -14,15 +15,17 @@ pub fn shortlist_csv(list: Catalog) -> Text {
 }
 
 // Says what became of each listing with this name. Returns none if there's no such listing.
-// The finalists have to be those for these needs.
-pub fn explain(list: Catalog, name: Str, needs: Needs) -> Text? {
+// The finalists have to be those for these needs, with these tents sold out.
+pub fn explain(list: Catalog, name: Str, needs: Needs, sold_out: SoldOut) -> Text? {
   key = unicode.name_key(name)
   kept = list.finalists
   standing = Set.of(kept.map(finalist => finalist.tent))
 
   var output = ""
   for listing in list.asked {
-    if not needs.fits(listing.tent) {
+    if sold_out.has(listing.name) {
+      output.add("{label(listing.name, listing.line)} is sold out.\n")
+    } else if not needs.fits(listing.tent) {
       output.add(misfit(listing, needs))
     } else if standing.has(listing.tent) {
       output.add("{label(listing.name, listing.line)} is on the shortlist: no tent beats it.\n")
