@@ -538,6 +538,23 @@ test "--help explains --sold-out" with scenarios {
   })
 }
 
+test "a messy list gets the plain version's whole answer, with any tents sold out" (
+  seed: u32,
+  rows: u8,
+) with scenarios {
+  var rng = random.new(seed)
+  list = samples.messy_list(edit rng, rows)
+  name = samples.pick(edit rng, samples.names)
+  needs = samples.some_needs(edit rng)
+  sold_out = samples.some_names(edit rng)
+  options = samples.options(needs) + sold_out.map(gone => " --sold-out '{gone}'").join("")
+  with_tool(() => {
+    expect run_command(options, input: list) == plain.answer(list, none, needs, sold_out)
+    expect run_command("--why '{name}'{options}", input: list)
+      == plain.answer(list, name, needs, sold_out)
+  })
+}
+
 const refused_as_changed = CommandResult {
   exit_code: 2,
   stderr: "tents: \"list.csv\": it has changed since it was read\n",

@@ -14,23 +14,27 @@ type Refusal { message: Text }
 type Listing { name: Text, line: Size, amounts: List<Amount>, blank: List<Text>, row: Text }
 
 // Of `needs`, only the numbers are used, and none of the methods.
-pub fn answer(input: [u8], why: Str? = none, needs: Needs = Needs {}) -> CommandResult {
+pub fn answer(
+  input: [u8],
+  why: Str? = none,
+  needs: Needs = Needs {},
+  sold_out: [Text] = [],
+) -> CommandResult {
   (header, all) = read_list(input) catch refusal {
     return CommandResult { exit_code: 1, stderr: complaint(refusal.message) }
   }
 
   complete = all.filter(listing => listing.blank.is_empty())
   incomplete = all.filter(listing => not listing.blank.is_empty())
-  finalists = shortlist(complete, needs)
+  on_sale = complete.filter(listing => not listing.is_any_of(sold_out))
+  finalists = shortlist(on_sale, needs)
   stderr = incomplete.map(listing => "tents: {listing.excuse()}\n").join("")
   name = why else return CommandResult {
     stdout: header + finalists.map(kept => copy kept.row).join(""),
-    stderr: if finalists.is_empty() { stderr + advice(complete, needs) } else { stderr },
+    stderr: if finalists.is_empty() { stderr + advice(on_sale, needs) } else { stderr },
   }
 
-  asked = (complete + incomplete).filter(
-    listing => unicode.name_key(listing.name) == unicode.name_key(name)
-  )
+  asked = (complete + incomplete).filter(listing => listing.is_called(name))
   if asked.is_empty() {
     return CommandResult {
       exit_code: 1,
@@ -38,7 +42,10 @@ pub fn answer(input: [u8], why: Str? = none, needs: Needs = Needs {}) -> Command
     }
   }
 
-  CommandResult { stdout: asked.map(listing => listing.verdict(finalists, needs)).join(""), stderr }
+  CommandResult {
+    stdout: asked.map(listing => listing.verdict(finalists, needs, sold_out)).join(""),
+    stderr,
+  }
 }
 
 fn shortlist(complete: [Listing], needs: Needs) -> List<Listing> {
@@ -143,6 +150,9 @@ fn csv_line(cells: [Text]) -> Text {
   line
 }
 
+fn Listing.is_called(self, name: Str) -> Bool { unicode.name_key(@name) == unicode.name_key(name) }
+fn Listing.is_any_of(self, names: [Text]) -> Bool { names.any(name => @is_called(name)) }
+
 fn Listing.penalty(self, at: Size) -> Int {
   if at < 2 { @amounts[at].units } else { -@amounts[at].units }
 }
@@ -198,8 +208,9 @@ fn Listing.excuse(self) -> Text {
   "{@label()} wasn't compared, because it has no {@blank.join(" or ")}"
 }
 
-fn Listing.verdict(self, finalists: [Listing], needs: Needs) -> Text {
+fn Listing.verdict(self, finalists: [Listing], needs: Needs, sold_out: [Text]) -> Text {
   if not @blank.is_empty() { return "{@excuse()}.\n" }
+  if @is_any_of(sold_out) { return "{@label()} is sold out.\n" }
   misses = @misses(needs)
   if not misses.is_empty() { return "{@label()} doesn't fit:\n{misses.join("")}" }
 

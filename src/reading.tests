@@ -14,12 +14,15 @@ fn parse(
   why: Str? = none,
   sizes: Sizes = Sizes {},
   is_piped: Bool = false,
+  sold_out: [Text] = [],
 ) -> Catalog {
   path: Path? = if is_piped { none } else { "list.csv" }
   var disk = FakeDisk.new()
   disk.files["list.csv"] = copy bytes
   with Fs, Disk, FileInfo, FileControl = take disk, Stdin = FakeStdin.new(bytes) {
-    read(path, why, SoldOut([]), sizes) catch io.Error(error) { panic("the disk never fails") }
+    read(path, why, SoldOut(sold_out), sizes) catch io.Error(error) {
+      panic("the disk never fails")
+    }
   }
 }
 
@@ -98,14 +101,20 @@ test complaint {
 }
 
 // What the command would print, if it read in steps of these sizes.
-fn answer(bytes: [u8], why: Str?, sizes: Sizes, is_piped: Bool = false) -> CommandResult {
-  list = parse(bytes, why, sizes, is_piped) catch mistake {
+fn answer(
+  bytes: [u8],
+  why: Str?,
+  sizes: Sizes,
+  is_piped: Bool = false,
+  sold_out: [Text] = [],
+) -> CommandResult {
+  list = parse(bytes, why, sizes, is_piped, sold_out) catch mistake {
     return CommandResult { exit_code: 1, stderr: plain.complaint(mistake.message()) }
   }
 
   stderr = report.warnings(list.incomplete)
   name = why else return CommandResult { stdout: report.shortlist_csv(list), stderr }
-  stdout = report.explain(list, name, Needs {}, SoldOut([])) else return CommandResult {
+  stdout = report.explain(list, name, Needs {}, SoldOut(sold_out)) else return CommandResult {
     exit_code: 1,
     stderr: stderr + plain.complaint("no tent is called \"{name}\""),
   }
@@ -113,20 +122,34 @@ fn answer(bytes: [u8], why: Str?, sizes: Sizes, is_piped: Bool = false) -> Comma
   CommandResult { stdout, stderr }
 }
 
-test "a messy list gets the plain version's answer, however it's cut up" (seed: u32) {
-  var rng = random.new(seed)
-  list = samples.messy_list(edit rng, rng.below(200))
-  name = samples.pick(edit rng, samples.names)
-  sizes = Sizes {
+fn some_sizes(edit rng: random.Rng) -> Sizes {
+  Sizes {
     buffer: 1 + rng.below(999),
     first_round: 1 + rng.below(999),
     piece: 1 + rng.below(999),
     one_core: rng.below(3000),
   }
+}
 
+test "a messy list gets the plain version's answer, however it's cut up" (seed: u32) {
+  var rng = random.new(seed)
+  list = samples.messy_list(edit rng, rng.below(200))
+  name = samples.pick(edit rng, samples.names)
+  sizes = some_sizes(edit rng)
   is_piped = each(false, true)
   expect answer(list, none, sizes, is_piped) == plain.answer(list)
   expect answer(list, name, sizes, is_piped) == plain.answer(list, name)
+}
+
+test "sold-out tents give the plain version's answer, however the list is cut up" (seed: u32) {
+  var rng = random.new(seed)
+  list = samples.messy_list(edit rng, rng.below(200))
+  name = samples.pick(edit rng, samples.names)
+  sizes = some_sizes(edit rng)
+  gone = samples.some_names(edit rng)
+  is_piped = each(false, true)
+  expect answer(list, none, sizes, is_piped, gone) == plain.answer(list, sold_out: gone)
+  expect answer(list, name, sizes, is_piped, gone) == plain.answer(list, name, sold_out: gone)
 }
 
 test "rows that are longer than the buffer are read whole" {

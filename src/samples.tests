@@ -111,6 +111,14 @@ fn spoil(edit rng: random.Rng, edit cells: List<Text>) {
   }
 }
 
+// From a few of a messy list's names to nearly all of them.
+pub fn some_names(edit rng: random.Rng) -> List<Text> {
+  var chosen = names + List.filled_by(99, n => "tent {n}")
+  rng.shuffle(edit chosen)
+  chosen.truncate(1 + rng.below(chosen.size))
+  chosen
+}
+
 // For each measure, amounts that are at, between and beyond those of a messy list.
 const thresholds: [List<Amount>; 4] = [
   [0, 3, 96, 98, 99.1, 99.099999, 101, 104],
