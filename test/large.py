@@ -78,6 +78,17 @@ standing = [row for row in unbeaten(fitting, suited) if not is_beaten_as_counted
 assert sorted(standing) == sorted(suited)
 assert 100 <= len(suited) and suited == [row for row in finalists if row in suited]
 
+# With the whole shortlist sold out, the next best tents take its place.
+gone = {row.split(",")[0] for row in finalists}
+sold_out = [word for name in sorted(gone) for word in ("--sold-out", name.upper())]
+on_sale = [row for row in rows if row.split(",")[0] not in gone]
+next_best = run("finalists sold out", rows, *sold_out)[1:]
+assert sorted(unbeaten(on_sale, next_best)) == sorted(next_best)
+
+# A tent that would beat all the others is in every piece that a core reads.
+haunted = [listed for row in rows for listed in ("Ghost,0,0,99,99999", row)]
+assert run("the best sold out", haunted, "--sold-out", "ghost") == printed
+
 twins = [f"Twin {number:06},100,2000,3,3000" for number in range(COUNT)]
 assert run("all tied", twins)[1:] == twins
 assert run("all tied, with needs", twins, *needs)[1:] == twins
