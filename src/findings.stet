@@ -13,7 +13,7 @@ import ./wanted { Wanted }
 pub type Search {
   columns: Columns,
   wanted: Wanted?,
-  sold_out: read SoldOut,
+  pub readonly sold_out: read SoldOut,
   known: Survivors,
   screen: Screen?,
   roles: List<Role>,
@@ -31,6 +31,7 @@ pub fn Search.new(
   take known: Survivors,
 ) -> Search {
   claim result.known.offered == known.offered
+  claim identical(result.sold_out, sold_out)
 
   screen = if known.size() > 0 { Screen(known.points().map(tent.of_point)) } else { none }
   Search { columns, wanted, sold_out, known, screen, roles: skim.roles(columns) }
@@ -58,6 +59,8 @@ pub fn Findings.add_rows(
   limit: Size,
   is_last: Bool,
 ) -> Size {
+  claim if search.sold_out.has_none_of(old @candidates) { search.sold_out.has_none_of(@candidates) }
+
   var at: Size = 0
   while at < limit {
     var size = empty_lines(bytes[at..].first_items(limit - at))
@@ -87,6 +90,8 @@ fn Findings.skim_rows(
   bytes: [u8],
   limit: Size,
 ) -> Size {
+  claim if search.sold_out.has_none_of(old @candidates) { search.sold_out.has_none_of(@candidates) }
+
   screen = search.screen else return 0
   scratch.rows.build(bytes, limit)
   rows = scratch.rows
@@ -95,6 +100,10 @@ fn Findings.skim_rows(
 
   probes = search.wanted?.probes[..] else []
   scratch.skimmer.value.each_doubt(bytes, rows, search.roles, screen, probes, row => {
+    invariant if search.sold_out.has_none_of(old @candidates) {
+      search.sold_out.has_none_of(@candidates)
+    }
+
     @add_row(search, as_text(bytes[rows.starts[row]..rows.starts[row + 1]]), @line + row)
   })
 
@@ -113,6 +122,8 @@ pub fn first_row(bytes: [u8], is_last: Bool) -> Str? {
 fn as_text(bytes: [u8]) -> Str { bytes.utf8() else fail Mistake.not_utf8 }
 
 fn Findings.add_row(edit self, search: Search, row: Str, line: Size) {
+  claim if search.sold_out.has_none_of(old @candidates) { search.sold_out.has_none_of(@candidates) }
+
   search.columns.read_row(row, line, content => @add_content(search, content, row, line))
 }
 

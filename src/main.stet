@@ -92,11 +92,22 @@ type LostWarning {}
 type LostAdvice {}
 
 fn run(options: Options) {
+  // A tent that I've said is sold out is never on my shortlist.
+  claim before report.shortlist_csv(shown) {
+    every listing in shown.finalists {
+      every name in options.sold_out { unicode.name_key(listing.name) != unicode.name_key(name) }
+    }
+  }
+
   needs = options.needs()
   sold_out = SoldOut(options.sold_out)
   var list = reading.read(options.file?.path(), options.why, sold_out)
   advice = if options.why is none { trip.advice(list.finalists, needs) } else { none }
   trip.narrow(edit list.finalists, needs)
+  prove sold_out.has_none_of(list.finalists)
+  prove every listing in list.finalists {
+    every name in options.sold_out { unicode.name_key(listing.name) != unicode.name_key(name) }
+  }
 
   // The report has made the names safe to print.
   var has_warned = true

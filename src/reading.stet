@@ -39,6 +39,7 @@ type Piece { start: Size, limit: Size, end: Size, found: Findings? }
 // Reads standard input if there's no path.
 pub fn read(path: Path?, why: Str?, sold_out: SoldOut, sizes: Sizes = Sizes {}) -> Catalog {
   claim if succeeds { shortlist.is_sifted(result.finalists) }
+  claim if succeeds { sold_out.has_none_of(result.finalists) }
 
   reader = io.reader_or_stdin(path)
   snapshot = if (reader.size() else 0) > 0 { open(path) } else { none }
@@ -50,6 +51,8 @@ pub fn read(path: Path?, why: Str?, sold_out: SoldOut, sizes: Sizes = Sizes {}) 
   (header, line) = read_header(edit source) catch Mistake(mistake) { refuse(mistake, edit source) }
   var progress = Progress { position: source.position, line }
   loop {
+    invariant sold_out.has_none_of(progress.shortlist.offered)
+
     asked_for = why.map(name => Wanted(name))
     search = Search(header.columns, asked_for, sold_out, copy progress.shortlist.survivors)
     start = progress.position
@@ -94,6 +97,8 @@ fn read_header(edit source: Input) -> (Header, Size) {
 
 // Reads the rows that start before `limit`.
 fn read_rows(edit source: Input, limit: Size, line: Size, search: Search) -> Findings {
+  claim if succeeds { search.sold_out.has_none_of(result.candidates) }
+
   var found = Findings { line }, scratch = Scratch()
   while source.position < limit {
     left = limit - source.position
@@ -108,6 +113,10 @@ fn read_rows(edit source: Input, limit: Size, line: Size, search: Search) -> Fin
 }
 
 fn Progress.read_alone(edit self, edit source: Input, limit: Size, search: Search, sizes: Sizes) {
+  claim if search.sold_out.has_none_of((old @shortlist).offered) {
+    search.sold_out.has_none_of(@shortlist.offered)
+  }
+
   while @position < limit {
     piece_limit = min(@position + sizes.piece, limit)
     found = read_rows(edit source, piece_limit, @line, search) catch Mistake(mistake) {
@@ -126,6 +135,10 @@ fn share_round(
   search: Search,
   sizes: Sizes,
 ) -> Progress {
+  claim if succeeds and search.sold_out.has_none_of(earlier.shortlist.offered) {
+    search.sold_out.has_none_of(result.shortlist.offered)
+  }
+
   first = earlier.position
   step = ((limit - first) / min_pieces_per_round).clamp(1, sizes.piece)
   cores.fold(
