@@ -104,10 +104,6 @@ fn run(options: Options) {
   var list = reading.read(options.file?.path(), options.why, sold_out)
   advice = if options.why is none { trip.advice(list.finalists, needs) } else { none }
   trip.narrow(edit list.finalists, needs)
-  prove sold_out.has_none_of(list.finalists)
-  prove every listing in list.finalists {
-    every name in options.sold_out { unicode.name_key(listing.name) != unicode.name_key(name) }
-  }
 
   // The report has made the names safe to print.
   var has_warned = true

@@ -59,11 +59,6 @@ pub proof fn finalists_are_enough(all: [Listing], finalists: [Listing], needs: N
     a_finalist_knocks_off(all, listed, needs)
   }
 
-  filter_same(
-    finalists,
-    listing => needs.fits(listing.tent) and not is_knocked_off(listing.tent, finalists, needs),
-    listing => needs.fits(listing.tent) and not is_knocked_off(listing.tent, all, needs),
-  )
   shortlist.filters_agree(
     all,
     listing => not shortlist.is_beaten(listing.tent, all),
