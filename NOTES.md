@@ -20,8 +20,8 @@ A tent that doesn't fit knocks nothing off. My *needs* are my limits and levels.
 5. The order of my list makes no difference to the shortlist.
 6. A missing or mistyped number is never guessed at or rounded, and I'm always told about it, even
    if the listing's other cells miss a limit.
-7. Two hundred thousand listings take seconds at most with any needs, even if all of them stand. That
-   doesn't cover `--why` for a name that many thousands of dropped listings share.
+7. Two hundred thousand listings take seconds at most with any needs, even if all of them stand.
+   That doesn't cover `--why` for a name that many thousands of dropped listings share.
 8. Stating needs only ever removes tents from the shortlist that I'd get without them.
 9. If I'm told that a looser limit would let a tent fit, running with it shows that tent, and no
    smaller loosening shows any.

@@ -53,6 +53,24 @@ error has the least loosening of each limit that would help by itself.
     tents: with --max-weight 3, Bargain 2 (line 6) would fit
     name,price,weight,space,waterproofing,shop
 
+## Sold-out tents
+`--sold-out NAME` leaves out every listing with that name, and may be repeated. As with `--why`, the
+name is matched whole, ignoring case and the spaces around it. One that no listing has is accepted.
+
+A sold-out tent doesn't fit, whatever the limits. So it knocks nothing off, and is never named as a
+winner or with a looser limit. Below, Anvil 4 comes onto the list, since only Palace 6 beats it.
+
+    $ tmp/tents examples/tents.csv --sold-out "Palace 6" --sold-out "ridge 2"
+    tents: Mystery 3 (line 9) wasn't compared, because it has no weight
+    name,price,weight,space,waterproofing,shop
+    Bargain 2,40,3,2.5,1000,Tent Barn
+    Ridge 2 (green),199.99,1.9,2.8,3000,Tent Barn
+    Feather 1,380,0.85,1.9,1200,Gram Counters
+    Anvil 4,470,7.5,6,4000,Tent Barn
+
+Adding `--why "Palace 6"` gives just `Palace 6 (line 2) is sold out.` A mistake in a sold-out row
+still stops the run, and an incomplete one still gets its warning.
+
 ## Input and output
 The list is CSV, from a file or standard input. Its header names the five columns `name`, `price`,
 `weight`, `space` and `waterproofing` in any order, and other columns are carried along. Less price
@@ -75,7 +93,8 @@ The list is read in rounds that double in size, and a large file's rounds are sh
 (src/skim.stet) against a coarse table of the earlier survivors (src/screen.stet). Only rows that
 may matter, usually under one in a hundred, are read closely. Those that still stand are offered to
 the running set (src/survivors.stet), which tests each newcomer against 16 survivors at a time, in
-both directions. Needs are applied afterwards, to the finalists alone (src/trip.stet).
+both directions. Sold-out listings are never offered. Needs are applied afterwards, to the finalists
+alone (src/trip.stet).
 
 These times are for four cores of a recent Xeon with AVX-512, and a file that's in the page cache.
 
@@ -94,12 +113,13 @@ as a Unicode space, as one in Japanese kana does. So are most rows of a list tha
 A level has the finalists sifted a second time, which can double the time if all 200,000 stand.
 Memory grows with the listings that stand so far, are incomplete or have the name that `--why` gave,
 and with the longest row. `--why` goes through the shortlist once for each dropped listing with that
-name, which can take half a minute if there are 100,000 of both. `STET_CORES=1` keeps the program to
-one core.
+name, which can take half a minute if there are 100,000 of both. So the promise of seconds doesn't
+cover `--why` for a name that many thousands of dropped listings share. `STET_CORES=1` keeps the
+program to one core.
 
 ## What's proved, and what's tested
-Each proof is about one stage, for all inputs, in the calls that return. The longer ones are in
-src/proofs/.
+Each proof is for all inputs, in the calls that return, and all but the one on sold-out tents are
+about one stage. The longer ones are in src/proofs/.
 
 **Proved:**
 - **Beating.** The comparison of two tents follows the rule above, and so does the vector code's. No
@@ -111,8 +131,8 @@ src/proofs/.
   another order give the same rows in the same order. That includes the search of the blocks and
   their bounds, and their splitting and repacking.
 - **Dropping a listing early.** Thinning a piece keeps just the listings that no other in it beats.
-  A complete row that's read closely is dropped only if an earlier listing beats it. Leaving out
-  any listings that others beat doesn't change the pair-by-pair shortlist.
+  A complete row that's read closely is dropped only if it's sold out or an earlier listing beats
+  it. Leaving out any listings that others beat doesn't change the pair-by-pair shortlist.
 - **Skimming.** The index's rows are whole lines, with none skipped. Their quotes and line endings
   are well placed, and their cells end at the commas outside quotes. Each of those rows gets a
   close look, unless it has the right number of cells, a name that isn't blank, and four numbers
@@ -128,6 +148,9 @@ src/proofs/.
 - **Looser limits.** They're worked out just when there's a limit and nothing fits, and there's one
   for each limit that can help alone, in order. With it, the named tent heads the shortlist, and
   with any tighter one, nothing fits.
+- **Sold out.** The shortlist that's handed over to be printed has no listing with a name that
+  `--sold-out` gave, however the list is cut up and whatever the needs. A name counts as sold out
+  just if it matches one of those, going by the library's `unicode.name_key`.
 - **`--why`.** The search picks the first tent that wins, for the needs, in the list that it's
   given, and finds one whenever there is one.
 
@@ -136,11 +159,13 @@ src/proofs/.
   the input is buffered and shared among the cores. So is the UTF-8 check, and which column the
   header gives to each measure. Tests compare the whole answer with that of src/plain.tests, a plain
   version of the command, on messy lists that are cut up in many ways.
+- That a sold-out tent knocks nothing off, and isn't named as a winner or with a looser limit.
 - That a file which changes while it's read is refused.
 - Splitting a row for a close look, picking out its five cells and seeing whether it's all blank,
   and that the CSV library agrees with the index.
 - That `--why` finds every listing with the name, that it tells those that stand from those that
-  were dropped or don't fit, and that the search for a winner is given the shortlist.
+  were dropped, are sold out or miss a limit, and that the search for a winner is given the
+  shortlist.
 - Reading the options, which need each one sets, and that the command passes those needs on.
 - All that's printed, including the warnings, the suggested limits and the exit code.
 - That the program finishes, and doesn't panic.
