@@ -118,51 +118,51 @@ cover `--why` for a name that many thousands of dropped listings share. `STET_CO
 program to one core.
 
 ## What's proved, and what's tested
-Each proof is for all inputs, in the calls that return, and all but the one on sold-out tents are
-about one stage. The longer ones are in src/proofs/.
+Each proof is for all inputs, provided that the code finishes without a panic. All but the one on
+sold-out tents are about one stage of the work. So the whole path from your file to the printed
+answer is tested, not proved. The longer proofs are in src/proofs/.
 
 **Proved:**
 - **Beating.** The comparison of two tents follows the rule above, and so does the vector code's. No
-  two tents beat each other, a tent never beats its twin, and if A beats B and B beats C, then A
-  beats C.
-- **The shortlist.** Of the listings that are offered to the running set, the finalists are exactly
-  those that a pair-by-pair comparison leaves, repeats included, in the order that NOTES.md gives.
-  A finalist beats each of the others, and tents that tie stay or go together. The same listings in
-  another order give the same rows in the same order. That includes the search of the blocks and
-  their bounds, and their splitting and repacking.
-- **Dropping a listing early.** Thinning a piece keeps just the listings that no other in it beats.
-  A complete row that's read closely is dropped only if it's sold out or an earlier listing beats
-  it. Leaving out any listings that others beat doesn't change the pair-by-pair shortlist.
-- **Skimming.** The index's rows are whole lines, with none skipped. Their quotes and line endings
-  are well placed, and their cells end at the commas outside quotes. Each of those rows gets a
-  close look, unless it has the right number of cells, a name that isn't blank, and four numbers
-  that a close look would accept, and a survivor that the screen was made from beats it. This
-  doesn't say that any row is passed over, which only affects the speed.
-- **Numbers.** Given the cells of a row that isn't all blank, a close look refuses them just if
-  their count is wrong, or a number is mistyped or negative. Otherwise it notes exactly which of the
-  five are blank, and if none is, the amounts are those that std's exact decimal reader gives.
-- **Needs.** Fitting, being enough and beating follow the rules above. Cutting the ordinary
-  shortlist down leaves exactly what a pair-by-pair comparison of all the listings that fit would,
-  in order. So no tent on it misses a limit, one that fits is dropped only if a tent on it wins, and
-  needs only ever remove tents.
-- **Looser limits.** They're worked out just when there's a limit and nothing fits, and there's one
-  for each limit that can help alone, in order. With it, the named tent heads the shortlist, and
-  with any tighter one, nothing fits.
-- **Sold out.** The shortlist that's handed over to be printed has no listing with a name that
-  `--sold-out` gave, however the list is cut up and whatever the needs. A name counts as sold out
-  just if it matches one of those, going by the library's `unicode.name_key`.
-- **`--why`.** The search picks the first tent that wins, for the needs, in the list that it's
-  given, and finds one whenever there is one.
+  two tents beat each other, tents that tie don't beat each other, and if A beats B and B beats C,
+  then A beats C.
+- **The shortlist.** Of the listings that reach the comparison, it keeps exactly those that a
+  pair-by-pair comparison would, repeats included, in the order that NOTES.md gives. Each of the
+  others is beaten by one that's kept, and tents that tie stay or go together. The same listings in
+  another order give the same rows in the same order.
+- **Dropping a listing early.** Once a complete row has been read closely, it's left out of the
+  comparison only if it's sold out or another listing beats it. Leaving out beaten listings doesn't
+  change the shortlist.
+- **Skimming.** The quick first pass splits its text into rows and cells correctly, and misses no
+  line. It spares a row a close reading only if the row has the right number of cells, a name and
+  four valid numbers, and a tent already seen beats it.
+- **Numbers.** Once a row that isn't all blank is split into cells, it's refused just if it has too
+  many or too few, or a number is mistyped or out of range. Otherwise the program notes exactly
+  which of the five cells are blank, and if none is, it reads the amounts without rounding.
+- **Needs.** Fitting, being enough and beating follow the rules above. Applying needs to the
+  ordinary shortlist leaves exactly what a pair-by-pair comparison of all the listings that fit
+  would, in order. So no tent on it misses a limit, one that fits is dropped only if a tent on it
+  wins, and limits and levels only ever remove tents.
+- **Looser limits.** When there's a limit and nothing fits, a looser one is found for each limit
+  that can help alone. With it, the named tent heads the shortlist, and with any tighter one,
+  nothing fits. None is suggested if a tent fits.
+- **Sold out.** The shortlist that's handed over to be printed has no listing whose name, as it was
+  read, matches one that `--sold-out` gave, whatever the needs. Matching ignores case, the spaces
+  around a name and how an accent was typed. A name that only looks the same doesn't match, such as
+  one with a no-break space inside it or a zero-width space after it.
+- **`--why`.** Of the tents that it's given, the search for a winner picks the first that wins for
+  your needs, and finds one whenever there is one.
 
 **Only tested:**
-- How the stages are joined: that every row reaches them once, with its true line number, however
-  the input is buffered and shared among the cores. So is the UTF-8 check, and which column the
-  header gives to each measure. Tests compare the whole answer with that of src/plain.tests, a plain
-  version of the command, on messy lists that are cut up in many ways.
+- How the stages are joined: that every row reaches them once, with its true line number, and is
+  compared only with listings from the same list, however the input is shared among the cores.
+  Tests compare the whole answer with that of src/plain.tests, a plain version of the command, on
+  messy lists that are cut up in many ways.
+- That a list which isn't UTF-8 is refused, and that each heading is matched to the right column.
 - That a sold-out tent knocks nothing off, and isn't named as a winner or with a looser limit.
 - That a file which changes while it's read is refused.
-- Splitting a row for a close look, picking out its five cells and seeing whether it's all blank,
-  and that the CSV library agrees with the index.
+- That a close reading splits a row as the first pass does, picks out the right name and four
+  amounts, and sees whether the row is all blank.
 - That `--why` finds every listing with the name, that it tells those that stand from those that
   were dropped, are sold out or miss a limit, and that the search for a winner is given the
   shortlist.
