@@ -1,9 +1,7 @@
 # Notes
 
 ## Open questions
-- Should a tent that only sold-out tents beat come onto the shortlist? The ticket for `--sold-out`
-  doesn't say. It does come on, as if their rows had been deleted, since otherwise it would be
-  dropped with nothing on the final list to beat it, against rule 3 and SPEC.md.
+None.
 
 ## Rules that must always hold
 A tent *fits* if I haven't said that it's sold out and it meets every limit that I give, and exactly
