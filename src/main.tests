@@ -555,6 +555,41 @@ test "a messy list gets the plain version's whole answer, with any tents sold ou
   })
 }
 
+fn refused_for_ditto(line: Size) -> CommandResult {
+  CommandResult {
+    exit_code: 1,
+    stderr: "tents: line {line}: a quote by itself looks like a ditto mark, "
+      + "so write out what it stands for\n",
+  }
+}
+
+test "ditto marks are refused, and swallow no tent" with scenarios {
+  shop_last = shops_header + "A,100,2,3,3000,Tent Barn\nB,200,3,2,1000,\"\nC,50,1,4,5000,\"\n"
+  shop_second = "name,shop,price,weight,space,waterproofing\r\n"
+    + "A,Tent Barn,100,2,3,3000\r\n"
+    + "B,\",200,3,2,1000\r\n"
+    + "M,Peak,300,1,2,1000\r\n"
+    + "C,\",50,1,4,5000\r\n"
+  with_tool(() => {
+    expect run_command("", input: shop_last) == refused_for_ditto(3)
+    expect run_command("--why A", input: shop_second) == refused_for_ditto(3)
+  })
+}
+
+test "other quoted cells aren't taken for ditto marks" with scenarios {
+  top = "name,price,weight,space,waterproofing,note\n"
+  rows: List<Text> = [
+    "A,100,2,3,3000,\"\nLight, roomy, dry, cheap, sturdy, green\n\"\n",
+    "B,90,3,2,1000,\"Two doors\nPegs, poles, fly, bag, guys, patch\"\n",
+    "C,80,4,2,1000,\"\"\"\"\n",
+    "D,70,5,2,1000,\"\"\"\"\n",
+  ]
+  with_tool(() => {
+    expect run_command("", input: top + rows.join(""))
+      == CommandResult { stdout: top + rows.reversed().join("") }
+  })
+}
+
 const refused_as_changed = CommandResult {
   exit_code: 2,
   stderr: "tents: \"list.csv\": it has changed since it was read\n",
