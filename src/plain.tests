@@ -84,14 +84,14 @@ pub fn complaint(message: Str) -> Text { "tents: {system.unquoted_line(message)}
 fn read_list(input: [u8]) -> (Text, List<Listing>) {
   text = input.utf8() else fail Refusal { message: "the list isn't UTF-8 text" }
   var reader = csv.reader(text, ',')
-  if not next_row(edit reader) {
+  if not next_row(edit reader, none) {
     fail Refusal { message: "the list is empty, without even a header" }
   }
 
   header = copy reader.row
   var columns = List<Size>(), listings = List<Listing>()
   for heading in headings { columns.push(column_of(header, heading)) }
-  while next_row(edit reader) {
+  while next_row(edit reader, header.size) {
     (cells, line) = (reader.row, reader.line)
     if cells.size != header.size {
       found = cells.size.with_noun("cell", "cells")
@@ -118,14 +118,35 @@ fn read_list(input: [u8]) -> (Text, List<Listing>) {
   (csv_line(header), listings)
 }
 
-fn next_row(edit reader: csv.Reader) -> Bool {
+// `width` is the header's, unless that's still to come.
+fn next_row(edit reader: csv.Reader, width: Size?) -> Bool {
   while (reader.next() catch e {
     fail Refusal { message: "line {e.line}: {e.kind.message()}" }
   }) {
-    if not reader.row.all(cell => cell.is_blank()) { return true }
+    is_filled = not reader.row.all(cell => cell.is_blank())
+    if is_filled or width is not none { refuse_ditto(reader, width else reader.row.size) }
+    if is_filled { return true }
   }
 
   false
+}
+
+// Writes the row out again with ordinary characters for one cell's quotes, and reads that. It
+// doesn't know of marks that pair up across three columns, which reading.tests draws.
+fn refuse_ditto(reader: csv.Reader, width: Size) {
+  for at, cell in reader.row {
+    if not cell.has('\n') { continue }
+    (earlier, later) = (reader.row[..at], reader.row[at + 1..])
+    inside = cell.replace("\"", "'").replace("\r\n", "\n").replace("\r", "'")
+    text = "x,".repeat(earlier.size) + "^{inside}^" + ",x".repeat(later.size)
+    rows = csv.rows(text, ',') catch _ { panic("it has no quotes") }
+    if [rows[0], rows[rows.size - 1]].all(row => row.size == width and row.has("^")) {
+      fail Refusal {
+        message: "line {reader.line + earlier.sum(other => other.count("\n"))}: "
+          + "a quote by itself looks like a ditto mark, so write out what it stands for",
+      }
+    }
+  }
 }
 
 fn column_of(header: [Text], name: Str) -> Size {

@@ -163,6 +163,43 @@ test "a doubled quote doesn't end a cell that has a line break after it" {
   expect parse(header + row).finalists.map(listing => copy listing.row) == [row]
 }
 
+// Marks pair up across columns too, and real quoted cells may come before, between or after them.
+test "wherever ditto marks are, each row is read as its own listing or the list is refused" (
+  seed: u32,
+) {
+  var rng = random.new(seed)
+  notes: List<Text> = ["Barn", "", "\"\"", "\"Ames, Iowa\"", "\"a\nb\"", "\"\nLight, dry\n\""]
+  for _ in 0..100 {
+    var columns: List<Text> = ["name", "price", "weight", "space", "waterproofing"]
+    columns.grow_by(1 + rng.below(5), "note")
+    if rng.below(2) == 0 { rng.shuffle(edit columns) }
+
+    // No tent beats another, so all of them should be shown.
+    (count, rarity, ending) = (2 + rng.below(3), 1 + rng.below(30), each("\n", "\r\n"))
+    var list = "", tents = List<(Text, Tent)>()
+    for row in 0..=count {
+      var cells = List<Text>()
+      for column in columns {
+        is_mark = column == "note" and row > 0 and rng.below(3) > 0
+        cells.push(match column {
+          _ if is_mark or rng.below(9 * rarity) == 0 => "\""
+          _ if row == 0 => column
+          "note" => samples.pick(edit rng, notes)
+          else => "{row}"
+        })
+      }
+
+      list.add(cells.join(",") + ending)
+      amount = catalog.parse_amount("{row}") else panic("it's a whole number")
+      listed = Tent { price: amount, weight: amount, space: amount, waterproofing: amount }
+      if row > 0 { tents.push(("{row}", listed)) }
+    }
+
+    shown = parse(list).finalists catch _ { continue }
+    expect (list, shown.map(listing => (copy listing.name, listing.tent))) == (list, tents)
+  }
+}
+
 test "a list that isn't UTF-8 is refused for that, even long after another mistake" {
   start = header + "a,1\n" + "é€😀,1,1,1,1\n".repeat(5_000)
   expect complaint(start) == "line 2: found 2 cells, but the header has 5"

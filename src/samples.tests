@@ -23,6 +23,7 @@ pub const names: List<Text> = [
   "Two\nlines",
   "A 7\" peg\nand more",
   "Decoy\nx,0,0,99,99,x\r\ny",
+  "\nLight, dry,",
   "\u{feff}Marked",
   "Kestrel Ultralight 2P",
   "kestrel ultralight 2p",
@@ -59,9 +60,15 @@ pub fn messy_list(edit rng: random.Rng, rows: Size) -> List<u8> {
   ending = pick(edit rng, ["\n", "\r\n"])
   (oddity, has_mistakes) = (1 + rng.below(60), rng.below(2) == 0)
   var text = pick(edit rng, ["", "", "\u{feff}", "\n ,\n"]) + columns.join(",")
-  for _ in 0..rows {
+  (first_ditto, ditto_column) = (rng.below(4 * rows + 1), rng.below(columns.size))
+  second_ditto = first_ditto + 1 + rng.below(2)
+  for row in 0..rows {
     text.add(if rng.below(oddity) > 0 { ending } else { pick(edit rng, ["\n\n", "\r\n,,\r\n"]) })
     var cells = messy_row(edit rng, columns, oddity)
+    if has_mistakes and (row == first_ditto or row == second_ditto) {
+      cells[if rng.below(4) > 0 { ditto_column } else { rng.below(cells.size) }] = "\""
+    }
+
     if has_mistakes and rng.below(2 * rows) == 0 { spoil(edit rng, edit cells) }
     text.add(cells.join(","))
   }
