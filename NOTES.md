@@ -1,7 +1,9 @@
 # Notes
 
 ## Open questions
-None.
+- Should a ditto mark also be refused if it has a space beside it, or is in a row with too few or
+  too many cells? The ticket says that every other quoted cell is read as before, so these are, and
+  they can still swallow a tent. For such a row, that falls short of the ticket's words for rule 11.
 
 ## Rules that must always hold
 A tent *fits* if I haven't said that it's sold out and it meets every limit that I give, and exactly
@@ -24,6 +26,8 @@ A tent that doesn't fit knocks nothing off. My *needs* are my limits and levels.
 9. If I'm told that a looser limit would let a tent fit, running with it shows that tent, and no
    smaller loosening shows any.
 10. A tent that I've said is sold out is never on my shortlist.
+11. Two ditto marks in one column, each a cell by itself in a row with as many cells as the header,
+    never silently cost me a tent or give a tent another's numbers.
 
 ## Other rules
 - The shortlist is sorted by price, then weight, then most space, going by real amounts. Ties go by

@@ -80,6 +80,19 @@ Any units will do, as long as each column keeps to one. Numbers run from 0 to ab
 a point and up to six decimal places, and are compared exactly. A listing with one of the five cells
 blank is set aside, with a warning on standard error. Any other mistake stops the run.
 
+**Ditto marks are a mistake.** CSV takes two `"` marks for the quotes of one cell, which would
+swallow the rows between them. So a quoted cell with a line break is refused if each of its quotes
+could be a cell by itself, in a row with as many cells as the header. Other lone quotes in those
+rows may be counted as marks too. That goes for any column and for the header, and the message gives
+the first mark's line. The check has limits:
+- A real cell of that shape is refused too. Put some text just inside one of its quotes.
+- A mark isn't noticed if it has a space or other text beside it, if its row has too few or too many
+  cells, or if it pairs up with an inch mark, as in `7"`. Most such lists are refused as bad CSV,
+  but some still lose rows with no warning.
+- Two marks on one line, as in `","`, are one cell. That leaves a row too short, so it's refused,
+  but in the header it's just a heading.
+- Other ways to write ditto, such as `''` or `do.`, are ordinary text.
+
 The shortlist is CSV too, cheapest first. The exit code is 1 for a mistake in the list or an unknown
 tent, and 2 for a wrong option or if reading or writing fails.
 

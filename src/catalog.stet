@@ -1,6 +1,7 @@
 // Says what a row of CSV means: the header, a listing, or a mistake.
 import csv
 import unicode
+import ./ditto
 import ./tent { Amount, Decimal6, Measure, Tent }
 
 // `row` is the listing as a line of CSV, with the columns that aren't compared too.
@@ -22,6 +23,7 @@ pub data Catalog {
 pub type Mistake =
   | not_utf8
   | not_csv(csv.ParseError)
+  | ditto_mark(line: Size)
   | no_header
   | missing_column(Text)
   | repeated_column(Text)
@@ -32,6 +34,8 @@ pub fn Mistake.message(self) -> Text {
   match self {
     :not_utf8 => "the list isn't UTF-8 text"
     :not_csv(error) => "line {error.line}: {error.kind.message()}"
+    :ditto_mark(line) =>
+      "line {line}: a quote by itself looks like a ditto mark, so write out what it stands for"
     :no_header => "the list is empty, without even a header"
     :missing_column(name) => "the header has no column called {name}"
     :repeated_column(name) => "the header has more than one column called {name}"
@@ -85,6 +89,11 @@ pub fn read_header(row: Str, line: Size) -> Header? {
   cells = unquoted_cells(row, line)
   if cells.all(cell => cell.is_blank()) { return none }
 
+  // Marks in the header may also have changed how many cells it seems to have.
+  refuse_ditto(cells, cells.size, line)
+  written_width = ditto.first_row_width(cells)
+  if written_width > headings.size { refuse_ditto(cells, written_width, line) }
+
   var places: [Size; 5] = [0; 5]
   for at, heading in headings { places[at] = find_column(cells, heading) }
 
@@ -110,10 +119,17 @@ pub fn Columns.read_row(self, row: Str, line: Size, use: fn(Row)) {
     use(@interpret(cells, line))
   } else {
     unquoted = unquoted_cells(row, line)
+    refuse_ditto(unquoted, @count, line)
     var cells = Cells {}
     for cell in unquoted { cells.add(cell, self) }
     use(@interpret(cells, line))
   }
+}
+
+// `line` is the row's first.
+fn refuse_ditto(cells: [Text], width: Size, line: Size) {
+  at = ditto.find(cells, width) else return
+  fail Mistake.ditto_mark(line + cells[..at].sum(cell => cell.count("\n")))
 }
 
 // What matters of a row's cells. `needed` is in the order of `headings`.

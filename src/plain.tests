@@ -132,7 +132,7 @@ fn next_row(edit reader: csv.Reader, width: Size?) -> Bool {
 }
 
 // Writes the row out again with ordinary characters for one cell's quotes, and reads that. It
-// doesn't know of marks that pair up across three columns, which reading.tests draws.
+// doesn't know of rows with several marks, which reading.tests draws.
 fn refuse_ditto(reader: csv.Reader, width: Size) {
   for at, cell in reader.row {
     if not cell.has('\n') { continue }

@@ -163,6 +163,40 @@ test "a doubled quote doesn't end a cell that has a line break after it" {
   expect parse(header + row).finalists.map(listing => copy listing.row) == [row]
 }
 
+test "ditto marks are refused at the first one's line" {
+  notes = "name,price,weight,space,waterproofing,a,b,c\n"
+  (list, line) = each(
+    (header + "\",1,1,1,1\n\",2,2,2,2", 2),
+    (header + "a,1,1,1,1\nb,\",1,1,1\n\nc,1,1,\",1\n", 3),
+    (header + "\"a,\nb\",1,1,1,\"\nc,\"\",1,1,\"\n", 3),
+    (header + ",,,,\"\n\",,,,\n", 2),
+    ("name,price,weight,space,waterproofing,\"\na,1,1,1,1,\"\n", 1),
+    ("name,price,weight,space,waterproofing,a,b,\",c\n1,1,1,1,\",\",\",\",\"\n", 1),
+    (notes + "a,1,1,1,1,\",\",\"\nb,2,2,2,2,\",\",\"\n", 2),
+    (notes + "a,1,1,1,1,x,\",x\nb,2,2,2,2,\",\",x\nc,3,3,3,3,x,x,\"\n", 2),
+    (notes + "a,1,1,1,1,\",x,\",x,\"\nb,2,2,2,2,x,x,\"\n", 2),
+  )
+
+  expect parse(list) fails :ditto_mark(line)
+}
+
+expect complaint("name,price,\"\nweight\n\",space,waterproofing\n") == "accepted"
+
+test "quotes aren't ditto marks unless both are alone in full rows" {
+  name = each(
+    " ,1,1,1,1\n",
+    ",1,1,1,1\n ",
+    ",1,1,1\n",
+    ",1,1,1,1,1\n",
+    ",1,1,1,1\n,",
+    ",1,1,1,1,",
+    "\"\",1,1,1,1\n",
+  )
+
+  row = "\"{name}\",2,2,2,2\n"
+  expect parse(header + row).finalists.map(listing => copy listing.row) == [row]
+}
+
 // Marks pair up across columns too, and real quoted cells may come before, between or after them.
 test "wherever ditto marks are, each row is read as its own listing or the list is refused" (
   seed: u32,
@@ -175,13 +209,15 @@ test "wherever ditto marks are, each row is read as its own listing or the list 
     if rng.below(2) == 0 { rng.shuffle(edit columns) }
 
     // No tent beats another, so all of them should be shown.
-    (count, rarity, ending) = (2 + rng.below(3), 1 + rng.below(30), each("\n", "\r\n"))
+    (count, rarity) = (2 + rng.below(3), 1 + rng.below(30))
+    ending = samples.pick(edit rng, ["\n", "\r\n"])
     var list = "", tents = List<(Text, Tent)>()
     for row in 0..=count {
       var cells = List<Text>()
       for column in columns {
         is_mark = column == "note" and row > 0 and rng.below(3) > 0
         cells.push(match column {
+          _ if row == 0 and cells.has("\"") => column  // Two would be one heading's quotes.
           _ if is_mark or rng.below(9 * rarity) == 0 => "\""
           _ if row == 0 => column
           "note" => samples.pick(edit rng, notes)
