@@ -532,6 +532,36 @@ test "a blank sold-out name is refused" with scenarios {
   })
 }
 
+test "a name is found whatever its spaces and invisible characters" with scenarios {
+  (ridge2, soggy) = ("Ridge2,300,1,3,3000\n", "Soggy  2,200,2,2,1000\n")
+  list = header
+    + "Ridge\u{a0}2,100,1,3,3000\n"
+    + "Ridge 2\u{200b},101,1,3,3001\n"
+    + "\u{200e} Ri\u{ad}dge \u{200b} 2,102,1,3,3002\n"
+    + "Ridge\t2,103,1,3,3003\n"
+    + ridge2
+    + soggy
+  with_tool(() => {
+    expect run_command("--sold-out 'ridge  2'", input: list)
+      == CommandResult { stdout: header + soggy + ridge2 }
+    expect run_command("--sold-out 'ridge 2' --why 'soggy\r\n2\u{2060}'", input: list)
+      == CommandResult { stdout: "Soggy  2 (line 7) is on the shortlist: no tent beats it.\n" }
+  })
+}
+
+test "any other look-alike is another tent" with scenarios {
+  (name, typed) = each(
+    ("I\u{15f}\u{131}k", "I\u{15e}IK"),
+    ("Ridge\u{200b}2", "Ridge 2"),
+    ("Ridge\u{2061}", "Ridge"),
+  )
+
+  list = "{header}{name},1,1,1,1\n"
+  with_tool(() => {
+    expect run_command("--sold-out '{typed}'", input: list) == CommandResult { stdout: list }
+  })
+}
+
 test "--help explains --sold-out" with scenarios {
   with_tool(() => {
     expect run_command("--help").stdout.contains("\n  --sold-out NAME")
