@@ -562,6 +562,49 @@ test "any other look-alike is another tent" with scenarios {
   })
 }
 
+// What a run says, without the spaces and invisible characters, or what a message shows for them.
+fn gist(result: CommandResult) -> (Int, List<Text>) {
+  var lines = List<Text>()
+  for line in (result.stdout + result.stderr).lines() {
+    var kept = ""
+    for c in line.chars {
+      if '!' <= c <= '~' and c != '"' { kept.push_char(c) }
+    }
+
+    lines.push(kept)
+  }
+
+  (result.exit_code, lines.sorted())
+}
+
+test "spaces and invisible characters never change which tents I'm shown or told about" (
+  models: List<Model>,
+  seed: u32,
+) with scenarios {
+  var rng = random.new(seed), names = List.filled_by(models.size + 2, n => "Big Ridge {n}")
+  rng.shuffle(edit names)
+  var clean = copy header, messy = copy header
+  for at, model in models + [Model { name: 0, price: 2, weight: 2, space: 0, waterproofing: 0 }] {
+    amounts = "{model.price + 3 * at},{model.weight},{model.space},{model.waterproofing}"
+    clean.add("{names[at]},{amounts}\n")
+    messy.add("{samples.disguised(edit rng, names[at])},{amounts}\n")
+  }
+
+  (gone, asked) = (samples.pick(edit rng, names), names[rng.below(models.size + 1)])
+  (typed_gone, typed_asked) =
+    (samples.disguised(edit rng, gone), samples.disguised(edit rng, asked))
+  with_tool(() => {
+    for (options, typed) in [
+      ("", ""),
+      (" --min-space 3", " --min-space 3"),
+      (" --why '{asked}'", " --why '{typed_asked}'"),
+    ] {
+      expect gist(run_command("--sold-out '{typed_gone}'{typed}", input: messy))
+        == gist(run_command("--sold-out '{gone}'{options}", input: clean))
+    }
+  })
+}
+
 test "--help explains --sold-out" with scenarios {
   with_tool(() => {
     expect run_command("--help").stdout.contains("\n  --sold-out NAME")

@@ -6,6 +6,7 @@ import system
 import unicode
 import server/scenarios { CommandResult }
 import ./needs { Needs }
+import ./samples
 import ./tent { Amount, Decimal6 }
 
 const headings = ["name", "price", "weight", "space", "waterproofing"]
@@ -163,6 +164,14 @@ fn visible(cell: Str) -> Str {
   if cell.is_blank() { "" } else { unicode.trim(cell) }
 }
 
+fn without_invisibles(cell: Str) -> Text {
+  var text = copy cell
+  for invisible in samples.invisibles { text = text.replace(invisible, "") }
+  text
+}
+
+fn tidied(name: Str) -> Text { unicode.words(without_invisibles(name)).join(" ") }
+
 fn read_amount(cell: Str) -> Amount? { Amount.of(try Decimal6.read(cell)) }
 
 fn csv_line(cells: [Text]) -> Text {
@@ -171,7 +180,10 @@ fn csv_line(cells: [Text]) -> Text {
   line
 }
 
-fn Listing.is_called(self, name: Str) -> Bool { unicode.name_key(@name) == unicode.name_key(name) }
+fn Listing.is_called(self, name: Str) -> Bool {
+  unicode.name_key(tidied(@name)) == unicode.name_key(tidied(name))
+}
+
 fn Listing.is_any_of(self, names: [Text]) -> Bool { names.any(name => @is_called(name)) }
 
 fn Listing.penalty(self, at: Size) -> Int {

@@ -10,7 +10,10 @@ pub const names: List<Text> = [
   " ridge 2\t",
   "\u{a0}Ridge 2",
   "Ridge 2\u{b}",
+  "Ridge  2",
+  "Ridge\r\n2",
   "Ridge 22",
+  "Ridge2",
   "K",
   "\u{212a}",
   "Café de luxe",
@@ -92,6 +95,7 @@ fn messy_row(edit rng: random.Rng, columns: [Text], oddity: Int) -> List<Text> {
       else => pick(edit rng, ["Barn", "", "7", "far".repeat(rng.below(50))])
     }
 
+    if column == "name" and rng.below(oddity) < 3 { cell = disguised(edit rng, cell) }
     if rng.below(oddity) == 0 { cell = pick(edit rng, odd_amounts) }
     if rng.below(4 * oddity) == 0 { cell = pick(edit rng, blanks) }
     if rng.below(4 * oddity) == 0 { cell = padded(edit rng, cell) }
@@ -106,6 +110,45 @@ fn messy_row(edit rng: random.Rng, columns: [Text], oddity: Int) -> List<Text> {
 fn padded(edit rng: random.Rng, cell: Str) -> Text {
   spaces = blanks[..blanks.size - 2]
   "{pick(edit rng, spaces)}{cell}{pick(edit rng, spaces)}"
+}
+
+pub const invisibles: List<Text> = [
+  "\u{ad}",
+  "\u{200b}",
+  "\u{200c}",
+  "\u{200d}",
+  "\u{200e}",
+  "\u{200f}",
+  "\u{2060}",
+  "\u{feff}",
+]
+
+const gaps: List<Text> = [
+  " ",
+  " ",
+  "\t",
+  "\u{b}",
+  "\u{c}",
+  "\u{85}",
+  "\u{a0}",
+  "\u{2028}",
+  "\u{3000}",
+]
+
+// The same words, with other spaces between them and perhaps invisible characters anywhere.
+pub fn disguised(edit rng: random.Rng, words: Str) -> Text {
+  rarity = 2 + rng.below(40)
+  var text = ""
+  for c in words.chars {
+    while rng.below(rarity) == 0 { text.add(pick(edit rng, invisibles)) }
+    if c == ' ' {
+      for _ in 0..=rng.below(2) { text.add(pick(edit rng, gaps)) }
+    } else {
+      text.push_char(c)
+    }
+  }
+
+  if rng.below(rarity) == 0 { text + pick(edit rng, invisibles) } else { text }
 }
 
 fn spoil(edit rng: random.Rng, edit cells: List<Text>) {

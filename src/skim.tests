@@ -86,7 +86,8 @@ test "--why never passes over its name, however that's spelled" (seed: u32) {
     ("7", "7"),
     (",", ","),
     ("\"", "\""),
-    ("\t", "\t"),
+    (" ", "\t"),
+    (" )", " \t)"),
     ("é", "E\u{301}"),
     ("k", "\u{212a}"),
     ("ss", "ß"),
@@ -107,8 +108,11 @@ test "--why never passes over its name, however that's spelled" (seed: u32) {
   columns = if rng.below(2) == 0 { shop_last } else { name_last }
   var lines = List<Text>()
   for spelling in spellings {
-    name = samples.pick(edit rng, spaces) + spelling + samples.pick(edit rng, spaces)
-    if asked_for.matches(name) { lines.push(named(name, columns)) }
+    name = samples.pick(edit rng, spaces)
+      + (if rng.below(2) == 0 { spelling } else { samples.disguised(edit rng, spelling) })
+      + samples.pick(edit rng, spaces)
+    expect asked_for.matches(name)
+    lines.push(named(name, columns))
   }
 
   expect doubted(lines, columns, asked_for.probes) == lines
