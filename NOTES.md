@@ -28,6 +28,8 @@ A tent that doesn't fit knocks nothing off. My *needs* are my limits and levels.
 10. A tent that I've said is sold out is never on my shortlist.
 11. Two ditto marks in one column, each a cell by itself in a row with as many cells as the header,
     never silently cost me a tent or give a tent another's numbers.
+12. Invisible characters, and the kind or number of spaces between a name's words, never change
+    which tents I'm shown or told about.
 
 ## Other rules
 - The shortlist is sorted by price, then weight, then most space, going by real amounts. Ties go by

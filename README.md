@@ -54,8 +54,8 @@ error has the least loosening of each limit that would help by itself.
     name,price,weight,space,waterproofing,shop
 
 ## Sold-out tents
-`--sold-out NAME` leaves out every listing with that name, and may be repeated. As with `--why`, the
-name is matched whole, ignoring case and the spaces around it. One that no listing has is accepted.
+`--sold-out NAME` leaves out every listing with that name, and may be repeated. One that no listing
+has is accepted.
 
 A sold-out tent doesn't fit, whatever the limits. So it knocks nothing off, and is never named as a
 winner or with a looser limit. Below, Anvil 4 comes onto the list, since only Palace 6 beats it.
@@ -70,6 +70,16 @@ winner or with a looser limit. Below, Anvil 4 comes onto the list, since only Pa
 
 Adding `--why "Palace 6"` gives just `Palace 6 (line 2) is sold out.` A mistake in a sold-out row
 still stops the run, and an incomplete one still gets its warning.
+
+## How names are matched
+`--sold-out` and `--why` match a whole name, ignoring case, the spaces around it and how an accent
+was typed. A run of spaces of any kind, tabs and line breaks included, counts as one space. The
+*invisible* characters are ignored: U+00AD, U+200B to U+200F, U+2060 and U+FEFF.
+
+Any other look-alike is another tent, and `--sold-out` doesn't warn of it. So `Ridge2` isn't
+`Ridge 2`, even with a zero-width space before the 2, and `IŞIK` in Turkish capitals isn't `Işık`.
+The same goes for other dashes, other alphabets and unseen characters that aren't listed above. To
+check that a name matches, give it to `--why`.
 
 ## Input and output
 The list is CSV, from a file or standard input. Its header names the five columns `name`, `price`,
@@ -160,9 +170,7 @@ answer is tested, not proved. The longer proofs are in src/proofs/.
   that can help alone. With it, the named tent heads the shortlist, and with any tighter one,
   nothing fits. None is suggested if a tent fits.
 - **Sold out.** The shortlist that's handed over to be printed has no listing whose name, as it was
-  read, matches one that `--sold-out` gave, whatever the needs. Matching ignores case, the spaces
-  around a name and how an accent was typed. A name that only looks the same doesn't match, such as
-  one with a no-break space inside it or a zero-width space after it.
+  read, matches one that `--sold-out` gave, whatever the needs. Which names match is only tested.
 - **`--why`.** Of the tents that it's given, the search for a winner picks the first that wins for
   your needs, and finds one whenever there is one.
 

@@ -7,6 +7,7 @@ import ./catalog
 import ./needs { Needs }
 import ./reading
 import ./report
+import ./spelling
 import ./stock { SoldOut }
 import ./tent { Amount }
 import ./trip
@@ -28,8 +29,10 @@ import ./trip
 // N is a number as in a cell, in its column's units. If you repeat a limit or a level, the last
 // counts.
 //
-// --sold-out leaves out every listing with that whole name, ignoring case and the spaces around it.
-// Repeat it for each tent. A sold-out tent beats nothing, so others may take its place.
+// --sold-out leaves out every listing with that whole name. Repeat it for each tent. A sold-out
+// tent beats nothing, so others may take its place.
+//
+// Names are matched ignoring case, invisible characters and the kind or number of spaces.
 data Options {
   file: cli.FileOrDash?,
   why: Text?,                       // explain what became of this tent, in place of the shortlist
@@ -95,7 +98,7 @@ fn run(options: Options) {
   // A tent that I've said is sold out is never on my shortlist.
   claim before report.shortlist_csv(shown) {
     every listing in shown.finalists {
-      every name in options.sold_out { unicode.name_key(listing.name) != unicode.name_key(name) }
+      every name in options.sold_out { spelling.key(listing.name) != spelling.key(name) }
     }
   }
 

@@ -1,8 +1,8 @@
 // Puts the results into words.
 import printf
-import unicode
 import ./catalog { Catalog, Incomplete, Listing }
 import ./needs { Needs }
+import ./spelling
 import ./stock { SoldOut }
 import ./tent { Amount, Measure, Tent }
 import ./trip { Loosening }
@@ -17,7 +17,7 @@ pub fn shortlist_csv(list: Catalog) -> Text {
 // Says what became of each listing with this name. Returns none if there's no such listing.
 // The finalists have to be those for these needs, with these tents sold out.
 pub fn explain(list: Catalog, name: Str, needs: Needs, sold_out: SoldOut) -> Text? {
-  key = unicode.name_key(name)
+  key = spelling.key(name)
   kept = list.finalists
   standing = Set.of(kept.map(finalist => finalist.tent))
 
@@ -36,7 +36,7 @@ pub fn explain(list: Catalog, name: Str, needs: Needs, sold_out: SoldOut) -> Tex
   }
 
   for listing in list.incomplete {
-    if unicode.name_key(listing.name) != key { continue }
+    if spelling.key(listing.name) != key { continue }
     add_excuse(edit output, listing)
     output.add(".\n")
   }

@@ -336,7 +336,7 @@ simd fn find_wanted(
         words[k] = text.load_le64(min(name_starts[group][k] + probe.offset, limit))
       }
 
-      doubts[group] |= alike[group] & ~bitmask(k => wanted.is_ascii(words[k]))
+      doubts[group] |= alike[group] & bitmask(k => probe.cannot_tell(words[k]))
       alike[group] &= bitmask(k => probe.allows(words[k]))
       open_groups[kept] = group
       kept += Int(alike[group] != 0)

@@ -77,6 +77,12 @@ test "--why passes over names that only start alike" {
   expect doubted(lines, shop_last, Wanted("ridge 1234567").probes) == [lines[1], lines[2]]
 }
 
+test "--why passes over names whose spaces are elsewhere" {
+  names: List<Text> = ["Fjell 12", "Fjell  12", "Fjell\t12", "Fje 12", "Alpine 12", "Fjell 1 2"]
+  lines = names.map(name => named(name, shop_last))
+  expect doubted(lines, shop_last, Wanted("fjell 12").probes) == lines[..3]
+}
+
 test "--why never passes over its name, however that's spelled" (seed: u32) {
   // Each pair are spellings of the same thing.
   parts = [
