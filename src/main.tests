@@ -532,6 +532,18 @@ test "a blank sold-out name is refused" with scenarios {
   })
 }
 
+test "a sold-out name that isn't UTF-8 is refused" with scenarios {
+  typed = system.decode_file_name(concat(["Caf", [each(u8(0xe9), 0xc3, 0x80, 0xff)]]))
+  list = header + "Café,1,1,1,1\n"
+  with_tool(() => {
+    expect run_command("--sold-out Café", input: list) == CommandResult { stdout: header }
+    expect run_command("--sold-out '{typed}' --sold-out Café", input: list) == CommandResult {
+      exit_code: 2,
+      stderr: "tents: --sold-out: has to be UTF-8 text (see --help)\n",
+    }
+  })
+}
+
 test "a name is found whatever its spaces and invisible characters" with scenarios {
   (ridge2, soggy) = ("Ridge2,300,1,3,3000\n", "Soggy  2,200,2,2,1000\n")
   list = header

@@ -30,6 +30,11 @@ diff expected out
 expect_exit 2 "$PROGRAM" missing
 expect_text err 'no such file or folder'
 
+# This is how a terminal that uses Latin-1 passes an accent.
+expect_exit 2 "$PROGRAM" in --sold-out "$(printf 'Caf\351')"
+expect_text err UTF-8
+diff /dev/null out
+
 # If the warning about a listing is lost, the exit code is all that's left to tell of it.
 if [ -w /dev/full ]; then
   echo Mystery,,1,9,9000 | cat in - > incomplete
