@@ -55,8 +55,8 @@ A tent that doesn't fit knocks nothing off. My *needs* are my limits and levels.
   names the first in the shortlist's order. For a listing that doesn't fit, it gives just the limits
   that are missed. Where two real amounts differ and both are enough, it says so.
 - `--sold-out` covers every listing with the name, which is matched as `--why` matches it. Every use
-  of it counts. A name that no listing has is accepted silently, and a blank one gives exit code 2
-  and no output.
+  of it counts. A name that no listing has is accepted silently, and one that's blank or isn't
+  UTF-8 gives exit code 2 and no output.
 - Of a complete listing that's sold out, `--why` says only that. An incomplete one keeps its warning
   and its `--why` answer, and a mistake in a sold-out row still stops the run.
 - A limit or a level is written as a number in a cell is. A blank, mistyped or negative one gives

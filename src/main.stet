@@ -71,7 +71,9 @@ fn Options.needs(self) -> Needs {
 // The last use of an option counts. They're all collected so that cli checks the others too.
 fn last(uses: [Number]) -> Amount? { uses.last()?.amount }
 
-type Name = Text where not it.is_blank(), "can't be blank"
+type Name = Text
+  where not it.is_blank(), "can't be blank",
+    system.raw_name_bytes(it).utf8() is not none, "has to be UTF-8 text"
 
 // An option's value, which is written as an amount in a cell is.
 type Number { amount: Amount }
