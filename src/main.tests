@@ -574,6 +574,18 @@ test "any other look-alike is another tent" with scenarios {
   })
 }
 
+test "of tents that tie, an unseen character changes the order but not which is named"
+    with scenarios {
+  (first, second) = ("Ridge 1,1,1,1,1\n", "Ridge  2,1,1,1,1\n")
+  list = header + first + second + "Soggy,2,2,1,1\n"
+  with_tool(() => {
+    expect run_command("", input: list) == CommandResult { stdout: header + second + first }
+    expect run_command("--why Soggy", input: list).stdout.starts_with("Ridge 1 (line 2) beats")
+    expect run_command("--min-space 2", input: list).stderr
+      == no_tent_fits + "tents: with --min-space 1, Ridge 1 (line 2) would fit\n"
+  })
+}
+
 // What a run says, without the spaces and invisible characters, or what a message shows for them.
 fn gist(result: CommandResult) -> (Int, List<Text>) {
   var lines = List<Text>()
@@ -597,7 +609,7 @@ test "spaces and invisible characters never change which tents I'm shown or told
   rng.shuffle(edit names)
   var clean = copy header, messy = copy header
   for at, model in models + [Model { name: 0, price: 2, weight: 2, space: 0, waterproofing: 0 }] {
-    amounts = "{model.price + 3 * at},{model.weight},{model.space},{model.waterproofing}"
+    amounts = "{model.price},{model.weight},{model.space},{model.waterproofing}"
     clean.add("{names[at]},{amounts}\n")
     messy.add("{samples.disguised(edit rng, names[at])},{amounts}\n")
   }

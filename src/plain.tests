@@ -69,8 +69,9 @@ fn advice(complete: [Listing], needs: Needs) -> Text {
     for listing in complete.sorted_by(tried => tried.penalty(at)) {
       looser.limits[at] = listing.amounts[at]
       if shortlist(complete, looser).first() is some(first) {
+        named = first.named_among(shortlist(complete, looser))
         text.add(
-          "tents: with --{option} {number(listing.amounts[at])}, {first.label()} would fit\n"
+          "tents: with --{option} {number(listing.amounts[at])}, {named.label()} would fit\n"
         )
         break
       }
@@ -232,6 +233,11 @@ fn Listing.misses(self, needs: Needs) -> List<Text> {
 
 fn number(amount: Amount) -> Text { amount.text().without_trailing_zeros() }
 
+// Which of the finalists that tie with this one is named in a message.
+fn Listing.named_among(self, finalists: [Listing]) -> Listing {
+  finalists.filter(other => other.amounts == @amounts).sorted_by(other => tidied(other.name))[0]
+}
+
 fn Listing.label(self) -> Text {
   if @name.is_empty() { return "line {@line}" }
   "{printf.replace_control_chars(@name)} (line {@line})"
@@ -247,9 +253,10 @@ fn Listing.verdict(self, finalists: [Listing], needs: Needs, sold_out: [Text]) -
   misses = @misses(needs)
   if not misses.is_empty() { return "{@label()} doesn't fit:\n{misses.join("")}" }
 
-  winner = finalists.first_where(finalist => finalist.beats(self, needs))
+  first = finalists.first_where(finalist => finalist.beats(self, needs))
     else return "{@label()} is on the shortlist: no tent beats it.\n"
 
+  winner = first.named_among(finalists)
   var text = "{winner.label()} beats {@label()}:\n"
   for at in 0..4 {
     (won, lost) = (number(winner.amounts[at]), number(@amounts[at]))
