@@ -54,6 +54,9 @@ A tent that doesn't fit knocks nothing off. My *needs* are my limits and levels.
 - `--why` ignores case, and answers for every listing with that name. Of the finalists that win, it
   names the first in the shortlist's order. For a listing that doesn't fit, it gives just the limits
   that are missed. Where two real amounts differ and both are enough, it says so.
+- If the tent that `--why` or a looser limit would name ties with others on all four measures, the
+  one that's named is the first by name, without invisible characters and with single spaces. So it
+  isn't always the first that's printed.
 - `--sold-out` covers every listing with the name, which is matched as `--why` matches it. Every use
   of it counts. A name that no listing has is accepted silently, and one that's blank or isn't
   UTF-8 gives exit code 2 and no output.

@@ -167,12 +167,13 @@ answer is tested, not proved. The longer proofs are in src/proofs/.
   would, in order. So no tent on it misses a limit, one that fits is dropped only if a tent on it
   wins, and limits and levels only ever remove tents.
 - **Looser limits.** When there's a limit and nothing fits, a looser one is found for each limit
-  that can help alone. With it, the named tent heads the shortlist, and with any tighter one,
-  nothing fits. None is suggested if a tent fits.
+  that can help alone. With it, the named tent is on the shortlist, first or tied with the first.
+  With any tighter one, nothing fits. None is suggested if a tent fits.
 - **Sold out.** The shortlist that's handed over to be printed has no listing whose name, as it was
   read, matches one that `--sold-out` gave, whatever the needs. Which names match is only tested.
 - **`--why`.** Of the tents that it's given, the search for a winner picks the first that wins for
-  your needs, and finds one whenever there is one.
+  your needs, and finds one whenever there is one. The tent that's named is that one, or ties with
+  it.
 
 **Only tested:**
 - How the stages are joined: that every row reaches them once, with its true line number, and is

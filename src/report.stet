@@ -2,6 +2,7 @@
 import printf
 import ./catalog { Catalog, Incomplete, Listing }
 import ./needs { Needs }
+import ./shortlist
 import ./spelling
 import ./stock { SoldOut }
 import ./tent { Amount, Measure, Tent }
@@ -21,7 +22,8 @@ pub fn explain(list: Catalog, name: Str, needs: Needs, sold_out: SoldOut) -> Tex
   kept = list.finalists
   standing = Set.of(kept.map(finalist => finalist.tent))
 
-  var output = ""
+  // `named` saves going through a winner's ties again for each listing that it beats.
+  var output = "", named = Map<Size, Size>()
   for listing in list.asked {
     if sold_out.has(listing.name) {
       output.add("{label(listing.name, listing.line)} is sold out.\n")
@@ -31,7 +33,8 @@ pub fn explain(list: Catalog, name: Str, needs: Needs, sold_out: SoldOut) -> Tex
       output.add("{label(listing.name, listing.line)} is on the shortlist: no tent beats it.\n")
     } else {
       at = find_winner(kept, listing.tent, needs) else panic("a finalist beats every dropped tent")
-      output.add(defeat(kept[at], listing, needs))
+      winner = named.get_or_insert_by(at, () => shortlist.one_to_name(kept, at))
+      output.add(defeat(kept[winner], listing, needs))
     }
   }
 
@@ -107,10 +110,10 @@ pub fn warnings(listings: [Incomplete]) -> Text {
 pub fn nothing_fits(advice: [Loosening]) -> Text {
   var text = "tents: no tent fits\n"
   for loosening in advice {
-    Loosening { measure, limit, first } = loosening
+    Loosening { measure, limit, shown } = loosening
     bound = if measure.more_is_better { "min" } else { "max" }
     option = "--{bound}-{measure.name} {number(limit)}"
-    text.add("tents: with {option}, {label(first.name, first.line)} would fit\n")
+    text.add("tents: with {option}, {label(shown.name, shown.line)} would fit\n")
   }
 
   text

@@ -1,5 +1,6 @@
 // Finds the tents that no other beats.
 import ./catalog { Listing }
+import ./spelling
 import ./survivors { Survivors }
 import ./tent { Tent }
 
@@ -118,6 +119,22 @@ pub spec fn comes_before(a: Listing, b: Listing) -> Bool {
   if a.tent.weight != b.tent.weight { return a.tent.weight < b.tent.weight }
   if a.tent.space != b.tent.space { return a.tent.space > b.tent.space }
   if a.name != b.name { a.name < b.name } else { a.row < b.row }
+}
+
+// Returns the position of the finalist that a message names, for the one at `first` and those after
+// it that tie with it. Their order depends on spaces and invisible characters, and this doesn't.
+pub fn one_to_name(finalists: [Listing], first: Size) -> Size {
+  require first < finalists.size
+  claim result < finalists.size and finalists[result].tent == finalists[first].tent
+
+  var chosen = first, chosen_name = spelling.tidied(finalists[first].name)
+  for at in first + 1..finalists.size {
+    if finalists[at].tent != finalists[first].tent { break }
+    name = spelling.tidied(finalists[at].name)
+    if name < chosen_name { (chosen, chosen_name) = (at, name) }
+  }
+
+  chosen
 }
 
 fn Shortlist.prune(edit self) {

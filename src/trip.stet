@@ -95,21 +95,22 @@ pub proof fn no_tent_is_lost(all: [Listing], needs: Needs) {
   }
 }
 
-// With this limit in place of the one that was given, `first` would head the shortlist.
-pub data Loosening { measure: Measure, limit: Amount, first: Listing }
+// With this limit in place of the one that was given, `shown` would be on the shortlist.
+pub data Loosening { measure: Measure, limit: Amount, shown: Listing }
 
 pub spec fn none_fits(listings: [Listing], needs: Needs) -> Bool {
   every listing in listings { not needs.fits(listing.tent) }
 }
 
-// Running with this limit shows the tent first, and running with any tighter one shows none.
+// Running with this limit shows the tent, first or tied with the first, and running with any
+// tighter one shows none.
 pub spec fn Loosening.is_least(self, finalists: [Listing], needs: Needs) -> Bool {
-  suited(finalists, needs.with_limit(@measure, @limit)).first() == @first
-    and every tighter: Amount {
-      if @measure.is_worse(@limit, tighter) {
-        none_fits(finalists, needs.with_limit(@measure, tighter))
-      }
+  loosened = suited(finalists, needs.with_limit(@measure, @limit))
+  loosened.has(@shown) and loosened[0].tent == @shown.tent and every tighter: Amount {
+    if @measure.is_worse(@limit, tighter) {
+      none_fits(finalists, needs.with_limit(@measure, tighter))
     }
+  }
 }
 
 // Returns none if a tent fits, or if there's no limit to blame.
@@ -159,5 +160,5 @@ fn least_loosening(finalists: [Listing], needs: Needs, measure: Measure) -> Loos
     needs.with_limit(measure, limit),
   )
   narrow(edit near_misses, needs.with_limit(measure, limit))
-  Loosening { measure, limit, first: near_misses[0] }
+  Loosening { measure, limit, shown: near_misses[shortlist.one_to_name(near_misses, 0)] }
 }
