@@ -687,6 +687,36 @@ test "other quoted cells aren't taken for ditto marks" with scenarios {
   })
 }
 
+fn zero_warning(label: Str, amounts: Str) -> Text {
+  "tents: {label} has {amounts} of 0, which may mean unknown\n"
+}
+
+test "a price or a weight of 0 is real, but gets a warning" with scenarios {
+  free = "A,0.00,0,9,9000\n"
+  with_tool(() => {
+    expect run_command("", input: header + free + "B,10,1,2,2000\n") == CommandResult {
+      stdout: header + free,
+      stderr: "tents: A (line 2) has a price and a weight of 0, which may mean unknown\n",
+    }
+  })
+}
+
+test "zeros on the printed shortlist are warned of last, in its order, but not by --why"
+    with scenarios {
+  (air, lent, tarp) = ("Air\u{1b},50,0,2,2000\n", "Lent,-0,3,2,2000\n", "Tarp,1,0.000001,0,0\n")
+  list = header + air + "Beaten,0,4,2,2000\n" + lent + "Myth,0,,9,9000\nGone,0,0,9,9000\n" + tarp
+  excuse = "tents: Myth (line 5) wasn't compared, because it has no weight\n"
+  (no_price, no_weight) =
+    (zero_warning("Lent (line 4)", "a price"), zero_warning("Air\u{fffd} (line 2)", "a weight"))
+  with_tool(() => {
+    expect run_command("--sold-out Gone", input: list)
+      == CommandResult { stdout: header + lent + tarp + air, stderr: excuse + no_price + no_weight }
+    expect run_command("--sold-out Gone --max-price 9 --cheap-enough 5", input: list).stderr
+      == excuse + no_price
+    expect run_command("--why Gone", input: list).stderr == excuse
+  })
+}
+
 const refused_as_changed = CommandResult {
   exit_code: 2,
   stderr: "tents: \"list.csv\": it has changed since it was read\n",

@@ -46,6 +46,12 @@ if [ -w /dev/full ]; then
   expect_exit 2 sh -c '"$0" in --max-price 1 2> /dev/full' "$PROGRAM"
   echo $header | diff - out
   expect_exit 0 sh -c '"$0" in --max-price 1 --why Ridge 2> /dev/full' "$PROGRAM"
+
+  # And with a warning about a zero.
+  printf '%s\n' $header Lent,0,1,2,3000 > free
+  expect_exit 2 sh -c '"$0" free 2> /dev/full' "$PROGRAM"
+  diff free out
+  expect_exit 0 sh -c '"$0" free --why Lent 2> /dev/full' "$PROGRAM"
 fi
 
 expect_exit 0 "$PROGRAM" --help
