@@ -63,6 +63,15 @@ test "no-break spaces around a heading or a number are ignored" with scenarios {
   })
 }
 
+test "every zero gets its warning, however many there are" with scenarios {
+  count = each(warnings_per_write, 2 * warnings_per_write + 1)
+  list = header + "Lent,0,1,1,1\n".repeat(count)
+  warnings = List.filled_by(count, n => zero_warning("Lent (line {n + 2})", "a price"))
+  with_tool(() => {
+    expect run_command("", input: list) == CommandResult { stdout: list, stderr: warnings.join("") }
+  })
+}
+
 test "every incomplete listing gets its warning, however many there are" with scenarios {
   count = each(warnings_per_write, 2 * warnings_per_write + 1)
   warnings =
@@ -155,10 +164,12 @@ test "prints the pair-by-pair shortlist, in any order of arrival" (models: List<
     with scenarios {
   var rng = random.new(seed), shuffled = copy models
   rng.shuffle(edit shuffled)
-  expected = CommandResult { stdout: as_csv(plain_shortlist(models)) }
+  stdout = as_csv(plain_shortlist(models))
   with_tool(() => {
-    expect run_command("", input: as_csv(models)) == expected
-    expect run_command("", input: as_csv(shuffled)) == expected
+    for list in [as_csv(models), as_csv(shuffled)] {
+      expect run_command("", input: list)
+        == CommandResult { stdout, stderr: plain.answer(list).stderr }
+    }
   })
 }
 

@@ -32,7 +32,9 @@ pub fn answer(
   stderr = incomplete.map(listing => "tents: {listing.excuse()}\n").join("")
   name = why else return CommandResult {
     stdout: header + finalists.map(kept => copy kept.row).join(""),
-    stderr: if finalists.is_empty() { stderr + advice(on_sale, needs) } else { stderr },
+    stderr: stderr
+      + finalists.map(kept => kept.zero_warning()).join("")
+      + if finalists.is_empty() { advice(on_sale, needs) } else { "" },
   }
 
   asked = (complete + incomplete).filter(listing => listing.is_called(name))
@@ -245,6 +247,12 @@ fn Listing.label(self) -> Text {
 
 fn Listing.excuse(self) -> Text {
   "{@label()} wasn't compared, because it has no {@blank.join(" or ")}"
+}
+
+fn Listing.zero_warning(self) -> Text {
+  zeros = [0, 1].filter(at => @amounts[at] == 0).map(at => "a {headings[at + 1]}")
+  if zeros.is_empty() { return "" }
+  "tents: {@label()} has {zeros.join(" and ")} of 0, which may mean unknown\n"
 }
 
 fn Listing.verdict(self, finalists: [Listing], needs: Needs, sold_out: [Text]) -> Text {
