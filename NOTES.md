@@ -39,8 +39,8 @@ A tent that doesn't fit knocks nothing off. My *needs* are my limits and levels.
 - Headings ignore case. Spaces around a heading, a name or a number are ignored, and so are rows
   whose cells are all blank. That goes for Unicode's spaces too, such as the no-break space. A cell
   is blank if it has only spaces and zero-width characters.
-- Zero is a real amount, and doesn't mean unknown. A number may have a sign or an exponent, as in
-  `+5` or `1.5e3`. `n/a`, `$20` and `1,299` are mistakes.
+- A number may have a sign or an exponent, as in `+5` or `1.5e3`. `n/a`, `$20` and `1,299` are
+  mistakes.
 - A row with more or fewer cells than the header is a mistake. Only the first mistake is reported,
   and no shortlist or warning is printed. A list that isn't UTF-8 is refused for that, whatever else
   is wrong with it.
@@ -49,8 +49,9 @@ A tent that doesn't fit knocks nothing off. My *needs* are my limits and levels.
   that keeps the file's size and time isn't noticed. Standard input is watched in this way only if
   it's a read-only file that nothing has read from yet.
 - A header with no listings gives an empty shortlist, but input with no header is a mistake.
-- Incomplete listings don't change the exit code, unless a warning about one can't be written. Then
-  the answer is still printed, and the exit code is 2.
+- Warnings about zeros come in the shortlist's order, after those about incomplete listings. Neither
+  kind changes the exit code, unless one can't be written. Then the answer is still printed, and the
+  exit code is 2.
 - `--why` ignores case, and answers for every listing with that name. Of the finalists that win, it
   names the first in the shortlist's order. For a listing that doesn't fit, it gives just the limits
   that are missed. Where two real amounts differ and both are enough, it says so.

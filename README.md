@@ -90,6 +90,15 @@ Any units will do, as long as each column keeps to one. Numbers run from 0 to ab
 a point and up to six decimal places, and are compared exactly. A listing with one of the five cells
 blank is set aside, with a warning on standard error. Any other mistake stops the run.
 
+**Zero is a real amount,** since a tent may be lent. But a shop may mean "unknown" by it, so each
+listing on the printed shortlist whose real price or weight is 0 gets a warning:
+
+    tents: A (line 2) has a price and a weight of 0, which may mean unknown
+
+That listing still knocks others off. To see them, empty the cell or use `--sold-out`. There's no
+warning for a space or a waterproofing of 0, for other stand-ins such as 0.01 or 9999, or for a
+listing that isn't printed. `--why` gives none, even if a 0 is why its winner wins.
+
 **Ditto marks are a mistake.** CSV takes two `"` marks for the quotes of one cell, which would
 swallow the rows between them. So a quoted cell with a line break is refused if each of its quotes
 could be a cell by itself, in a row with as many cells as the header. Other lone quotes in those

@@ -16,7 +16,8 @@ import ./trip
 //
 // FILE, or else standard input, is CSV with the columns name, price, weight, space and
 // waterproofing. Any units will do, as long as each column keeps to one. A listing with one of
-// those cells blank is set aside, with a warning.
+// those cells blank is set aside, with a warning. A price or a weight of 0 is a real amount, but
+// gets a warning if it's on the shortlist.
 //
 // The limits are --max-price, --max-weight, --min-space and --min-waterproofing. A tent fits if it
 // meets all that you give, or is exactly at them. One that doesn't is left out, and beats nothing.
@@ -110,14 +111,18 @@ fn run(options: Options) {
   advice = if options.why is none { trip.advice(list.finalists, needs) } else { none }
   trip.narrow(edit list.finalists, needs)
 
-  // The report has made the names safe to print.
   var has_warned = true
   for batch in list.incomplete.chunks(warnings_per_write) {
-    if Stderr.write(report.warnings(batch)) is :failed(_) { has_warned = false }
+    if not warn(report.warnings(batch)) { has_warned = false }
   }
 
-  is_advice_lost =
-    advice is some(loosenings) and Stderr.write(report.nothing_fits(loosenings)) is :failed(_)
+  if options.why is none {
+    for batch in list.finalists.chunks(warnings_per_write) {
+      if not warn(report.zero_warnings(batch)) { has_warned = false }
+    }
+  }
+
+  is_advice_lost = advice is some(loosenings) and not warn(report.nothing_fits(loosenings))
 
   output = match options.why {
     some(name) => report.explain(list, name, needs, sold_out) else fail UnknownTent { name }
@@ -129,6 +134,9 @@ fn run(options: Options) {
   if is_advice_lost { fail LostAdvice {} }
 }
 
+// Returns false if the lines couldn't be written. The report has made their names safe to print.
+fn warn(lines: Str) -> Bool { lines.is_empty() or Stderr.write(lines) is not :failed(_) }
+
 fn complain(exit_code: u8, message: Str) -> u8 {
   io.report(exit_code, "tents: {system.unquoted_line(message)}")
 }
@@ -139,7 +147,7 @@ fn main() -> u8 {
     return match failure {
       catalog.Mistake(mistake) => complain(1, mistake.message())
       UnknownTent(unknown) => complain(1, "no tent is called \"{unknown.name}\"")
-      LostWarning(_) => complain(2, "a warning about an incomplete listing couldn't be written")
+      LostWarning(_) => complain(2, "a warning about a listing couldn't be written")
       LostAdvice(_) => complain(2, "no tent fits, and what would help couldn't be written")
       io.Error(error) => complain(2, "{error}")
     }

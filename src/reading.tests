@@ -113,7 +113,11 @@ fn answer(
   }
 
   stderr = report.warnings(list.incomplete)
-  name = why else return CommandResult { stdout: report.shortlist_csv(list), stderr }
+  name = why else return CommandResult {
+    stdout: report.shortlist_csv(list),
+    stderr: stderr + report.zero_warnings(list.finalists),
+  }
+
   stdout = report.explain(list, name, Needs {}, SoldOut(sold_out)) else return CommandResult {
     exit_code: 1,
     stderr: stderr + plain.complaint("no tent is called \"{name}\""),

@@ -107,6 +107,25 @@ pub fn warnings(listings: [Incomplete]) -> Text {
   text
 }
 
+// A shop may write 0 for an amount that it doesn't know, and that beats any real price or weight.
+pub fn zero_warnings(finalists: [Listing]) -> Text {
+  var text = ""
+  for listing in finalists {
+    zeros = match (listing.tent.price == 0, listing.tent.weight == 0) {
+      (true, true) => "a price and a weight"
+      (true, false) => "a price"
+      (false, true) => "a weight"
+      (false, false) => continue
+    }
+
+    text.add(
+      "tents: {label(listing.name, listing.line)} has {zeros} of 0, which may mean unknown\n"
+    )
+  }
+
+  text
+}
+
 pub fn nothing_fits(advice: [Loosening]) -> Text {
   var text = "tents: no tent fits\n"
   for loosening in advice {
