@@ -63,6 +63,18 @@ test "no-break spaces around a heading or a number are ignored" with scenarios {
   })
 }
 
+test "invisible characters in a heading, a number or an option are ignored" with scenarios {
+  kept = "name,price\u{200b},weight,space,water\u{ad}proofing\n"
+    + "Dome,300\u{200b},\u{200e}2,3,3\u{2060}000\n"
+  list = kept + "Soggy,300,2,3,2999\nGhost,1,\u{200e},9,9000\nPalace,301,1,9,9000\n"
+  with_tool(() => {
+    expect run_command("--max-price 300\u{200b}", input: list) == CommandResult {
+      stdout: kept,
+      stderr: "tents: Ghost (line 4) wasn't compared, because it has no weight\n",
+    }
+  })
+}
+
 test "every zero gets its warning, however many there are" with scenarios {
   count = each(warnings_per_write, 2 * warnings_per_write + 1)
   list = header + "Lent,0,1,1,1\n".repeat(count)
