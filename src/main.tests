@@ -548,7 +548,7 @@ test "a mistake in a sold-out row still stops the run" with scenarios {
 }
 
 test "a blank sold-out name is refused" with scenarios {
-  blank = each("", " ", "\u{a0}", "\u{200b}")
+  blank = each("", " ", "\u{a0}", "\u{200b}", "\u{ad} \u{200e}\u{200f}")
   with_tool(() => {
     expect run_command("shop.csv --sold-out '{blank}' --sold-out Ridge")
       == CommandResult { exit_code: 2, stderr: "tents: --sold-out: can't be blank (see --help)\n" }
@@ -630,11 +630,11 @@ test "spaces and invisible characters never change which tents I'm shown or told
 ) with scenarios {
   var rng = random.new(seed), names = List.filled_by(models.size + 2, n => "Big Ridge {n}")
   rng.shuffle(edit names)
-  var clean = copy header, messy = copy header
+  var clean = copy header, messy = samples.disguised(edit rng, header.trim_end()) + "\n"
   for at, model in models + [Model { name: 0, price: 2, weight: 2, space: 0, waterproofing: 0 }] {
     amounts = "{model.price},{model.weight},{model.space},{model.waterproofing}"
     clean.add("{names[at]},{amounts}\n")
-    messy.add("{samples.disguised(edit rng, names[at])},{amounts}\n")
+    messy.add("{samples.disguised(edit rng, names[at])},{samples.disguised(edit rng, amounts)}\n")
   }
 
   (gone, asked) = (samples.pick(edit rng, names), names[rng.below(models.size + 1)])
@@ -643,7 +643,7 @@ test "spaces and invisible characters never change which tents I'm shown or told
   with_tool(() => {
     for (options, typed) in [
       ("", ""),
-      (" --min-space 3", " --min-space 3"),
+      (" --min-space 3.0", " --min-space {samples.disguised(edit rng, "3.0")}"),
       (" --why '{asked}'", " --why '{typed_asked}'"),
     ] {
       expect gist(run_command("--sold-out '{typed_gone}'{typed}", input: messy))

@@ -127,7 +127,7 @@ fn next_row(edit reader: csv.Reader, width: Size?) -> Bool {
   while (reader.next() catch e {
     fail Refusal { message: "line {e.line}: {e.kind.message()}" }
   }) {
-    is_filled = not reader.row.all(cell => cell.is_blank())
+    is_filled = not reader.row.all(cell => visible(cell).is_empty())
     if is_filled or width is not none { refuse_ditto(reader, width else reader.row.size) }
     if is_filled { return true }
   }
@@ -141,7 +141,7 @@ fn refuse_ditto(reader: csv.Reader, width: Size) {
   for at, cell in reader.row {
     if not cell.has('\n') { continue }
     (earlier, later) = (reader.row[..at], reader.row[at + 1..])
-    inside = cell.replace("\"", "'").replace("\r\n", "\n").replace("\r", "'")
+    inside = without_invisibles(cell.replace("\"", "'")).replace("\r\n", "\n").replace("\r", "'")
     text = "x,".repeat(earlier.size) + "^{inside}^" + ",x".repeat(later.size)
     rows = csv.rows(text, ',') catch _ { panic("it has no quotes") }
     if [rows[0], rows[rows.size - 1]].all(row => row.size == width and row.has("^")) {
@@ -154,7 +154,7 @@ fn refuse_ditto(reader: csv.Reader, width: Size) {
 }
 
 fn column_of(header: [Text], name: Str) -> Size {
-  found = header.map(heading => visible(heading).lower_ascii())
+  found = header.map(heading => tidied(heading).lower_ascii())
   if found.count(heading => heading == name) > 1 {
     fail Refusal { message: "the header has more than one column called {name}" }
   }
@@ -164,7 +164,7 @@ fn column_of(header: [Text], name: Str) -> Size {
 }
 
 fn visible(cell: Str) -> Str {
-  if cell.is_blank() { "" } else { unicode.trim(cell) }
+  if tidied(cell).is_empty() { "" } else { unicode.trim(cell) }
 }
 
 fn without_invisibles(cell: Str) -> Text {
@@ -175,7 +175,7 @@ fn without_invisibles(cell: Str) -> Text {
 
 fn tidied(name: Str) -> Text { unicode.words(without_invisibles(name)).join(" ") }
 
-fn read_amount(cell: Str) -> Amount? { Amount.of(try Decimal6.read(cell)) }
+fn read_amount(cell: Str) -> Amount? { Amount.of(try Decimal6.read(tidied(cell))) }
 
 fn csv_line(cells: [Text]) -> Text {
   var line = ""

@@ -79,7 +79,7 @@ test "a listing with any blank cell is set aside" {
 }
 
 test "a row of blank cells is ignored, before the header or after it" {
-  blank = each(" ", "\u{a0}", "\u{200b}")
+  blank = each(" ", "\u{a0}", "\u{200b}", "\u{ad} \u{200e}")
   row = "{blank},{blank}\n"
   list = parse(row + header + row + "a,1,1,1,1\n")
   expect list.finalists.map(listing => listing.line) == [4]
@@ -173,6 +173,7 @@ test "ditto marks are refused at the first one's line" {
     (header + "\",1,1,1,1\n\",2,2,2,2", 2),
     (header + "a,1,1,1,1\nb,\",1,1,1\n\nc,1,1,\",1\n", 3),
     (header + "\"a,\nb\",1,1,1,\"\nc,\"\",1,1,\"\n", 3),
+    (header + "a,1,1,1,\"\u{200b}\r\nb,1,1,1,\u{200e}\"\r\n", 2),
     (header + ",,,,\"\n\",,,,\n", 2),
     ("name,price,weight,space,waterproofing,\"\na,1,1,1,1,\"\n", 1),
     ("name,price,weight,space,waterproofing,a,b,\",c\n1,1,1,1,\",\",\",\",\"\n", 1),

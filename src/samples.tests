@@ -40,17 +40,7 @@ const odd_amounts: List<Text> = [
 
 const bad_amounts: List<Text> = ["-1", ".", "1.2.3", "1/2", "3:", "3 4", "$3", "0.0000001", "é"]
 
-// Each looks empty, and the last two aren't spaces.
-const blanks: List<Text> = [
-  " ",
-  "\u{b}",
-  "\u{a0}",
-  "\u{1680}",
-  "\u{202f}",
-  "\u{3000}",
-  "\u{200b}",
-  "\u{feff}",
-]
+const spaces: List<Text> = [" ", "\u{b}", "\u{a0}", "\u{1680}", "\u{202f}", "\u{3000}"]
 
 pub fn pick(edit rng: random.Rng, choices: [Text]) -> Text { choices[rng.below(choices.size)] }
 
@@ -62,7 +52,7 @@ pub fn messy_list(edit rng: random.Rng, rows: Size) -> List<u8> {
 
   ending = pick(edit rng, ["\n", "\r\n"])
   (oddity, has_mistakes) = (1 + rng.below(60), rng.below(2) == 0)
-  var text = pick(edit rng, ["", "", "\u{feff}", "\n ,\n"]) + columns.join(",")
+  var text = pick(edit rng, ["", "", "\u{feff}", "\n ,\n"]) + disguised(edit rng, columns.join(","))
   (first_ditto, ditto_column) = (rng.below(4 * rows + 1), rng.below(columns.size))
   second_ditto = first_ditto + 1 + rng.below(2)
   for row in 0..rows {
@@ -95,10 +85,10 @@ fn messy_row(edit rng: random.Rng, columns: [Text], oddity: Int) -> List<Text> {
       else => pick(edit rng, ["Barn", "", "7", "far".repeat(rng.below(50))])
     }
 
-    if column == "name" and rng.below(oddity) < 3 { cell = disguised(edit rng, cell) }
     if rng.below(oddity) == 0 { cell = pick(edit rng, odd_amounts) }
-    if rng.below(4 * oddity) == 0 { cell = pick(edit rng, blanks) }
+    if rng.below(4 * oddity) == 0 { cell = pick(edit rng, spaces + invisibles) }
     if rng.below(4 * oddity) == 0 { cell = padded(edit rng, cell) }
+    if rng.below(oddity) < if column == "name" { 3 } else { 1 } { cell = disguised(edit rng, cell) }
     needs_quotes = cell.has(',') or cell.has('"') or cell.has('\n')
     is_quoted = needs_quotes or rng.below(oddity) == 0
     cells.push(if is_quoted { "\"{cell.replace("\"", "\"\"")}\"" } else { cell })
@@ -108,7 +98,6 @@ fn messy_row(edit rng: random.Rng, columns: [Text], oddity: Int) -> List<Text> {
 }
 
 fn padded(edit rng: random.Rng, cell: Str) -> Text {
-  spaces = blanks[..blanks.size - 2]
   "{pick(edit rng, spaces)}{cell}{pick(edit rng, spaces)}"
 }
 

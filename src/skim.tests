@@ -58,7 +58,7 @@ test "a blank name is noticed at the end of a line" {
 test "a blank name is noticed, whichever character it's made of" {
   for code in 0..0x1_0000 {
     c = Char.of(u32(code)) else continue
-    if c is '\n' | '\r' or not "{c}".is_blank() { continue }
+    if c is '\n' | '\r' or not (c.is_space() or samples.invisibles.has("{c}")) { continue }
     lines: List<Text> = ["{c},2,2,2,2,b\n", "\"{c}\",2,2,2,2,b\n"]
     expect doubted(lines, shop_last) == lines
   }
