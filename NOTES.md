@@ -37,8 +37,9 @@ A tent that doesn't fit knocks nothing off. My *needs* are my limits and levels.
 - A surviving row's cells are printed unchanged, and repeated rows are all printed. Only quoting and
   line endings are normalized, so a formula or a control character in a cell passes through.
 - Headings ignore case. Spaces around a heading, a name or a number are ignored, and so are rows
-  whose cells are all blank. That goes for Unicode's spaces too, such as the no-break space. A cell
-  is blank if it has only spaces and zero-width characters.
+  whose cells are all blank. That goes for Unicode's spaces too, such as the no-break space. The
+  invisible characters that README.md lists are ignored anywhere in a heading, a name or a number,
+  and beside a ditto mark. A cell with only those and spaces is blank.
 - A number may have a sign or an exponent, as in `+5` or `1.5e3`. `n/a`, `$20` and `1,299` are
   mistakes.
 - A row with more or fewer cells than the header is a mistake. Only the first mistake is reported,

@@ -90,6 +90,9 @@ Any units will do, as long as each column keeps to one. Numbers run from 0 to ab
 a point and up to six decimal places, and are compared exactly. A listing with one of the five cells
 blank is set aside, with a warning on standard error. Any other mistake stops the run.
 
+The invisible characters are ignored in headings and numbers too, and a cell with only those and
+spaces is blank. But one just outside a cell's quotes is bad CSV, as a space there is.
+
 **Zero is a real amount,** since a tent may be lent. But a shop may mean "unknown" by it, so each
 listing on the printed shortlist whose real price or weight is 0 gets a warning:
 

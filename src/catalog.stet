@@ -2,6 +2,7 @@
 import csv
 import unicode
 import ./ditto
+import ./spelling { is_blank, tidied }
 import ./tent { Amount, Decimal6, Measure, Tent }
 
 // `row` is the listing as a line of CSV, with the columns that aren't compared too.
@@ -87,7 +88,7 @@ const quote_or_return = ascii_set("\"\r")
 // Returns none for a row of blank cells, which spreadsheets often leave behind.
 pub fn read_header(row: Str, line: Size) -> Header? {
   cells = unquoted_cells(row, line)
-  if cells.all(cell => cell.is_blank()) { return none }
+  if cells.all(cell => is_blank(cell)) { return none }
 
   // Marks in the header may also have changed how many cells it seems to have.
   refuse_ditto(cells, cells.size, line)
@@ -103,10 +104,10 @@ pub fn read_header(row: Str, line: Size) -> Header? {
 
 fn find_column(header: [Text], name: Str) -> Size {
   claim if succeeds {
-    result < header.size and unicode.trim(header[result]).lower_ascii() == name
+    result < header.size and tidied(header[result]).lower_ascii() == name
   }
 
-  found = header.map(heading => unicode.trim(heading).lower_ascii())
+  found = header.map(heading => tidied(heading).lower_ascii())
   if found.count(heading => heading == name) > 1 { fail Mistake.repeated_column(name) }
   found.find_where(heading => heading == name) else fail Mistake.missing_column(name)
 }
@@ -140,7 +141,7 @@ fn Cells.add(edit self, cell: Str, columns: Columns) {
 
   if columns.places.find(@count) is some(at) { @needed[at] = cell }
   @count += 1
-  @are_blank = @are_blank and cell.is_blank()
+  @are_blank = @are_blank and is_blank(cell)
 }
 
 fn Columns.interpret(self, cells: Cells, line: Size) -> Row {
@@ -148,18 +149,18 @@ fn Columns.interpret(self, cells: Cells, line: Size) -> Row {
   claim fails
     == (not cells.are_blank
       and (cells.count != @count or any at in 1..5 {
-        not cells.needed[at].is_blank() and parse_amount(unicode.trim(cells.needed[at])) is none
+        not is_blank(cells.needed[at]) and read_amount(cells.needed[at]) is none
       }))
 
   claim if succeeds {
     match result {
       :blank => cells.are_blank
       :incomplete(_, blanks) => blanks != 0
-        and every at in 0..5 { has_bit(blanks, at) == cells.needed[at].is_blank() }
+        and every at in 0..5 { has_bit(blanks, at) == is_blank(cells.needed[at]) }
       :complete(name, listed) => name == unicode.trim(cells.needed[0])
-        and every at in 0..5 { not cells.needed[at].is_blank() }
+        and every at in 0..5 { not is_blank(cells.needed[at]) }
         and every measure: Measure {
-          parse_amount(unicode.trim(cells.needed[Int(measure) + 1])) == listed.amount(measure)
+          read_amount(cells.needed[Int(measure) + 1]) == listed.amount(measure)
         }
     }
   }
@@ -169,15 +170,16 @@ fn Columns.interpret(self, cells: Cells, line: Size) -> Row {
   // A stray comma, as in 1,299, would move numbers into the wrong columns.
   if cells.count != @count { fail Mistake.wrong_cell_count(line, cells.count, @count) }
 
-  is_unnamed = cells.needed[0].is_blank()
+  is_unnamed = is_blank(cells.needed[0])
   name = if is_unnamed { "" } else { unicode.trim(cells.needed[0]) }
   var amounts: [Amount; 4] = [0; 4], blanks = u8(is_unnamed)
   for at, measure in Measure.all {
-    if cells.needed[at + 1].is_blank() {
+    if is_blank(cells.needed[at + 1]) {
       blanks |= u8(2) << at
     } else {
-      cell = unicode.trim(cells.needed[at + 1])
-      amounts[at] = parse_amount(cell) else fail Mistake.bad_amount(line, measure, cell)
+      cell = cells.needed[at + 1]
+      amounts[at] =
+        read_amount(cell) else fail Mistake.bad_amount(line, measure, unicode.trim(cell))
     }
   }
 
@@ -186,7 +188,12 @@ fn Columns.interpret(self, cells: Cells, line: Size) -> Row {
   :complete(name, Tent { price, weight, space, waterproofing })
 }
 
-pub fn parse_amount(cell: Str) -> Amount? {
+// Ignores invisible characters, and the spaces around the number. The first try copies nothing.
+pub inline fn read_amount(cell: Str) -> Amount? {
+  parse_amount(unicode.trim(cell)) else parse_amount(tidied(cell))
+}
+
+fn parse_amount(cell: Str) -> Amount? {
   claim (result is not none) == (Decimal6.read(cell) is some(exact) and exact >= 0)
   claim if result is some(amount) { Decimal6.read(cell) == amount }
 

@@ -1,4 +1,6 @@
 // Finds ditto marks. CSV takes two of them for quotes, and all that's between for one cell.
+import unicode
+import ./spelling
 
 // Returns the first of a row's cells that has a line break, and whose quotes could each be a cell
 // in a row of `width` cells.
@@ -57,8 +59,9 @@ pub fn first_row_width(cells: [Text]) -> Size {
 
 // Whether the quotes around this text would each be a cell, if they were ordinary characters.
 fn has_lone_quotes(cell: Str) -> Bool {
-  (cell.starts_with(",") or cell.starts_with("\n") or cell.starts_with("\r\n"))
-    and (cell.ends_with(",") or cell.ends_with("\n"))
+  text = unicode.trim_where(cell, c => spelling.is_invisible(c))
+  (text.starts_with(",") or text.starts_with("\n") or text.starts_with("\r\n"))
+    and (text.ends_with(",") or text.ends_with("\n"))
 }
 
 fn cells_on_first_line(cell: Str) -> Int { cell.cut('\n').0.count(",") + 1 }

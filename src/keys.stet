@@ -5,6 +5,7 @@
 // more is better, the bits are flipped, so that a lower key is always better.
 import unicode
 import ./catalog
+import ./spelling
 import ./tent { Amount, Measure }
 
 part proofs/key_order, proofs/key_digits, proofs/key_cells
@@ -92,7 +93,7 @@ pub spec fn is_key_or_unread(key: u64, cell: [u8], measure: Measure) -> Bool {
 // What reading a short cell closely gives.
 pub spec fn amount_in(cell: [u8]) -> Amount? {
   text = try cell.utf8()
-  if cell.size > 8 or text.is_blank() { none } else { catalog.parse_amount(unicode.trim(text)) }
+  if cell.size > 8 or spelling.is_blank(text) { none } else { catalog.read_amount(text) }
 }
 
 // An amount with too many digits is rounded to a worse key. So if the result is at most a cell's

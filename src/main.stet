@@ -2,7 +2,6 @@
 import cli
 import io
 import system
-import unicode
 import ./catalog
 import ./needs { Needs }
 import ./reading
@@ -73,7 +72,7 @@ fn Options.needs(self) -> Needs {
 fn last(uses: [Number]) -> Amount? { uses.last()?.amount }
 
 type Name = Text
-  where not it.is_blank(), "can't be blank",
+  where not spelling.is_blank(it), "can't be blank",
     system.raw_name_bytes(it).utf8() is not none, "has to be UTF-8 text"
 
 // An option's value, which is written as an amount in a cell is.
@@ -86,9 +85,7 @@ Number is Shown {
 Number is FromText {
   misfit = "should be {catalog.valid_amount}"
 
-  fn read(text: Str) -> Number? {
-    Number { amount: try catalog.parse_amount(unicode.trim(text)) }
-  }
+  fn read(text: Str) -> Number? { Number { amount: try catalog.read_amount(text) } }
 }
 
 const warnings_per_write = 256

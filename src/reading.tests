@@ -231,7 +231,7 @@ test "wherever ditto marks are, each row is read as its own listing or the list 
       }
 
       list.add(cells.join(",") + ending)
-      amount = catalog.parse_amount("{row}") else panic("it's a whole number")
+      amount = catalog.read_amount("{row}") else panic("it's a whole number")
       listed = Tent { price: amount, weight: amount, space: amount, waterproofing: amount }
       if row > 0 { tents.push(("{row}", listed)) }
     }

@@ -10,6 +10,7 @@ import ./catalog { Columns }
 import ./index { Index, max_bytes, max_rows }
 import ./keys
 import ./screen { Screen, rejects_only_valid_losers }
+import ./spelling
 import ./tent { Measure }
 import ./wanted { Probe }
 

@@ -1,15 +1,22 @@
 // Sees past the differences in text that a reader can't see.
 import unicode
 
-pub fn is_invisible(c: Char) -> Bool {
+pub inline fn is_invisible(c: Char) -> Bool {
   c is '\u{ad}' | '\u{200b}'..='\u{200f}' | '\u{2060}' | '\u{feff}'
 }
 
-// The name without its invisible characters, and with one plain space between its words.
-pub fn tidied(name: Str) -> Text {
+// Unlike `Str.is_blank`, this knows all of the invisible characters. The first byte usually tells.
+pub inline fn is_blank(cell: Str) -> Bool {
+  cell.get(0) is not some('!'..='~') and is_all_unseen(cell)
+}
+
+fn is_all_unseen(cell: Str) -> Bool { cell.chars.all(c => is_unseen(c)) }
+
+// The cell without its invisible characters, and with one plain space between its words.
+pub fn tidied(cell: Str) -> Text {
   var text = "", is_after_gap = false
-  text.reserve(name.size)
-  for c in name.chars {
+  text.reserve(cell.size)
+  for c in cell.chars {
     if c.is_space() {
       is_after_gap = not text.is_empty()
     } else if not is_invisible(c) {
@@ -38,4 +45,7 @@ fn is_tidy(name: Str) -> Bool {
   true
 }
 
-inline fn is_unseen(c: Char) -> Bool { c.is_space() or is_invisible(c) }
+// The ranges rule out most letters quickly.
+inline fn is_unseen(c: Char) -> Bool {
+  c is not '!'..='~' | '\u{3001}'..='\u{fefe}' and (c.is_space() or is_invisible(c))
+}

@@ -12,6 +12,7 @@ test "just the listed characters are invisible, and any space parts two words" {
     }
 
     expect tidied("{c}a{c}{c}b{c}") == expected
+    expect is_blank("{c}{c}") == (c.is_space() or samples.invisibles.has("{c}"))
     expect key("a{c}b") == unicode.name_key(tidied("a{c}b"))
   }
 }

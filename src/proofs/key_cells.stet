@@ -68,7 +68,7 @@ proof fn reads_as_spelled(cell: [u8], key: u64) {
 
   point = whole_digits_of(key)
   digits = without_point(cell, point)
-  prove cell.utf8() is some(text) and unicode.trim(text) == cell and not text.is_blank()
+  prove cell.utf8() is some(text) and unicode.trim(text) == cell and not spelling.is_blank(text)
   reads_digits(cell, point)
   prove every at in 0..7 {
     digit_or_zero(digits, at) == digit(key, if at < point { at } else { at + 1 })

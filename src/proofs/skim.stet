@@ -91,7 +91,7 @@ spec fn starts_name(text: [u8], start: Int) -> Bool {
 
 spec fn rules_out_blank(first: u8) -> Bool {
   every name: Str {
-    if name.get(0) == first { not name.is_blank() }
+    if name.get(0) == first { not spelling.is_blank(name) }
   }
 }
 
