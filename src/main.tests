@@ -547,6 +547,42 @@ test "a mistake in a sold-out row still stops the run" with scenarios {
   })
 }
 
+const four_tents = header
+  + "Ridge 2,199.99,1.9,2.8,3000\n"
+  + "Soggy 2,220,2.1,2.8,1500\n"
+  + "Feather 1,380,0.85,1.9,1200\n"
+  + "Mystery 3,950,,4,2000\n"
+
+const mystery_excuse = "Mystery 3 (line 5) wasn't compared, because it has no weight"
+
+test "--why answers for each name, in the order given" with scenarios {
+  options = "--why soggy\u{a0}2 --why 'Feather 1' --sold-out 'Feather 1' "
+    + "--why 'Ridge  2\u{200b}' --why 'Mystery 3'"
+  with_tool(() => {
+    expect run_command(options, input: four_tents) == CommandResult {
+      stdout: "Ridge 2 (line 2) beats Soggy 2 (line 3):\n"
+        + "  price          199.99 against 220\n"
+        + "  weight         1.9 against 2.1\n"
+        + "  space          2.8 for both\n"
+        + "  waterproofing  3000 against 1500\n"
+        + "Feather 1 (line 4) is sold out.\n"
+        + "Ridge 2 (line 2) is on the shortlist: no tent beats it.\n"
+        + "{mystery_excuse}.\n",
+      stderr: "tents: {mystery_excuse}\n",
+    }
+  })
+}
+
+test "if any name is unknown, --why gives no answer, and names the first" with scenarios {
+  options = "--why 'Soggy 2' --why Yurt --why {each("'Ridge 2'", "Igloo")}"
+  with_tool(() => {
+    expect run_command(options, input: four_tents) == CommandResult {
+      exit_code: 1,
+      stderr: "tents: {mystery_excuse}\ntents: no tent is called \"Yurt\"\n",
+    }
+  })
+}
+
 test "a blank sold-out name is refused" with scenarios {
   blank = each("", " ", "\u{a0}", "\u{200b}", "\u{ad} \u{200e}\u{200f}")
   with_tool(() => {
