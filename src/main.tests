@@ -573,6 +573,22 @@ test "--why answers for each name, in the order given" with scenarios {
   })
 }
 
+test "several names get the answers that each would get alone" (seed: u32, rows: u8)
+    with scenarios {
+  var rng = random.new(seed)
+  list = samples.messy_list(edit rng, rows)
+  needs = samples.some_needs(edit rng)
+  gone = samples.pick(edit rng, samples.names)
+  names = List.filled_by(2 + rng.below(3), _ => samples.pick(edit rng, samples.names))
+  alone = names.map(name => plain.answer(list, name, needs, [gone]))
+  expected = alone.first_where(answer => answer.exit_code != 0)
+    else CommandResult { ..alone[0], stdout: alone.map(answer => copy answer.stdout).join("") }
+  options = names.map(name => " --why '{name}'").join("") + samples.options(needs)
+  with_tool(() => {
+    expect run_command("--sold-out '{gone}'{options}", input: list) == expected
+  })
+}
+
 test "if any name is unknown, --why gives no answer, and names the first" with scenarios {
   options = "--why 'Soggy 2' --why Yurt --why {each("'Ridge 2'", "Igloo")}"
   with_tool(() => {
