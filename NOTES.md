@@ -56,6 +56,9 @@ A tent that doesn't fit knocks nothing off. My *needs* are my limits and levels.
 - `--why` ignores case, and answers for every listing with that name. Of the finalists that win, it
   names the first in the shortlist's order. For a listing that doesn't fit, it gives just the limits
   that are missed. Where two real amounts differ and both are enough, it says so.
+- A repeated `--why` answers for each name in the order given, as it would alone, even if a name is
+  repeated. Warnings are printed once. If any name is unknown, there's no answer, and the message is
+  about the first such name.
 - If the tent that `--why` or a looser limit would name ties with others on all four measures, the
   one that's named is the first by name, without invisible characters and with single spaces. So it
   isn't always the first that's printed.

@@ -21,6 +21,8 @@ good on price, weight, space and waterproofing, and better on at least one.
       space          2.8 for both
       waterproofing  3000 against 1500
 
+Repeat `--why` to ask about several tents. If any of them is unknown, none is answered for.
+
 ## Needs for a trip
 | Measure | Limit | Level |
 |-|-|-|

@@ -13,7 +13,7 @@ pub data Listing { name: Text, line: Size, tent: Tent, row: Text }
 pub data Incomplete { name: Text, line: Size, blanks: u8 }
 
 // All that's kept of a list. The finalists are in the shortlist's order, and the others in the
-// list's. `asked` has the complete listings with the name that --why gave.
+// list's. `asked` has the complete listings with a name that --why gave.
 pub data Catalog {
   header: Text,
   finalists: List<Listing>,

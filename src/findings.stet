@@ -12,7 +12,7 @@ import ./wanted { Wanted }
 // there are some, there's no screen and every row is read closely.
 pub type Search {
   columns: Columns,
-  wanted: Wanted?,
+  wanted: read Wanted,
   pub readonly sold_out: read SoldOut,
   known: Survivors,
   screen: Screen?,
@@ -26,7 +26,7 @@ pub type Search {
 
 pub fn Search.new(
   columns: Columns,
-  take wanted: Wanted?,
+  wanted: Wanted,
   sold_out: SoldOut,
   take known: Survivors,
 ) -> Search {
@@ -98,7 +98,7 @@ fn Findings.skim_rows(
   if rows.count == 0 { return 0 }
   if not rows.is_ascii { _ = as_text(bytes[..rows.size]) }
 
-  probes = search.wanted?.probes[..] else []
+  probes = search.wanted.probes
   scratch.skimmer.value.each_doubt(bytes, rows, search.roles, screen, probes, row => {
     invariant if search.sold_out.has_none_of(old @candidates) {
       search.sold_out.has_none_of(@candidates)
@@ -151,7 +151,7 @@ fn Findings.add_content(edit self, search: Search, content: Row, row: Str, line:
         @candidates.push(Listing { name, line, tent: listed, row: catalog.normalized(row) })
       }
 
-      if search.wanted is some(asked_for) and asked_for.matches(name) {
+      if search.wanted.has(name) {
         @asked.push(Listing { name, line, tent: listed, row: catalog.normalized(row) })
       }
     }

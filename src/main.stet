@@ -10,6 +10,7 @@ import ./spelling
 import ./stock { SoldOut }
 import ./tent { Amount }
 import ./trip
+import ./wanted { Wanted }
 
 // Prints the tents that no other beats on price, weight, space and waterproofing together.
 //
@@ -32,10 +33,11 @@ import ./trip
 // --sold-out leaves out every listing with that whole name. Repeat it for each tent. A sold-out
 // tent beats nothing, so others may take its place.
 //
-// Names are matched ignoring case, invisible characters and the kind or number of spaces.
+// --why may be repeated too, and answers for each name in turn. Both options match names ignoring
+// case, invisible characters and the kind or number of spaces.
 data Options {
   file: cli.FileOrDash?,
-  why: Text?,                       // explain what became of this tent, in place of the shortlist
+  why: List<Text>,                  // explain what became of this tent, in place of the shortlist
   sold_out: List<Name>,             // leave out every listing with this name
   max_price: List<Number>,          // leave out tents that cost more than N
   max_weight: List<Number>,         // leave out tents that weigh more than N
@@ -90,7 +92,6 @@ Number is FromText {
 
 const warnings_per_write = 256
 
-type UnknownTent { name: Text }
 type LostWarning {}
 type LostAdvice {}
 
@@ -104,8 +105,8 @@ fn run(options: Options) {
 
   needs = options.needs()
   sold_out = SoldOut(options.sold_out)
-  var list = reading.read(options.file?.path(), options.why, sold_out)
-  advice = if options.why is none { trip.advice(list.finalists, needs) } else { none }
+  var list = reading.read(options.file?.path(), Wanted(options.why), sold_out)
+  advice = if options.why.is_empty() { trip.advice(list.finalists, needs) } else { none }
   trip.narrow(edit list.finalists, needs)
 
   var has_warned = true
@@ -113,7 +114,7 @@ fn run(options: Options) {
     if not warn(report.warnings(batch)) { has_warned = false }
   }
 
-  if options.why is none {
+  if options.why.is_empty() {
     for batch in list.finalists.chunks(warnings_per_write) {
       if not warn(report.zero_warnings(batch)) { has_warned = false }
     }
@@ -121,9 +122,10 @@ fn run(options: Options) {
 
   is_advice_lost = advice is some(loosenings) and not warn(report.nothing_fits(loosenings))
 
-  output = match options.why {
-    some(name) => report.explain(list, name, needs, sold_out) else fail UnknownTent { name }
-    none => report.shortlist_csv(list)
+  output = if options.why.is_empty() {
+    report.shortlist_csv(list)
+  } else {
+    report.explain(list, options.why, needs, sold_out)
   }
 
   io.with_stdout(print => print(output))
@@ -143,7 +145,7 @@ fn main() -> u8 {
   run(options) catch failure {
     return match failure {
       catalog.Mistake(mistake) => complain(1, mistake.message())
-      UnknownTent(unknown) => complain(1, "no tent is called \"{unknown.name}\"")
+      report.UnknownTent(unknown) => complain(1, "no tent is called \"{unknown.name}\"")
       LostWarning(_) => complain(2, "a warning about a listing couldn't be written")
       LostAdvice(_) => complain(2, "no tent fits, and what would help couldn't be written")
       io.Error(error) => complain(2, "{error}")

@@ -37,7 +37,7 @@ type Progress {
 type Piece { start: Size, limit: Size, end: Size, found: Findings? }
 
 // Reads standard input if there's no path.
-pub fn read(path: Path?, why: Str?, sold_out: SoldOut, sizes: Sizes = Sizes {}) -> Catalog {
+pub fn read(path: Path?, asked_for: Wanted, sold_out: SoldOut, sizes: Sizes = Sizes {}) -> Catalog {
   claim if succeeds { shortlist.is_sifted(result.finalists) }
   claim if succeeds { sold_out.has_none_of(result.finalists) }
 
@@ -53,7 +53,6 @@ pub fn read(path: Path?, why: Str?, sold_out: SoldOut, sizes: Sizes = Sizes {}) 
   loop {
     invariant sold_out.has_none_of(progress.shortlist.offered)
 
-    asked_for = why.map(name => Wanted(name))
     search = Search(header.columns, asked_for, sold_out, copy progress.shortlist.survivors)
     start = progress.position
     limit = start + max(start, sizes.first_round)

@@ -20,7 +20,12 @@ fn parse(
   var disk = FakeDisk.new()
   disk.files["list.csv"] = copy bytes
   with Fs, Disk, FileInfo, FileControl = take disk, Stdin = FakeStdin.new(bytes) {
-    read(path, why, SoldOut(sold_out), sizes) catch io.Error(error) {
+    read(
+      path,
+      Wanted(if why is some(name) { [name] } else { [] }),
+      SoldOut(sold_out),
+      sizes,
+    ) catch io.Error(error) {
       panic("the disk never fails")
     }
   }
@@ -118,9 +123,11 @@ fn answer(
     stderr: stderr + report.zero_warnings(list.finalists),
   }
 
-  stdout = report.explain(list, name, Needs {}, SoldOut(sold_out)) else return CommandResult {
-    exit_code: 1,
-    stderr: stderr + plain.complaint("no tent is called \"{name}\""),
+  stdout = report.explain(list, [name], Needs {}, SoldOut(sold_out)) catch unknown {
+    return CommandResult {
+      exit_code: 1,
+      stderr: stderr + plain.complaint("no tent is called \"{unknown.name}\""),
+    }
   }
 
   CommandResult { stdout, stderr }

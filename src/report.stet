@@ -15,36 +15,47 @@ pub fn shortlist_csv(list: Catalog) -> Text {
   output
 }
 
-// Says what became of each listing with this name. Returns none if there's no such listing.
-// The finalists have to be those for these needs, with these tents sold out.
-pub fn explain(list: Catalog, name: Str, needs: Needs, sold_out: SoldOut) -> Text? {
-  key = spelling.key(name)
+pub data UnknownTent { name: Text }
+
+// Says what became of each listing with each of these names, which `list` has to have been read
+// for. The finalists have to be those for these needs, with these tents sold out.
+pub fn explain(list: Catalog, names: [Text], needs: Needs, sold_out: SoldOut) -> Text {
   kept = list.finalists
   standing = Set.of(kept.map(finalist => finalist.tent))
+  var answers = Map<Text, Text>()
+  for name in names { answers[spelling.key(name)] = "" }
 
-  // `named` saves going through a winner's ties again for each listing that it beats.
-  var output = "", named = Map<Size, Size>()
+  // This saves going through a winner's ties again for each listing that it beats.
+  var named = Map<Size, Size>()
   for listing in list.asked {
+    edit answer = answers.get(spelling.key(listing.name)) else panic("its name was asked about")
     if sold_out.has(listing.name) {
-      output.add("{label(listing.name, listing.line)} is sold out.\n")
+      answer.add("{label(listing.name, listing.line)} is sold out.\n")
     } else if not needs.fits(listing.tent) {
-      output.add(misfit(listing, needs))
+      answer.add(misfit(listing, needs))
     } else if standing.has(listing.tent) {
-      output.add("{label(listing.name, listing.line)} is on the shortlist: no tent beats it.\n")
+      answer.add("{label(listing.name, listing.line)} is on the shortlist: no tent beats it.\n")
     } else {
       at = find_winner(kept, listing.tent, needs) else panic("a finalist beats every dropped tent")
       winner = named.get_or_insert_by(at, () => shortlist.one_to_name(kept, at))
-      output.add(defeat(kept[winner], listing, needs))
+      answer.add(defeat(kept[winner], listing, needs))
     }
   }
 
   for listing in list.incomplete {
-    if spelling.key(listing.name) != key { continue }
-    add_excuse(edit output, listing)
-    output.add(".\n")
+    edit answer = answers.get(spelling.key(listing.name)) else continue
+    add_excuse(edit answer, listing)
+    answer.add(".\n")
   }
 
-  if output.is_empty() { none } else { output }
+  var output = ""
+  for name in names {
+    answer = answers[spelling.key(name)]
+    if answer.is_empty() { fail UnknownTent { name } }
+    output.add(answer)
+  }
+
+  output
 }
 
 // Returns the position of the first candidate that beats the loser.

@@ -1,6 +1,5 @@
 // Reads indexed rows side by side, one in each lane, to find the few that need a closer look. A row
-// is passed over only if it's surely complete, free of mistakes, beaten and not the one asked
-// about.
+// is passed over only if it's surely complete, free of mistakes, beaten and not asked about.
 //
 // It takes a column at a time, in short loops, since the processor overlaps their passes best.
 import masks
@@ -75,7 +74,7 @@ pub fn Skimmer.each_doubt<E>(
   rows: Index,
   columns: [Role],
   screen: Screen,
-  probes: [Probe],
+  probes: [List<Probe>],
   look: fn(Size) fails E,
 ) {
   proved require has_every_role(columns), rows.has_rows_inside()
@@ -131,7 +130,7 @@ fn Skimmer.find_doubts(
   rows: Index,
   columns: [Role],
   screen: Screen,
-  probes: [Probe],
+  probes: [List<Probe>],
 ) {
   proved require has_every_role(columns), rows.has_rows_inside()
   claim every row in 0..rows.count {
@@ -149,7 +148,7 @@ fn Skimmer.find_doubts(
     }
   }
 
-  if not probes.is_empty() { find_wanted(text, rows, @name_starts, probes, edit @doubts) }
+  find_all_wanted(text, rows, @name_starts, probes, edit @doubts)
   find_miscounted(text, rows, @cursors, edit @doubts)
   find_unbeaten(rows, screen, @keys, edit @doubts)
   prove every row in 0..rows.count {
@@ -309,6 +308,22 @@ inline fn may_be_unnamed(first: u64) -> Bool {
   claim result or (first > ',' and rules_out_blank(u8(first)))
 
   (first <= ',') | (first == 0xc2) | (first -% 0xe1 < 3) | (first == 0xef)
+}
+
+fn find_all_wanted(
+  text: [u8],
+  rows: Index,
+  name_starts: [Positions; max_groups],
+  probes: [List<Probe>],
+  edit doubts: RowSet,
+) {
+  claim keeps_doubts(doubts, old doubts)
+
+  for of_one_name in probes {
+    invariant keeps_doubts(doubts, old doubts)
+
+    find_wanted(text, rows, name_starts, of_one_name, edit doubts)
+  }
 }
 
 // Each probe goes through the groups that still have a name that's alike. Listing those takes no

@@ -10,7 +10,7 @@ const champion = Tent { price: 1, weight: 1, space: 9999, waterproofing: 9999 }
 const shop_last = Columns { count: 6, places: [0, 1, 2, 3, 4] }
 const name_last = Columns { count: 6, places: [5, 1, 2, 3, 4] }
 
-fn doubted(lines: [Text], columns: Columns, probes: [Probe] = []) -> List<Text> {
+fn doubted(lines: [Text], columns: Columns, probes: [List<Probe>] = []) -> List<Text> {
   text = lines.join("") + " ".repeat(200)
   var rows = Index(), skimmer = Skimmer(), found = List<Text>()
   rows.build(text, max_bytes)
@@ -74,13 +74,20 @@ fn named(name: Str, columns: Columns) -> Text {
 test "--why passes over names that only start alike" {
   names: List<Text> = ["Ridge 12345678", "Ridge 1234567", "RIDGE 1234567", "Ridge 123456", "R"]
   lines = names.map(name => named(name, shop_last))
-  expect doubted(lines, shop_last, Wanted("ridge 1234567").probes) == [lines[1], lines[2]]
+  expect doubted(lines, shop_last, Wanted(["ridge 1234567"]).probes) == [lines[1], lines[2]]
 }
 
 test "--why passes over names whose spaces are elsewhere" {
   names: List<Text> = ["Fjell 12", "Fjell  12", "Fjell\t12", "Fje 12", "Alpine 12", "Fjell 1 2"]
   lines = names.map(name => named(name, shop_last))
-  expect doubted(lines, shop_last, Wanted("fjell 12").probes) == lines[..3]
+  expect doubted(lines, shop_last, Wanted(["fjell 12"]).probes) == lines[..3]
+}
+
+test "--why looks for each of its names, however many there are" {
+  names = List.filled_by(each(2, 128, 129, 300), n => "Tent {n}")
+  lines = names.map(name => named(name, shop_last))
+  expect doubted(lines, shop_last, Wanted(names).probes) == lines
+  expect doubted(lines, shop_last, Wanted(names.last_items(2)).probes) == lines.last_items(2)
 }
 
 test "--why never passes over its name, however that's spelled" (seed: u32) {
@@ -110,14 +117,14 @@ test "--why never passes over its name, however that's spelled" (seed: u32) {
     }
   }
 
-  asked_for = Wanted(spellings[0])
+  asked_for = Wanted([spellings[0]])
   columns = if rng.below(2) == 0 { shop_last } else { name_last }
   var lines = List<Text>()
   for spelling in spellings {
     name = samples.pick(edit rng, spaces)
       + (if rng.below(2) == 0 { spelling } else { samples.disguised(edit rng, spelling) })
       + samples.pick(edit rng, spaces)
-    expect asked_for.matches(name)
+    expect asked_for.has(name)
     lines.push(named(name, columns))
   }
 

@@ -1,4 +1,4 @@
-// The name that --why gave, in a form that lets vector code rule out most rows.
+// The names that --why gave, in a form that lets vector code rule out most rows.
 //
 // If a name starts with ASCII, its key starts with the same bytes in lower case, except that the
 // last may combine with what follows, and that a run of spaces becomes one. So any other difference
@@ -26,10 +26,24 @@ pub data Probe {
   gaps: u64,
 }
 
-pub type Wanted { key: Text, pub readonly probes: List<Probe> }
+// A row is read closely if all the probes in any one of the lists allow it.
+pub type Wanted { keys: Set<Text>, pub readonly probes: List<List<Probe>> }
 
-pub fn Wanted.new(name: Str) -> Wanted {
-  key = spelling.key(name)
+// With more names than this, it's quicker to read every row closely than to probe for each name.
+const max_probed_names = 128
+
+pub fn Wanted.new(names: [Text]) -> Wanted {
+  keys = Set.of(names.map(name => spelling.key(name)))
+  if keys.size > max_probed_names { return Wanted { keys, probes: [[]] } }
+  Wanted { probes: keys.map(key => probes_for(key)), keys }
+}
+
+// With no names, this doesn't spend time on making a key.
+pub fn Wanted.has(self, name: Str) -> Bool {
+  not @keys.is_empty() and @keys.has(spelling.key(name))
+}
+
+fn probes_for(key: Str) -> List<Probe> {
   (known, _) = key.bytes.cut('"')
   var probes = List<Probe>()
   for offset in 0..=known.size by probe_size {
@@ -53,10 +67,8 @@ pub fn Wanted.new(name: Str) -> Wanted {
     })
   }
 
-  Wanted { key, probes }
+  probes
 }
-
-pub fn Wanted.matches(self, name: Str) -> Bool { spelling.key(name) == @key }
 
 // `word` has the eight bytes from `offset`, in a name that doesn't start with a space. After the
 // key, the name can only have a space, a quote or its end, and none of those is above the comma.
