@@ -160,6 +160,10 @@ fn share_round(
 // shows as a mistake, and then it tries the next. The piece has to be read again unless the one
 // before it ends where it starts, so that's also how a real mistake is found, with its true line.
 fn guess_piece(file: Snapshot, at: Size, limit: Size, search: Search, sizes: Sizes) -> Piece {
+  claim if succeeds and result.found is some(found) {
+    search.sold_out.has_none_of(found.candidates)
+  }
+
   var start = at - 1
   for _ in 0..max_guesses {
     var source = input.of_file(file, start, sizes.buffer)
