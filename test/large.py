@@ -40,11 +40,12 @@ def unbeaten(rows, rivals):
     return [row for row in rows if not is_beaten(penalties(row))]
 
 
-def run(title, rows, *options):
+def run(title, rows, *options, stderr=None):
     with open("tents.csv", "w") as file:
         file.write("\n".join([HEADER, *rows, ""]))
     start = time.monotonic()
-    output = subprocess.check_output([os.environ["PROGRAM"], "tents.csv", *options], text=True)
+    command = [os.environ["PROGRAM"], "tents.csv", *options]
+    output = subprocess.check_output(command, stderr=stderr, text=True)
     seconds = time.monotonic() - start
     lines = output.splitlines()
     print(f"{title}: {len(lines)} lines in {seconds:.2f} s")
@@ -68,6 +69,15 @@ loser = next(row for row in reversed(rows) if row not in finalists)
 winner = next(row for row in finalists if not unbeaten([loser], [row]))
 labels = [f"{row.split(',')[0]} (line {rows.index(row) + 2})" for row in (winner, loser)]
 assert run("why", rows, "--why", loser.split(",")[0])[0] == " beats ".join(labels) + ":"
+
+# The program probes for a few names, and reads every row closely for many.
+for count in (100, 20_000):
+    asked = random.Random(count).choices(range(COUNT), k=count)
+    names = [word for number in asked for word in ("--why", f"tent  {number}")]
+    verdicts = [line for line in run(f"why, {count} names", rows, *names) if line[0] != " "]
+    assert len(verdicts) == count
+    for number, verdict in zip(asked, verdicts):
+        assert f"Tent {number} (line {number + 2})" in verdict
 
 # A win on real amounts is also one on counted amounts, or else it settles their tie.
 needs = "--max-price 600 --min-space 3 --light-enough 2000 --dry-enough 2000".split()
@@ -93,6 +103,18 @@ twins = [f"Twin {number:06},100,2000,3,3000" for number in range(COUNT)]
 assert run("all tied", twins)[1:] == twins
 assert run("all tied, with needs", twins, *needs)[1:] == twins
 assert run("nothing fits", twins, *needs, "--max-price", "99") == [HEADER]
+assert run("why, with all tied", [*twins, "Dud,101,2000,3,3000"], "--why", "Dud")[0] == (
+    f"Twin 000000 (line 2) beats Dud (line {COUNT + 2}):"
+)
+
+lent = [twin.replace(",100,", ",0,") for twin in twins]
+with open("warnings", "w") as file:
+    assert run("all lent", lent, stderr=file)[1:] == lent
+with open("warnings") as file:
+    assert list(file) == [
+        f"tents: Twin {number:06} (line {number + 2}) has a price of 0, which may mean unknown\n"
+        for number in range(COUNT)
+    ]
 
 shops.check(COUNT, MAX_SECONDS)
 shops.check_dialects(COUNT // 4)

@@ -11,6 +11,7 @@ HEADER = ["name", "price", "weight", "space", "waterproofing", "shop"]
 BRANDS = ["Alpine", "Ridgeline", "Nordic", "Trailhead", "Summit", "Basecamp", "Kestrel", "Fjell"]
 SHOPS = ["Tent Barn", "Big Outdoors", "Camp Co", "Gram Counters", "Hike Hub", "Peak"]
 RATINGS = [1000, 1500, 2000, 3000, 5000, 10000]
+DITTO = "a quote by itself looks like a ditto mark, so write out what it stands for"
 
 
 def listings(count):
@@ -156,12 +157,14 @@ def check_odd_rows():
             ("Odd,20,2,3,999,b,", f"line {line}: found 7 cells, but the header has 6"),
             ('Odd,20,2,3,999,b"c', f"line {line}: an unquoted cell contains a quote"),
             ("Odd,20,2,3,999,b\rc", f"line {line}: a CR isn't followed by an LF"),
+            ('Odd,20,2,3,999,"\nBest,1,1,99,9999,"', f"line {line}: {DITTO}"),
             ("Odd,20,2,3,999,\udcff", "the list isn't UTF-8 text"),
         ]:
             assert run(row, line) == (1, [], message + "\n")
 
         for row, label, blank in [
             (" ,20,2,3,999,b", f"line {line}", "name"),
+            ("\u00ad\u200f,20,2,3,999,b", f"line {line}", "name"),
             ("Odd,20,2,,999,b", f"Odd (line {line})", "space"),
         ]:
             warning = f"{label} wasn't compared, because it has no {blank}\n"
@@ -171,6 +174,7 @@ def check_odd_rows():
         for row in [
             "Twin,10.50,1.250,9.5,5000.,b",
             "Odd,20,1.249999,3,999,b",
+            "Odd,20,1.\u200b2,3,999,b",
             "Odd,20,2,9.500001,999,b",
             "Odd,20,2,3,5000.001,b",
             "Odd,20,2,3,5000.000001,b",
@@ -179,7 +183,14 @@ def check_odd_rows():
         cheaper = "Odd,10.49999,2,3,999,b"
         assert run(cheaper, line) == (0, [header, cheaper, champion], "")
 
-        for name, asked in [("Loser 2", "LOSER 2"), ("Base Cafe\u0301", "base café")]:
+        for name, asked in [
+            ("Loser 2", "LOSER 2"),
+            ("Base Cafe\u0301", "base café"),
+            ("Losers  2", "Losers 2"),
+            ("Loser\t2", "Loser  2"),
+            ("Lo\u00adser\u00a02", "Loser 2"),
+        ]:
             code, printed, warned = run(f"{name},20,2,3,999,b", line, "--why", asked)
-            verdict = f"Champion (line 2) beats {name} (line {line}):"
+            shown = name.replace("\t", "\ufffd")
+            verdict = f"Champion (line 2) beats {shown} (line {line}):"
             assert (code, printed[0], len(printed), warned) == (0, verdict, 5, "")
