@@ -4,6 +4,8 @@
 - Should a ditto mark also be refused if it has a space beside it, or is in a row with too few or
   too many cells? The ticket says that every other quoted cell is read as before, so these are, and
   they can still swallow a tent. For such a row, that falls short of the ticket's words for rule 11.
+- Does rule 7 cover `--why` given tens of thousands of times? That costs as much as one name that so
+  many dropped listings share, which the rule leaves out. 40,000 names took 15 s on a hard list.
 
 ## Rules that must always hold
 A tent *fits* if I haven't said that it's sold out and it meets every limit that I give, and exactly
@@ -54,8 +56,9 @@ A tent that doesn't fit knocks nothing off. My *needs* are my limits and levels.
   kind changes the exit code, unless one can't be written. Then the answer is still printed, and the
   exit code is 2.
 - `--why` ignores case, and answers for every listing with that name. Of the finalists that win, it
-  names the first in the shortlist's order. For a listing that doesn't fit, it gives just the limits
-  that are missed. Where two real amounts differ and both are enough, it says so.
+  names the first in the shortlist's order, or one that ties with it. For a listing that doesn't
+  fit, it gives just the limits that are missed. Where two real amounts differ and both are enough,
+  it says so.
 - A repeated `--why` answers for each name in the order given, as it would alone, even if a name is
   repeated. Warnings are printed once. If any name is unknown, there's no answer, and the message is
   about the first such name.
@@ -72,6 +75,7 @@ A tent that doesn't fit knocks nothing off. My *needs* are my limits and levels.
   to the end of the command.
 - If there's a limit and no tent fits, even in a list with no complete listing, the header is
   printed alone and the exit code is 0. After the warnings, standard error says so, and gives the
-  least loosening of each limit that would be enough alone, with the first tent that it would show.
-  If those lines can't be written, the exit code is 2. `--why` doesn't print them. With no limit, a
-  list that's all sold out gives the header alone, and none of those lines.
+  least loosening of each limit that would be enough alone, with the first tent that it would show
+  or one that ties with it. If those lines can't be written, the exit code is 2. `--why` doesn't
+  print them. With no limit, a list that's all sold out gives the header alone, and none of those
+  lines.

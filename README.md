@@ -148,11 +148,12 @@ A row is read closely, which takes ten or more times as long, if a number in it 
 longer than eight characters, if a cell has a line break, or if its name starts with the same byte
 as a Unicode space, as one in Japanese kana does. So are most rows of a list that comes worst first.
 A level has the finalists sifted a second time, which can double the time if all 200,000 stand.
-Memory grows with the listings that stand so far, are incomplete or have the name that `--why` gave,
-and with the longest row. `--why` goes through the shortlist once for each dropped listing with that
-name, which can take half a minute if there are 100,000 of both. So the promise of seconds doesn't
-cover `--why` for a name that many thousands of dropped listings share. `STET_CORES=1` keeps the
-program to one core.
+Memory grows with the listings that stand so far, are incomplete or have a name that `--why` gave,
+and with the longest row. `--why` goes through the shortlist once for each dropped listing that it's
+asked about, which can take half a minute if there are 100,000 of both. So the promise of seconds
+doesn't cover `--why` for a name that many thousands of dropped listings share. In the same way,
+40,000 names took 15 s against 160,000 finalists. With more than 128 names, every row is read
+closely. `STET_CORES=1` keeps the program to one core.
 
 ## What's proved, and what's tested
 Each proof is for all inputs, provided that the code finishes without a panic. All but the one on
@@ -173,9 +174,10 @@ answer is tested, not proved. The longer proofs are in src/proofs/.
 - **Skimming.** The quick first pass splits its text into rows and cells correctly, and misses no
   line. It spares a row a close reading only if the row has the right number of cells, a name and
   four valid numbers, and a tent already seen beats it.
-- **Numbers.** Once a row that isn't all blank is split into cells, it's refused just if it has too
-  many or too few, or a number is mistyped or out of range. Otherwise the program notes exactly
-  which of the five cells are blank, and if none is, it reads the amounts without rounding.
+- **Numbers.** Once a row that isn't all blank is split into cells and has passed the check for
+  ditto marks, it's refused just if it has too many cells or too few, or a number is mistyped or out
+  of range. Otherwise the program notes exactly which of the five cells are blank, and if none is,
+  it reads the amounts without rounding. Which characters are ignored is only tested.
 - **Needs.** Fitting, being enough and beating follow the rules above. Applying needs to the
   ordinary shortlist leaves exactly what a pair-by-pair comparison of all the listings that fit
   would, in order. So no tent on it misses a limit, one that fits is dropped only if a tent on it
@@ -186,8 +188,7 @@ answer is tested, not proved. The longer proofs are in src/proofs/.
 - **Sold out.** The shortlist that's handed over to be printed has no listing whose name, as it was
   read, matches one that `--sold-out` gave, whatever the needs. Which names match is only tested.
 - **`--why`.** Of the tents that it's given, the search for a winner picks the first that wins for
-  your needs, and finds one whenever there is one. The tent that's named is that one, or ties with
-  it.
+  your needs, and finds one whenever there is one.
 
 **Only tested:**
 - How the stages are joined: that every row reaches them once, with its true line number, and is
@@ -195,11 +196,14 @@ answer is tested, not proved. The longer proofs are in src/proofs/.
   Tests compare the whole answer with that of src/plain.tests, a plain version of the command, on
   messy lists that are cut up in many ways.
 - That a list which isn't UTF-8 is refused, and that each heading is matched to the right column.
+- That ditto marks are refused, and that other quoted cells aren't.
+- That spaces and invisible characters don't change which tents are shown or named, and that the
+  winner that `--why` names ties with the one that the search found.
 - That a sold-out tent knocks nothing off, and isn't named as a winner or with a looser limit.
 - That a file which changes while it's read is refused.
 - That a close reading splits a row as the first pass does, picks out the right name and four
   amounts, and sees whether the row is all blank.
-- That `--why` finds every listing with the name, that it tells those that stand from those that
+- That `--why` finds every listing with each name, that it tells those that stand from those that
   were dropped, are sold out or miss a limit, and that the search for a winner is given the
   shortlist.
 - Reading the options, which need each one sets, and that the command passes those needs on.
@@ -212,6 +216,6 @@ answer is tested, not proved. The longer proofs are in src/proofs/.
   slow/none_beaten.sh runs the worst case, with and without needs.
 
 **Checked at run time:** the program stops with a panic if `--why` finds no finalist that beats a
-dropped tent, if two of the five headings get the same column, if all the survivors in a full block
-are equal, or if a row that was read once can't be read again. So it does if an index or a sum that
-the compiler couldn't prove safe is out of range.
+dropped tent or is handed a listing that it wasn't asked about, if two of the five headings get the
+same column, if all the survivors in a full block are equal, or if a row that was read once can't be
+read again. So it does if an index or a sum that the compiler couldn't prove safe is out of range.
