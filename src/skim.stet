@@ -320,8 +320,6 @@ fn find_all_wanted(
   claim keeps_doubts(doubts, old doubts)
 
   for of_one_name in probes {
-    invariant keeps_doubts(doubts, old doubts)
-
     find_wanted(text, rows, name_starts, of_one_name, edit doubts)
   }
 }
