@@ -190,6 +190,12 @@ fn Columns.interpret(self, cells: Cells, line: Size) -> Row {
 
 // Ignores invisible characters, and the spaces around the number. The first try copies nothing.
 pub inline fn read_amount(cell: Str) -> Amount? {
+  claim if result is some(amount) {
+    Decimal6.read(unicode.trim(cell)) == amount or Decimal6.read(tidied(cell)) == amount
+  }
+
+  claim if Decimal6.read(tidied(cell)) is some(exact) and exact >= 0 { result is not none }
+
   parse_amount(unicode.trim(cell)) else parse_amount(tidied(cell))
 }
 
