@@ -1,12 +1,5 @@
 # Notes
 
-## Open questions
-- Should a ditto mark also be refused if it has a space beside it, or is in a row with too few or
-  too many cells? The ticket says that every other quoted cell is read as before, so these are, and
-  they can still swallow a tent. For such a row, that falls short of the ticket's words for rule 11.
-- Does rule 7 cover `--why` given tens of thousands of times? That costs as much as one name that so
-  many dropped listings share, which the rule leaves out. 40,000 names took 15 s on a hard list.
-
 ## Rules that must always hold
 A tent *fits* if I haven't said that it's sold out and it meets every limit that I give, and exactly
 at a limit fits. An amount at or better than its level is *enough*, and counts as the level. One
@@ -23,7 +16,8 @@ A tent that doesn't fit knocks nothing off. My *needs* are my limits and levels.
 6. A missing or mistyped number is never guessed at or rounded, and I'm always told about it, even
    if the listing's other cells miss a limit.
 7. Two hundred thousand listings take seconds at most with any needs, even if all of them stand.
-   That doesn't cover `--why` for a name that many thousands of dropped listings share.
+   That doesn't cover `--why` with many thousands of names, or with a name that many thousands of
+   dropped listings share.
 8. Stating needs only ever removes tents from the shortlist that I'd get without them.
 9. If I'm told that a looser limit would let a tent fit, running with it shows that tent, and no
    smaller loosening shows any.
