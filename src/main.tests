@@ -33,6 +33,35 @@ test "prints the shortlist of a file or of standard input" with scenarios {
   })
 }
 
+test "rows keep their cells and their repeats, but not their quoting or line endings"
+    with scenarios {
+  top = "Space, NAME ,shop,waterproofing,weight,price"
+  list = "\u{feff}{top}\r\n\r\n,,,,,\r\n"
+    + "2.8,Ridge,\"Peak\",3000,1.9,200\r\n"
+    + "2.8,Soggy,Peak,1500,2.1,220\r\n"
+    + "2.80,Ridge,\"Ames, Iowa\",3000,1.9,2e2\r\n"
+    + "2.5,\"The \"\"Big\"\" One\",Peak,1000,3,40\r\n"
+    + "2.8,Ridge,Peak,3000,1.9,200\r\n"
+    + "2.8,Arch,\u{feff}Barn,3000,1.9,+200"
+  stdout = "{top}\n"
+    + "2.5,\"The \"\"Big\"\" One\",Peak,1000,3,40\n"
+    + "2.8,Arch,\"\u{feff}Barn\",3000,1.9,+200\n"
+    + "2.8,Ridge,Peak,3000,1.9,200\n".repeat(2)
+    + "2.80,Ridge,\"Ames, Iowa\",3000,1.9,2e2\n"
+  with_tool(() => {
+    expect run_command("-", input: list) == CommandResult { stdout }
+  })
+}
+
+test "a point is always a decimal point, and the largest amounts are exact" with scenarios {
+  (haus, vast) = ("Haus,1.299,2,3,3000\n", "Vast,9223372036854.775807,1,9223372036854.775807,1\n")
+  nearly = "Nearly,9223372036854.775807,1,9223372036854.775806,1\n"
+  with_tool(() => {
+    expect run_command("", input: header + haus + "Dome,450,2,3,3000\n" + vast + nearly)
+      == CommandResult { stdout: header + haus + vast }
+  })
+}
+
 test "an incomplete listing gets a warning, and knocks nothing out" with scenarios {
   with_tool(() => {
     expect run_command("", input: shop + "Myth\u{1b}[2J,,,99,9000\n,1,1,99,9000\n")
@@ -116,6 +145,30 @@ test "a mistake prints no shortlist" with scenarios {
 
     expect run_command("x")
       == CommandResult { exit_code: 2, stderr: "tents: \"x\": no such file or folder\n" }
+  })
+}
+
+test "only the first mistake is reported, with its true line and no warning" with scenarios {
+  list = header
+    + "\"Two\nlines\",100,2,3,3000\n"
+    + "Myth,,1,9,9000\n"
+    + "Villa,1,299,2,3,4000\n"
+    + "Palace,450,heavy,9,5000\n"
+  with_tool(() => {
+    expect run_command("", input: list) == CommandResult {
+      exit_code: 1,
+      stderr: "tents: line 5: found 6 cells, but the header has 5\n",
+    }
+  })
+}
+
+test "a heading that's repeated in another spelling is a mistake" with scenarios {
+  list = "name,price,weight,space,waterproofing, PRICE\nRidge,200,1.9,2.8,3000,180\n"
+  with_tool(() => {
+    expect run_command("", input: list) == CommandResult {
+      exit_code: 1,
+      stderr: "tents: the header has more than one column called price\n",
+    }
   })
 }
 
@@ -573,6 +626,20 @@ test "--why answers for each name, in the order given" with scenarios {
   })
 }
 
+test "--why answers again for a name that's repeated" with scenarios {
+  list = header + "Ridge  2,100,2,3,3000\nRidge 1,100,2,3,3000\nSoggy,120,2,3,1500\n"
+  defeat = "Ridge 1 (line 3) beats Soggy (line 4):\n"
+    + "  price          100 against 120\n"
+    + "  weight         2 for both\n"
+    + "  space          3 for both\n"
+    + "  waterproofing  3000 against 1500\n"
+  with_tool(() => {
+    expect run_command("--why Soggy --why 'ridge 2' --why SOGGY", input: list) == CommandResult {
+      stdout: defeat + "Ridge  2 (line 2) is on the shortlist: no tent beats it.\n" + defeat,
+    }
+  })
+}
+
 test "several names get the answers that each would get alone" (seed: u32, rows: u8)
     with scenarios {
   var rng = random.new(seed)
@@ -748,6 +815,18 @@ test "ditto marks are refused, and swallow no tent" with scenarios {
   })
 }
 
+test "ditto marks in three columns, or in the header, are refused too" with scenarios {
+  three_columns = "name,price,weight,space,waterproofing,shop,town,color\n"
+    + "A,100,2,3,3000,Barn,Ames,green\n"
+    + "B,200,3,2,1000,\",\",\"\n"
+    + "C,50,1,4,5000,\",\",\"\n"
+  in_header = "name,price,weight,space,waterproofing,\"\nA,100,2,3,3000,\"\nB,200,3,2,1000,Barn\n"
+  with_tool(() => {
+    expect run_command("", input: three_columns) == refused_for_ditto(3)
+    expect run_command("", input: in_header) == refused_for_ditto(1)
+  })
+}
+
 test "other quoted cells aren't taken for ditto marks" with scenarios {
   top = "name,price,weight,space,waterproofing,note\n"
   rows: List<Text> = [
@@ -789,6 +868,19 @@ test "zeros on the printed shortlist are warned of last, in its order, but not b
     expect run_command("--sold-out Gone --max-price 9 --cheap-enough 5", input: list).stderr
       == excuse + no_price
     expect run_command("--why Gone", input: list).stderr == excuse
+  })
+}
+
+test "a repeated limit, a sold-out tent and a zero work together" with scenarios {
+  (anvil, air) = ("Anvil,470,7.5,6,4000\n", "Air,60,0,2,2000\n")
+  list =
+    header + "Palace,450,5.2,9,5000\n{anvil}{air}Tarp,70,1,2,2000\nCastle,500.000001,4,12,9000\n"
+  with_tool(() => {
+    expect run_command("--max-price 50 --sold-out Palace --max-price 500", input: list)
+      == CommandResult {
+        stdout: header + air + anvil,
+        stderr: zero_warning("Air (line 4)", "a weight"),
+      }
   })
 }
 
