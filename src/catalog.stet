@@ -90,10 +90,7 @@ pub fn read_header(row: Str, line: Size) -> Header? {
   cells = unquoted_cells(row, line)
   if cells.all(cell => is_blank(cell)) { return none }
 
-  // Marks in the header may also have changed how many cells it seems to have.
-  refuse_ditto(cells, cells.size, line)
-  written_width = ditto.first_row_width(cells)
-  if written_width > headings.size { refuse_ditto(cells, written_width, line) }
+  if ditto.find_in_header(cells, headings.size) is some(at) { fail ditto_mark(cells, at, line) }
 
   var places: [Size; 5] = [0; 5]
   for at, heading in headings { places[at] = find_column(cells, heading) }
@@ -120,17 +117,16 @@ pub fn Columns.read_row(self, row: Str, line: Size, use: fn(Row)) {
     use(@interpret(cells, line))
   } else {
     unquoted = unquoted_cells(row, line)
-    refuse_ditto(unquoted, @count, line)
+    if ditto.find(unquoted, @count) is some(at) { fail ditto_mark(unquoted, at, line) }
     var cells = Cells {}
     for cell in unquoted { cells.add(cell, self) }
     use(@interpret(cells, line))
   }
 }
 
-// `line` is the row's first.
-fn refuse_ditto(cells: [Text], width: Size, line: Size) {
-  at = ditto.find(cells, width) else return
-  fail Mistake.ditto_mark(line + cells[..at].sum(cell => cell.count("\n")))
+// `line` is the row's first, and the mark is the quote that opens `cells[at]`.
+fn ditto_mark(cells: [Text], at: Size, line: Size) -> Mistake {
+  :ditto_mark(line + cells[..at].sum(cell => cell.count("\n")))
 }
 
 // What matters of a row's cells. `needed` is in the order of `headings`.
