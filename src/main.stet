@@ -90,11 +90,6 @@ Number is FromText {
   fn read(text: Str) -> Number? { Number { amount: try catalog.read_amount(text) } }
 }
 
-const warnings_per_write = 256
-
-type LostWarning {}
-type LostAdvice {}
-
 fn run(options: Options) {
   // A tent that I've said is sold out is never on my shortlist.
   claim before report.shortlist_csv(shown) {
@@ -106,38 +101,47 @@ fn run(options: Options) {
   needs = options.needs()
   sold_out = SoldOut(options.sold_out)
   var list = reading.read(options.file?.path(), Wanted(options.why), sold_out)
-  advice = if options.why.is_empty() { trip.advice(list.finalists, needs) } else { none }
-  trip.narrow(edit list.finalists, needs)
 
-  var has_warned = true
-  for batch in list.incomplete.chunks(warnings_per_write) {
-    if not warn(report.warnings(batch)) { has_warned = false }
-  }
-
-  if options.why.is_empty() {
-    for batch in list.finalists.chunks(warnings_per_write) {
-      if not warn(report.zero_warnings(batch)) { has_warned = false }
-    }
-  }
-
-  is_advice_lost = advice is some(loosenings) and not warn(report.nothing_fits(loosenings))
-
+  var remarks = Remarks {}
+  remarks.warn_of(list.incomplete, batch => report.incomplete_warnings(batch))
   output = if options.why.is_empty() {
+    advice = trip.advice(list.finalists, needs)
+    trip.narrow(edit list.finalists, needs)
+    remarks.warn_of(list.finalists, batch => report.zero_warnings(batch))
+    if advice is some(loosenings) { remarks.write(:advice, report.nothing_fits(loosenings)) }
     report.shortlist_csv(list)
   } else {
+    trip.narrow(edit list.finalists, needs)
     report.explain(list, options.why, needs, sold_out)
   }
 
   io.with_stdout(print => print(output))
-  if not has_warned { fail LostWarning {} }
-  if is_advice_lost { fail LostAdvice {} }
+  if remarks.first_lost is some(remark) { fail remark }
 }
 
-// Returns false if the lines couldn't be written. The report has made their names safe to print.
-fn warn(lines: Str) -> Bool { lines.is_empty() or Stderr.write(lines) is not :failed(_) }
+table Remark | if_lost: Str {
+  warning    | "a warning about a listing couldn't be written"
+  advice     | "no tent fits, and what would help couldn't be written"
+}
+
+// Writes to standard error. If that fails, the answer is still printed, and then the run fails.
+type Remarks { first_lost: Remark? = none }
+
+const warnings_per_write = 256
+
+fn Remarks.warn_of<T>(edit self, listings: [T], warnings: fn([T]) -> Text) {
+  for batch in listings.chunks(warnings_per_write) { @write(:warning, warnings(batch)) }
+}
+
+// The report has made the names in these lines safe to print.
+fn Remarks.write(edit self, remark: Remark, lines: Str) {
+  if not lines.is_empty() and Stderr.write(lines) is :failed(_) {
+    @first_lost = @first_lost else remark
+  }
+}
 
 fn complain(exit_code: u8, message: Str) -> u8 {
-  io.report(exit_code, "tents: {system.unquoted_line(message)}")
+  io.report(exit_code, system.unquoted_line(report.prefix + message))
 }
 
 fn main() -> u8 {
@@ -146,8 +150,7 @@ fn main() -> u8 {
     return match failure {
       catalog.Mistake(mistake) => complain(1, mistake.message())
       report.UnknownTent(unknown) => complain(1, "no tent is called \"{unknown.name}\"")
-      LostWarning(_) => complain(2, "a warning about a listing couldn't be written")
-      LostAdvice(_) => complain(2, "no tent fits, and what would help couldn't be written")
+      Remark(lost) => complain(2, lost.if_lost)
       io.Error(error) => complain(2, "{error}")
     }
   }

@@ -117,7 +117,7 @@ fn answer(
     return CommandResult { exit_code: 1, stderr: plain.complaint(mistake.message()) }
   }
 
-  stderr = report.warnings(list.incomplete)
+  stderr = report.incomplete_warnings(list.incomplete)
   name = why else return CommandResult {
     stdout: report.shortlist_csv(list),
     stderr: stderr + report.zero_warnings(list.finalists),

@@ -107,10 +107,13 @@ fn detail(measure: Measure, amount: Amount, comparison: Str) -> Text {
 
 fn number(amount: Amount) -> Text { amount.text().without_trailing_zeros() }
 
-pub fn warnings(listings: [Incomplete]) -> Text {
+// Every line on standard error starts with this.
+pub const prefix = "tents: "
+
+pub fn incomplete_warnings(listings: [Incomplete]) -> Text {
   var text = ""
   for listing in listings {
-    text.add("tents: ")
+    text.add(prefix)
     add_excuse(edit text, listing)
     text.add("\n")
   }
@@ -130,7 +133,7 @@ pub fn zero_warnings(finalists: [Listing]) -> Text {
     }
 
     text.add(
-      "tents: {label(listing.name, listing.line)} has {zeros} of 0, which may mean unknown\n"
+      "{prefix}{label(listing.name, listing.line)} has {zeros} of 0, which may mean unknown\n"
     )
   }
 
@@ -138,12 +141,12 @@ pub fn zero_warnings(finalists: [Listing]) -> Text {
 }
 
 pub fn nothing_fits(advice: [Loosening]) -> Text {
-  var text = "tents: no tent fits\n"
+  var text = "{prefix}no tent fits\n"
   for loosening in advice {
     Loosening { measure, limit, shown } = loosening
     bound = if measure.more_is_better { "min" } else { "max" }
     option = "--{bound}-{measure.name} {number(limit)}"
-    text.add("tents: with {option}, {label(shown.name, shown.line)} would fit\n")
+    text.add("{prefix}with {option}, {label(shown.name, shown.line)} would fit\n")
   }
 
   text
