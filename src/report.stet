@@ -2,11 +2,11 @@
 import printf
 import ./catalog { Catalog, Incomplete, Listing }
 import ./needs { Needs }
-import ./shortlist
 import ./spelling
 import ./stock { SoldOut }
-import ./tent { Amount, Measure, Tent }
+import ./tent { Amount, Measure }
 import ./trip { Loosening }
+import ./verdicts { Judge, Verdict }
 
 // The header and the surviving rows, as CSV that can be read again.
 pub fn shortlist_csv(list: Catalog) -> Text {
@@ -20,34 +20,7 @@ pub data UnknownTent { name: Text }
 // Says what became of each listing with each of these names, which `list` has to have been read
 // for. The finalists have to be those for these needs, with these tents sold out.
 pub fn explain(list: Catalog, names: [Text], needs: Needs, sold_out: SoldOut) -> Text {
-  kept = list.finalists
-  standing = Set.of(kept.map(finalist => finalist.tent))
-  var answers = Map<Text, Text>()
-  for name in names { answers[spelling.key(name)] = "" }
-
-  // This saves going through a winner's ties again for each listing that it beats.
-  var named = Map<Size, Size>()
-  for listing in list.asked {
-    edit answer = answers.get(spelling.key(listing.name)) else panic("its name was asked about")
-    if sold_out.has(listing.name) {
-      answer.add("{label(listing.name, listing.line)} is sold out.\n")
-    } else if not needs.fits(listing.tent) {
-      answer.add(misfit(listing, needs))
-    } else if standing.has(listing.tent) {
-      answer.add("{label(listing.name, listing.line)} is on the shortlist: no tent beats it.\n")
-    } else {
-      at = find_winner(kept, listing.tent, needs) else panic("a finalist beats every dropped tent")
-      winner = named.get_or_insert_by(at, () => shortlist.one_to_name(kept, at))
-      answer.add(defeat(kept[winner], listing, needs))
-    }
-  }
-
-  for listing in list.incomplete {
-    edit answer = answers.get(spelling.key(listing.name)) else continue
-    add_excuse(edit answer, listing)
-    answer.add(".\n")
-  }
-
+  answers = answers_by_name(list, names, needs, sold_out)
   var output = ""
   for name in names {
     answer = answers[spelling.key(name)]
@@ -58,23 +31,37 @@ pub fn explain(list: Catalog, names: [Text], needs: Needs, sold_out: SoldOut) ->
   output
 }
 
-// Returns the position of the first candidate that beats the loser.
-fn find_winner(candidates: [Listing], loser: Tent, needs: Needs) -> Size? {
-  claim (result is none)
-    == every candidate in candidates { not needs.prefers(candidate.tent, loser) }
-  claim if result is some(at) {
-    at < candidates.size and needs.prefers(candidates[at].tent, loser)
+// A name that no listing has gets an empty answer.
+fn answers_by_name(
+  list: Catalog,
+  names: [Text],
+  needs: Needs,
+  sold_out: SoldOut,
+) -> Map<Text, Text> {
+  var answers = Map<Text, Text>(), judge = Judge(list.finalists, needs, sold_out)
+  for name in names { answers[spelling.key(name)] = "" }
+
+  for listing in list.asked {
+    edit answer = answers.get(spelling.key(listing.name)) else panic("its name was asked about")
+    answer.add(in_words(judge.verdict(listing), listing, list.finalists, needs))
   }
 
-  claim if result is some(at) {
-    every earlier in candidates[..at] { not needs.prefers(earlier.tent, loser) }
+  for listing in list.incomplete {
+    edit answer = answers.get(spelling.key(listing.name)) else continue
+    add_excuse(edit answer, listing)
+    answer.add(".\n")
   }
 
-  // A winner has to reach the loser's counted amounts, which is much quicker to test.
-  bar = needs.counted(loser)
-  candidates.find_where(
-    candidate => candidate.tent.is_as_good_as(bar) and needs.prefers(candidate.tent, loser)
-  )
+  answers
+}
+
+fn in_words(verdict: Verdict, listing: Listing, finalists: [Listing], needs: Needs) -> Text {
+  match verdict {
+    :sold_out => "{label(listing.name, listing.line)} is sold out.\n"
+    :misses_a_limit => misfit(listing, needs)
+    :stands => "{label(listing.name, listing.line)} is on the shortlist: no tent beats it.\n"
+    :beaten_by(at) => defeat(finalists[at], listing, needs)
+  }
 }
 
 fn misfit(listing: Listing, needs: Needs) -> Text {
