@@ -6,13 +6,13 @@ import ./skim { Role, Skimmer }
 import ./stock { SoldOut }
 import ./survivors { Survivors }
 import ./tent
-import ./wanted { Wanted }
+import ./asked { AskedNames }
 
 // What a search knows as it starts. `known` has the survivors of some earlier rows. Until
 // there are some, there's no screen and every row is read closely.
 pub type Search {
   columns: Columns,
-  wanted: read Wanted,
+  asked_names: read AskedNames,
   pub readonly sold_out: read SoldOut,
   known: Survivors,
   screen: Screen?,
@@ -26,7 +26,7 @@ pub type Search {
 
 pub fn Search.new(
   columns: Columns,
-  wanted: Wanted,
+  asked_names: AskedNames,
   sold_out: SoldOut,
   take known: Survivors,
 ) -> Search {
@@ -34,7 +34,7 @@ pub fn Search.new(
   claim identical(result.sold_out, sold_out)
 
   screen = if known.size() > 0 { Screen(known.points().map(tent.of_point)) } else { none }
-  Search { columns, wanted, sold_out, known, screen, roles: skim.roles(columns) }
+  Search { columns, asked_names, sold_out, known, screen, roles: skim.roles(columns) }
 }
 
 // `line` is that of the next row. The candidates include every listing that may be a finalist.
@@ -98,7 +98,7 @@ fn Findings.skim_rows(
   if rows.count == 0 { return 0 }
   if not rows.is_ascii { _ = as_text(bytes[..rows.size]) }
 
-  probes = search.wanted.probes
+  probes = search.asked_names.probes
   scratch.skimmer.value.each_doubt(bytes, rows, search.roles, screen, probes, row => {
     invariant if search.sold_out.has_none_of(old @candidates) {
       search.sold_out.has_none_of(@candidates)
@@ -151,7 +151,7 @@ fn Findings.add_content(edit self, search: Search, content: Row, row: Str, line:
         @candidates.push(Listing { name, line, tent: listed, row: catalog.normalized(row) })
       }
 
-      if search.wanted.has(name) {
+      if search.asked_names.has(name) {
         @asked.push(Listing { name, line, tent: listed, row: catalog.normalized(row) })
       }
     }

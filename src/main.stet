@@ -10,7 +10,7 @@ import ./spelling
 import ./stock { SoldOut }
 import ./tent { Amount }
 import ./trip
-import ./wanted { Wanted }
+import ./asked { AskedNames }
 
 // Prints the tents that no other beats on price, weight, space and waterproofing together.
 //
@@ -94,13 +94,15 @@ fn run(options: Options) {
   // A tent that I've said is sold out is never on my shortlist.
   claim before report.shortlist_csv(shown) {
     every listing in shown.finalists {
-      every name in options.sold_out { spelling.key(listing.name) != spelling.key(name) }
+      every name in options.sold_out {
+        spelling.canonical(listing.name) != spelling.canonical(name)
+      }
     }
   }
 
   needs = options.needs()
   sold_out = SoldOut(options.sold_out)
-  var list = reading.read(options.file?.path(), Wanted(options.why), sold_out)
+  var list = reading.read(options.file?.path(), AskedNames(options.why), sold_out)
 
   var remarks = Remarks {}
   remarks.warn_of(list.incomplete, batch => report.incomplete_warnings(batch))

@@ -10,7 +10,7 @@ import ./findings { Findings, Scratch, Search }
 import ./input { Input, Snapshot, short_row }
 import ./shortlist { Shortlist, content }
 import ./stock { SoldOut }
-import ./wanted { Wanted }
+import ./asked { AskedNames }
 
 // In bytes. These affect only speed and memory, and tests make them small.
 pub data Sizes {
@@ -37,7 +37,12 @@ type Progress {
 type Piece { start: Size, limit: Size, end: Size, found: Findings? }
 
 // Reads standard input if there's no path.
-pub fn read(path: Path?, asked_for: Wanted, sold_out: SoldOut, sizes: Sizes = Sizes {}) -> Catalog {
+pub fn read(
+  path: Path?,
+  asked_names: AskedNames,
+  sold_out: SoldOut,
+  sizes: Sizes = Sizes {},
+) -> Catalog {
   claim if succeeds { shortlist.is_sifted(result.finalists) }
   claim if succeeds { sold_out.has_none_of(result.finalists) }
 
@@ -53,7 +58,7 @@ pub fn read(path: Path?, asked_for: Wanted, sold_out: SoldOut, sizes: Sizes = Si
   loop {
     invariant sold_out.has_none_of(progress.shortlist.offered)
 
-    search = Search(header.columns, asked_for, sold_out, copy progress.shortlist.survivors)
+    search = Search(header.columns, asked_names, sold_out, copy progress.shortlist.survivors)
     start = progress.position
     limit = start + max(start, sizes.first_round)
     if snapshot is some(file) and start >= sizes.one_core {

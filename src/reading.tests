@@ -22,7 +22,7 @@ fn parse(
   with Fs, Disk, FileInfo, FileControl = take disk, Stdin = FakeStdin.new(bytes) {
     read(
       path,
-      Wanted(if why is some(name) { [name] } else { [] }),
+      AskedNames(if why is some(name) { [name] } else { [] }),
       SoldOut(sold_out),
       sizes,
     ) catch io.Error(error) {

@@ -23,7 +23,7 @@ pub fn explain(list: Catalog, names: [Text], needs: Needs, sold_out: SoldOut) ->
   answers = answers_by_name(list, names, needs, sold_out)
   var output = ""
   for name in names {
-    answer = answers[spelling.key(name)]
+    answer = answers[spelling.canonical(name)]
     if answer.is_empty() { fail UnknownTent { name } }
     output.add(answer)
   }
@@ -39,15 +39,16 @@ fn answers_by_name(
   sold_out: SoldOut,
 ) -> Map<Text, Text> {
   var answers = Map<Text, Text>(), judge = Judge(list.finalists, needs, sold_out)
-  for name in names { answers[spelling.key(name)] = "" }
+  for name in names { answers[spelling.canonical(name)] = "" }
 
   for listing in list.asked {
-    edit answer = answers.get(spelling.key(listing.name)) else panic("its name was asked about")
+    edit answer =
+      answers.get(spelling.canonical(listing.name)) else panic("its name was asked about")
     answer.add(in_words(judge.verdict(listing), listing, list.finalists, needs))
   }
 
   for listing in list.incomplete {
-    edit answer = answers.get(spelling.key(listing.name)) else continue
+    edit answer = answers.get(spelling.canonical(listing.name)) else continue
     add_excuse(edit answer, listing)
     answer.add(".\n")
   }

@@ -11,7 +11,7 @@ import ./keys
 import ./screen { Screen, rejects_only_valid_losers }
 import ./spelling
 import ./tent { Measure }
-import ./wanted { Probe }
+import ./asked { Probe }
 
 part proofs/skim
 
@@ -148,7 +148,7 @@ fn Skimmer.find_doubts(
     }
   }
 
-  find_all_wanted(text, rows, @name_starts, probes, edit @doubts)
+  find_all_asked(text, rows, @name_starts, probes, edit @doubts)
   find_miscounted(text, rows, @cursors, edit @doubts)
   find_unbeaten(rows, screen, @keys, edit @doubts)
   prove every row in 0..rows.count {
@@ -310,7 +310,7 @@ inline fn may_be_unnamed(first: u64) -> Bool {
   (first <= ',') | (first == 0xc2) | (first -% 0xe1 < 3) | (first == 0xef)
 }
 
-fn find_all_wanted(
+fn find_all_asked(
   text: [u8],
   rows: Index,
   name_starts: [Positions; max_groups],
@@ -320,13 +320,13 @@ fn find_all_wanted(
   claim keeps_doubts(doubts, old doubts)
 
   for of_one_name in probes {
-    find_wanted(text, rows, name_starts, of_one_name, edit doubts)
+    find_asked(text, rows, name_starts, of_one_name, edit doubts)
   }
 }
 
 // Each probe goes through the groups that still have a name that's alike. Listing those takes no
 // branch, where leaving each group early would take one that's hard to predict.
-simd fn find_wanted(
+simd fn find_asked(
   text: [u8],
   rows: Index,
   name_starts: [Positions; max_groups],

@@ -1,7 +1,7 @@
 import random
 import ./samples
 import ./tent { Tent }
-import ./wanted { Wanted }
+import ./asked { AskedNames }
 
 // It beats any tent of sensible amounts.
 const champion = Tent { price: 1, weight: 1, space: 9999, waterproofing: 9999 }
@@ -74,20 +74,20 @@ fn named(name: Str, columns: Columns) -> Text {
 test "--why passes over names that only start alike" {
   names: List<Text> = ["Ridge 12345678", "Ridge 1234567", "RIDGE 1234567", "Ridge 123456", "R"]
   lines = names.map(name => named(name, shop_last))
-  expect doubted(lines, shop_last, Wanted(["ridge 1234567"]).probes) == [lines[1], lines[2]]
+  expect doubted(lines, shop_last, AskedNames(["ridge 1234567"]).probes) == [lines[1], lines[2]]
 }
 
 test "--why passes over names whose spaces are elsewhere" {
   names: List<Text> = ["Fjell 12", "Fjell  12", "Fjell\t12", "Fje 12", "Alpine 12", "Fjell 1 2"]
   lines = names.map(name => named(name, shop_last))
-  expect doubted(lines, shop_last, Wanted(["fjell 12"]).probes) == lines[..3]
+  expect doubted(lines, shop_last, AskedNames(["fjell 12"]).probes) == lines[..3]
 }
 
 test "--why looks for each of its names, however many there are" {
   names = List.filled_by(each(2, 128, 129, 300), n => "Tent {n}")
   lines = names.map(name => named(name, shop_last))
-  expect doubted(lines, shop_last, Wanted(names).probes) == lines
-  expect doubted(lines, shop_last, Wanted(names.last_items(2)).probes) == lines.last_items(2)
+  expect doubted(lines, shop_last, AskedNames(names).probes) == lines
+  expect doubted(lines, shop_last, AskedNames(names.last_items(2)).probes) == lines.last_items(2)
 }
 
 test "--why never passes over its name, however that's spelled" (seed: u32) {
@@ -117,16 +117,16 @@ test "--why never passes over its name, however that's spelled" (seed: u32) {
     }
   }
 
-  asked_for = Wanted([spellings[0]])
+  asked_names = AskedNames([spellings[0]])
   columns = if rng.below(2) == 0 { shop_last } else { name_last }
   var lines = List<Text>()
   for spelling in spellings {
     name = samples.pick(edit rng, spaces)
       + (if rng.below(2) == 0 { spelling } else { samples.disguised(edit rng, spelling) })
       + samples.pick(edit rng, spaces)
-    expect asked_for.has(name)
+    expect asked_names.has(name)
     lines.push(named(name, columns))
   }
 
-  expect doubted(lines, columns, asked_for.probes) == lines
+  expect doubted(lines, columns, asked_names.probes) == lines
 }

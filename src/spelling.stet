@@ -29,8 +29,8 @@ pub fn tidied(cell: Str) -> Text {
   text
 }
 
-// Two names are the same tent's if they have the same key.
-pub fn key(name: Str) -> Text {
+// Two names are the same tent's if they have the same canonical form.
+pub fn canonical(name: Str) -> Text {
   if is_tidy(name) { unicode.name_key(name) } else { unicode.name_key(tidied(name)) }
 }
 

@@ -13,9 +13,9 @@ test "just the listed characters are invisible, and any space parts two words" {
 
     expect tidied("{c}a{c}{c}b{c}") == expected
     expect is_blank("{c}{c}") == (c.is_space() or samples.invisibles.has("{c}"))
-    expect key("a{c}b") == unicode.name_key(tidied("a{c}b"))
+    expect canonical("a{c}b") == unicode.name_key(tidied("a{c}b"))
   }
 }
 
 // An invisible character doesn't come between a letter and its accent.
-expect key("Cafe\u{200b}\u{301}") == key("CAF\u{c9}")
+expect canonical("Cafe\u{200b}\u{301}") == canonical("CAF\u{c9}")

@@ -1,8 +1,9 @@
 // The names that --why gave, in a form that lets vector code rule out most rows.
 //
-// If a name starts with ASCII, its key starts with the same bytes in lower case, except that the
-// last may combine with what follows, and that a run of spaces becomes one. So any other difference
-// there rules the name out. CSV doubles a quote, so only the bytes before one are compared.
+// If a name starts with ASCII, its canonical form starts with the same bytes in lower case, except
+// that the last may combine with what follows, and that a run of spaces becomes one. So any other
+// difference there rules the name out. CSV doubles a quote, so only the bytes before one are
+// compared.
 import ./spelling
 
 // A probe compares up to seven bytes of a word, and the eighth shows whether those can be trusted.
@@ -11,11 +12,11 @@ const probe_size = 7
 const each_byte: u64 = 0x0101_0101_0101_0101
 const top_bits: u64 = 0x80 * each_byte
 
-// `mask` covers the key's bytes from `offset` on. `next_byte` covers the one after the key's last,
-// if that's in this probe, and `comma` has a comma there.
+// `mask` covers the form's bytes from `offset` on. `next_byte` covers the one after the form's
+// last, if that's in this probe, and `comma` has a comma there.
 //
-// Setting `case_bits` makes capitals small where the key has letters. `gaps` has the top bit of
-// each of the key's spaces, and of each byte that follows one.
+// Setting `case_bits` makes capitals small where the form has letters. `gaps` has the top bit of
+// each of the form's spaces, and of each byte that follows one.
 pub data Probe {
   offset: Size,
   bytes: u64,
@@ -27,29 +28,29 @@ pub data Probe {
 }
 
 // A row is read closely if all the probes in any one of the lists allow it.
-pub type Wanted { keys: Set<Text>, pub readonly probes: List<List<Probe>> }
+pub type AskedNames { forms: Set<Text>, pub readonly probes: List<List<Probe>> }
 
 // With more names than this, it's quicker to read every row closely than to probe for each name.
 const max_probed_names = 128
 
-pub fn Wanted.new(names: [Text]) -> Wanted {
-  keys = Set.of(names.map(name => spelling.key(name)))
-  if keys.size > max_probed_names { return Wanted { keys, probes: [[]] } }
-  Wanted { probes: keys.map(key => probes_for(key)), keys }
+pub fn AskedNames.new(names: [Text]) -> AskedNames {
+  forms = Set.of(names.map(name => spelling.canonical(name)))
+  if forms.size > max_probed_names { return AskedNames { forms, probes: [[]] } }
+  AskedNames { probes: forms.map(form => probes_for(form)), forms }
 }
 
-// With no names, this doesn't spend time on making a key.
-pub fn Wanted.has(self, name: Str) -> Bool {
-  not @keys.is_empty() and @keys.has(spelling.key(name))
+// With no names, this doesn't spend time on making a form.
+pub fn AskedNames.has(self, name: Str) -> Bool {
+  not @forms.is_empty() and @forms.has(spelling.canonical(name))
 }
 
-fn probes_for(key: Str) -> List<Probe> {
-  (known, _) = key.bytes.cut('"')
+fn probes_for(form: Str) -> List<Probe> {
+  (known, _) = form.bytes.cut('"')
   var probes = List<Probe>()
   for offset in 0..=known.size by probe_size {
     part = known[offset..].first_items(probe_size)
     past_part = u64(1) << (8 * part.size)
-    past_key = if part.size < probe_size { past_part } else { 0 }
+    past_form = if part.size < probe_size { past_part } else { 0 }
     var case_bits: u64 = 0, gaps: u64 = 0
     for at, byte in part {
       if byte.is_letter() { case_bits |= u64(0x20) << (8 * at) }
@@ -60,8 +61,8 @@ fn probes_for(key: Str) -> List<Probe> {
       offset,
       bytes: part.load_le64_padded() | case_bits,
       mask: past_part - 1,
-      next_byte: 0xff * past_key,
-      comma: ',' * past_key,
+      next_byte: 0xff * past_form,
+      comma: ',' * past_form,
       case_bits,
       gaps,
     })
@@ -71,13 +72,13 @@ fn probes_for(key: Str) -> List<Probe> {
 }
 
 // `word` has the eight bytes from `offset`, in a name that doesn't start with a space. After the
-// key, the name can only have a space, a quote or its end, and none of those is above the comma.
+// form, the name can only have a space, a quote or its end, and none of those is above the comma.
 pub inline fn Probe.allows(self, word: u64) -> Bool {
   (@differences(word) == 0) & (word & @next_byte <= @comma)
 }
 
 // If this is true of a name's word, neither that one nor a later one can rule the name out. Either
-// it isn't ASCII, or its first difference from the key may be a tab or a second space.
+// it isn't ASCII, or its first difference from the form may be a tab or a second space.
 pub inline fn Probe.cannot_tell(self, word: u64) -> Bool {
   differences = @differences(word)
   differing = (differences | (differences +% 0x7f * each_byte)) & top_bits

@@ -1,11 +1,0 @@
-// The probes rely on this.
-test "a key changes only the case of ASCII, and its spaces" {
-  for byte in 0..128 {
-    c = Char(u8(byte))
-    if c.is_space() {
-      expect byte <= ' ' and spelling.key("{c}x{c}{c}x{c}") == "x x"
-    } else {
-      expect spelling.key("{c}x{c}{c}x{c}") == "{c}x{c}{c}x{c}".lower_ascii()
-    }
-  }
-}
