@@ -1,10 +1,10 @@
-// The names that --why gave, in a form that lets vector code rule out most rows.
+// The names that --why gave, with probes that let vector code rule out most rows.
 //
 // If a name starts with ASCII, its canonical form starts with the same bytes in lower case, except
 // that the last may combine with what follows, and that a run of spaces becomes one. So any other
 // difference there rules the name out. CSV doubles a quote, so only the bytes before one are
 // compared.
-import ./spelling
+import ./name_set { NameSet }
 
 // A probe compares up to seven bytes of a word, and the eighth shows whether those can be trusted.
 const probe_size = 7
@@ -28,20 +28,15 @@ pub data Probe {
 }
 
 // A row is read closely if all the probes in any one of the lists allow it.
-pub type AskedNames { forms: Set<Text>, pub readonly probes: List<List<Probe>> }
+pub type AskedNames { pub readonly set: NameSet, pub readonly probes: List<List<Probe>> }
 
 // With more names than this, it's quicker to read every row closely than to probe for each name.
 const max_probed_names = 128
 
 pub fn AskedNames.new(names: [Text]) -> AskedNames {
-  forms = Set.of(names.map(name => spelling.canonical(name)))
-  if forms.size > max_probed_names { return AskedNames { forms, probes: [[]] } }
-  AskedNames { probes: forms.map(form => probes_for(form)), forms }
-}
-
-// With no names, this doesn't spend time on making a form.
-pub fn AskedNames.has(self, name: Str) -> Bool {
-  not @forms.is_empty() and @forms.has(spelling.canonical(name))
+  set = NameSet(names)
+  if set.forms.size > max_probed_names { return AskedNames { set, probes: [[]] } }
+  AskedNames { probes: set.forms.map(form => probes_for(form)), set }
 }
 
 fn probes_for(form: Str) -> List<Probe> {

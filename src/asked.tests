@@ -1,3 +1,5 @@
+import ./spelling
+
 // The probes rely on this.
 test "a canonical form changes only the case of ASCII, and its spaces" {
   for byte in 0..128 {

@@ -1,19 +1,19 @@
 // Goes through a stretch of rows, and picks out the few that matter.
+import ./asked { AskedNames }
 import ./catalog { Columns, Incomplete, Listing, Mistake, Row }
 import ./index { Index }
+import ./name_set { NameSet }
 import ./screen { Screen }
 import ./skim { Role, Skimmer }
-import ./stock { SoldOut }
 import ./survivors { Survivors }
 import ./tent
-import ./asked { AskedNames }
 
 // What a search knows as it starts. `known` has the survivors of some earlier rows. Until
 // there are some, there's no screen and every row is read closely.
 pub type Search {
   columns: Columns,
   asked_names: read AskedNames,
-  pub readonly sold_out: read SoldOut,
+  pub readonly sold_out: read NameSet,
   known: Survivors,
   screen: Screen?,
   roles: List<Role>,
@@ -27,7 +27,7 @@ pub type Search {
 pub fn Search.new(
   columns: Columns,
   asked_names: AskedNames,
-  sold_out: SoldOut,
+  sold_out: NameSet,
   take known: Survivors,
 ) -> Search {
   claim result.known.offered == known.offered
@@ -151,7 +151,7 @@ fn Findings.add_content(edit self, search: Search, content: Row, row: Str, line:
         @candidates.push(Listing { name, line, tent: listed, row: catalog.normalized(row) })
       }
 
-      if search.asked_names.has(name) {
+      if search.asked_names.set.has(name) {
         @asked.push(Listing { name, line, tent: listed, row: catalog.normalized(row) })
       }
     }

@@ -2,15 +2,15 @@
 import cli
 import io
 import system
+import ./asked { AskedNames }
 import ./catalog
+import ./name_set { NameSet }
 import ./needs { Needs }
 import ./reading
 import ./report
 import ./spelling
-import ./stock { SoldOut }
 import ./tent { Amount }
 import ./trip
-import ./asked { AskedNames }
 
 // Prints the tents that no other beats on price, weight, space and waterproofing together.
 //
@@ -101,7 +101,7 @@ fn run(options: Options) {
   }
 
   needs = options.needs()
-  sold_out = SoldOut(options.sold_out)
+  sold_out = NameSet(options.sold_out)
   var list = reading.read(options.file?.path(), AskedNames(options.why), sold_out)
 
   var remarks = Remarks {}

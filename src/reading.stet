@@ -5,12 +5,12 @@
 // The pieces of a large file's rounds are shared among the cores.
 import cores
 import io
+import ./asked { AskedNames }
 import ./catalog { Catalog, Header, Incomplete, Listing, Mistake }
 import ./findings { Findings, Scratch, Search }
 import ./input { Input, Snapshot, short_row }
+import ./name_set { NameSet }
 import ./shortlist { Shortlist, content }
-import ./stock { SoldOut }
-import ./asked { AskedNames }
 
 // In bytes. These affect only speed and memory, and tests make them small.
 pub data Sizes {
@@ -40,7 +40,7 @@ type Piece { start: Size, limit: Size, end: Size, found: Findings? }
 pub fn read(
   path: Path?,
   asked_names: AskedNames,
-  sold_out: SoldOut,
+  sold_out: NameSet,
   sizes: Sizes = Sizes {},
 ) -> Catalog {
   claim if succeeds { shortlist.is_sifted(result.finalists) }

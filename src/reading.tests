@@ -23,7 +23,7 @@ fn parse(
     read(
       path,
       AskedNames(if why is some(name) { [name] } else { [] }),
-      SoldOut(sold_out),
+      NameSet(sold_out),
       sizes,
     ) catch io.Error(error) {
       panic("the disk never fails")
@@ -123,7 +123,7 @@ fn answer(
     stderr: stderr + report.zero_warnings(list.finalists),
   }
 
-  stdout = report.explain(list, [name], Needs {}, SoldOut(sold_out)) catch unknown {
+  stdout = report.explain(list, [name], Needs {}, NameSet(sold_out)) catch unknown {
     return CommandResult {
       exit_code: 1,
       stderr: stderr + plain.complaint("no tent is called \"{unknown.name}\""),

@@ -1,9 +1,9 @@
 // Puts the results into words.
 import printf
 import ./catalog { Catalog, Incomplete, Listing }
+import ./name_set { NameSet }
 import ./needs { Needs }
 import ./spelling
-import ./stock { SoldOut }
 import ./tent { Amount, Measure }
 import ./trip { Loosening }
 import ./verdicts { Judge, Verdict }
@@ -19,7 +19,7 @@ pub data UnknownTent { name: Text }
 
 // Says what became of each listing with each of these names, which `list` has to have been read
 // for. The finalists have to be those for these needs, with these tents sold out.
-pub fn explain(list: Catalog, names: [Text], needs: Needs, sold_out: SoldOut) -> Text {
+pub fn explain(list: Catalog, names: [Text], needs: Needs, sold_out: NameSet) -> Text {
   answers = answers_by_name(list, names, needs, sold_out)
   var output = ""
   for name in names {
@@ -36,7 +36,7 @@ fn answers_by_name(
   list: Catalog,
   names: [Text],
   needs: Needs,
-  sold_out: SoldOut,
+  sold_out: NameSet,
 ) -> Map<Text, Text> {
   var answers = Map<Text, Text>(), judge = Judge(list.finalists, needs, sold_out)
   for name in names { answers[spelling.canonical(name)] = "" }

@@ -5,13 +5,13 @@
 import masks
 import cpu/simd
 import cpu/simd512
+import ./asked { Probe }
 import ./catalog { Columns }
 import ./index { Index, max_bytes, max_rows }
 import ./keys
 import ./screen { Screen, rejects_only_valid_losers }
 import ./spelling
 import ./tent { Measure }
-import ./asked { Probe }
 
 part proofs/skim
 

@@ -1,7 +1,7 @@
 import random
+import ./asked { AskedNames }
 import ./samples
 import ./tent { Tent }
-import ./asked { AskedNames }
 
 // It beats any tent of sensible amounts.
 const champion = Tent { price: 1, weight: 1, space: 9999, waterproofing: 9999 }
@@ -124,7 +124,7 @@ test "--why never passes over its name, however that's spelled" (seed: u32) {
     name = samples.pick(edit rng, spaces)
       + (if rng.below(2) == 0 { spelling } else { samples.disguised(edit rng, spelling) })
       + samples.pick(edit rng, spaces)
-    expect asked_names.has(name)
+    expect asked_names.set.has(name)
     lines.push(named(name, columns))
   }
 

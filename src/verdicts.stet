@@ -1,8 +1,8 @@
 // Decides what became of a complete listing, for --why.
 import ./catalog { Listing }
+import ./name_set { NameSet }
 import ./needs { Needs }
 import ./shortlist
-import ./stock { SoldOut }
 import ./tent { Tent }
 
 // A winner is given by its position among the finalists.
@@ -13,13 +13,13 @@ pub type Verdict = sold_out | misses_a_limit | stands | beaten_by(Size)
 pub type Judge {
   finalists: [Listing],
   needs: Needs,
-  sold_out: read SoldOut,
+  sold_out: read NameSet,
   standing: Set<Tent>,
   named: Map<Size, Size> = Map(),
 }
 
 // The finalists have to be those for these needs, with these tents sold out.
-pub fn Judge.new(finalists: [Listing], needs: Needs, sold_out: SoldOut) -> Judge {
+pub fn Judge.new(finalists: [Listing], needs: Needs, sold_out: NameSet) -> Judge {
   Judge { finalists, needs, sold_out, standing: Set.of(finalists.map(finalist => finalist.tent)) }
 }
 
