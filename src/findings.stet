@@ -147,13 +147,14 @@ fn Findings.add_content(edit self, search: Search, content: Row, row: Str, line:
     :incomplete(name, blanks) => @incomplete.push(Incomplete { name, line, blanks })
     :complete(name, listed) => {
       // A sold-out listing is left out before any sifting, so that it knocks nothing off.
-      if not search.known.beats(listed.point()) and not search.sold_out.has(name) {
-        @candidates.push(Listing { name, line, tent: listed, row: catalog.normalized(row) })
-      }
+      is_candidate = not search.known.beats(listed.point()) and not search.sold_out.has(name)
+      is_asked = search.asked_names.set.has(name)
+      if not is_candidate and not is_asked { return }
 
-      if search.asked_names.set.has(name) {
-        @asked.push(Listing { name, line, tent: listed, row: catalog.normalized(row) })
-      }
+      // The listing is copied only if both lists get it.
+      listing = Listing { name, line, tent: listed, row: catalog.normalized(row) }
+      if is_candidate and is_asked { @asked.push(listing) }
+      if is_candidate { @candidates.push(listing) } else { @asked.push(listing) }
     }
   }
 }
