@@ -2,8 +2,10 @@
 import csv
 import unicode
 import ./ditto
+import ./mistakes { Mistake }
+import ./numbers
 import ./spelling { is_blank, tidied }
-import ./tent { Amount, Decimal6, Measure, Tent }
+import ./tent { Amount, Measure, Tent }
 
 // `row` is the listing as a line of CSV, with the columns that aren't compared too.
 pub data Listing { name: Text, line: Size, tent: Tent, row: Text }
@@ -20,35 +22,6 @@ pub data Catalog {
   asked: List<Listing>,
   incomplete: List<Incomplete>,
 }
-
-pub type Mistake =
-  | not_utf8
-  | not_csv(csv.ParseError)
-  | ditto_mark(line: Size)
-  | no_header
-  | missing_column(Text)
-  | repeated_column(Text)
-  | wrong_cell_count(line: Size, found: Size, expected: Size)
-  | bad_amount(line: Size, measure: Measure, cell: Text)
-
-pub fn Mistake.message(self) -> Text {
-  match self {
-    :not_utf8 => "the list isn't UTF-8 text"
-    :not_csv(error) => "line {error.line}: {error.kind.message()}"
-    :ditto_mark(line) =>
-      "line {line}: a quote by itself looks like a ditto mark, so write out what it stands for"
-    :no_header => "the list is empty, without even a header"
-    :missing_column(name) => "the header has no column called {name}"
-    :repeated_column(name) => "the header has more than one column called {name}"
-    :wrong_cell_count(line, found, expected) =>
-      "line {line}: found {found.with_noun("cell", "cells")}, but the header has {expected}"
-    :bad_amount(line, measure, cell) =>
-      "line {line}: {measure.name} is \"{cell}\", but should be {valid_amount}"
-  }
-}
-
-pub const valid_amount: Text =
-  "a plain number from 0 to {Decimal6.units(Int.max_value())}, with at most 6 decimal places"
 
 pub const byte_order_mark = "\u{feff}"
 
@@ -145,7 +118,7 @@ fn Columns.interpret(self, cells: Cells, line: Size) -> Row {
   claim fails
     == (not cells.are_blank
       and (cells.count != @count or any at in 1..5 {
-        not is_blank(cells.needed[at]) and read_amount(cells.needed[at]) is none
+        not is_blank(cells.needed[at]) and numbers.read_cell(cells.needed[at]) is none
       }))
 
   claim if succeeds {
@@ -156,7 +129,7 @@ fn Columns.interpret(self, cells: Cells, line: Size) -> Row {
       :complete(name, listed) => name == unicode.trim(cells.needed[0])
         and every at in 0..5 { not is_blank(cells.needed[at]) }
         and every measure: Measure {
-          read_amount(cells.needed[Int(measure) + 1]) == listed.amount(measure)
+          numbers.read_cell(cells.needed[Int(measure) + 1]) == listed.amount(measure)
         }
     }
   }
@@ -175,31 +148,13 @@ fn Columns.interpret(self, cells: Cells, line: Size) -> Row {
     } else {
       cell = cells.needed[at + 1]
       amounts[at] =
-        read_amount(cell) else fail Mistake.bad_amount(line, measure, unicode.trim(cell))
+        numbers.read_cell(cell) else fail Mistake.bad_amount(line, measure, unicode.trim(cell))
     }
   }
 
   if blanks != 0 { return :incomplete(name, blanks) }
   [price, weight, space, waterproofing] = amounts
   :complete(name, Tent { price, weight, space, waterproofing })
-}
-
-// Ignores invisible characters, and the spaces around the number. The first try copies nothing.
-pub inline fn read_amount(cell: Str) -> Amount? {
-  claim if result is some(amount) {
-    Decimal6.read(unicode.trim(cell)) == amount or Decimal6.read(tidied(cell)) == amount
-  }
-
-  claim if Decimal6.read(tidied(cell)) is some(exact) and exact >= 0 { result is not none }
-
-  parse_amount(unicode.trim(cell)) else parse_amount(tidied(cell))
-}
-
-fn parse_amount(cell: Str) -> Amount? {
-  claim (result is not none) == (Decimal6.read(cell) is some(exact) and exact >= 0)
-  claim if result is some(amount) { Decimal6.read(cell) == amount }
-
-  Amount.of(try Decimal6.read(cell))
 }
 
 pub fn Incomplete.is_blank(self, heading: Size) -> Bool { (@blanks >> heading) & 1 == 1 }

@@ -1,7 +1,8 @@
 // Goes through a stretch of rows, and picks out the few that matter.
 import ./asked { AskedNames }
-import ./catalog { Columns, Incomplete, Listing, Mistake, Row }
+import ./catalog { Columns, Incomplete, Listing, Row }
 import ./index { Index }
+import ./mistakes { Mistake }
 import ./name_set { NameSet }
 import ./screen { Screen }
 import ./skim { Role, Skimmer }

@@ -1,7 +1,7 @@
 // Buffers a stream, or a file from any position. Unlike an io.Reader, it reads a file straight into
 // a buffer that's reused as it is, which matters once reading is half of the work.
 import io
-import ./catalog { Mistake }
+import ./mistakes { Mistake }
 
 // A file as it was when it was opened. It can't be read once it has changed, so that no answer
 // mixes two versions of a list.

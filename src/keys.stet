@@ -4,7 +4,7 @@
 // the point and past the end. The top four bits have the number of digits before the point. Where
 // more is better, the bits are flipped, so that a lower key is always better.
 import unicode
-import ./catalog
+import ./numbers
 import ./spelling
 import ./tent { Amount, Measure }
 
@@ -93,7 +93,7 @@ pub spec fn is_key_or_unread(key: u64, cell: [u8], measure: Measure) -> Bool {
 // What reading a short cell closely gives.
 pub spec fn amount_in(cell: [u8]) -> Amount? {
   text = try cell.utf8()
-  if cell.size > 8 or spelling.is_blank(text) { none } else { catalog.read_amount(text) }
+  if cell.size > 8 or spelling.is_blank(text) { none } else { numbers.read_cell(text) }
 }
 
 // An amount with too many digits is rounded to a worse key. So if the result is at most a cell's

@@ -3,9 +3,10 @@ import cli
 import io
 import system
 import ./asked { AskedNames }
-import ./catalog
+import ./mistakes
 import ./name_set { NameSet }
 import ./needs { Needs }
+import ./numbers
 import ./reading
 import ./report
 import ./spelling
@@ -85,9 +86,9 @@ Number is Shown {
 }
 
 Number is FromText {
-  misfit = "should be {catalog.valid_amount}"
+  misfit = "should be {numbers.valid_amount}"
 
-  fn read(text: Str) -> Number? { Number { amount: try catalog.read_amount(text) } }
+  fn read(text: Str) -> Number? { Number { amount: try numbers.read_cell(text) } }
 }
 
 fn run(options: Options) {
@@ -150,7 +151,7 @@ fn main() -> u8 {
   options = cli.read<Options>("tents") catch e { return cli.report(e) }
   run(options) catch failure {
     return match failure {
-      catalog.Mistake(mistake) => complain(1, mistake.message())
+      mistakes.Mistake(mistake) => complain(1, mistake.message())
       report.UnknownTent(unknown) => complain(1, "no tent is called \"{unknown.name}\"")
       Remark(lost) => complain(2, lost.if_lost)
       io.Error(error) => complain(2, "{error}")

@@ -6,9 +6,10 @@
 import cores
 import io
 import ./asked { AskedNames }
-import ./catalog { Catalog, Header, Incomplete, Listing, Mistake }
+import ./catalog { Catalog, Header, Incomplete, Listing }
 import ./findings { Findings, Scratch, Search }
 import ./input { Input, Snapshot, short_row }
+import ./mistakes { Mistake }
 import ./name_set { NameSet }
 import ./shortlist { Shortlist, content }
 

@@ -2,6 +2,7 @@ import random
 import system { FakeDisk, FakeStdin }
 import server/scenarios { CommandResult }
 import ./needs { Needs }
+import ./numbers
 import ./plain
 import ./report
 import ./samples
@@ -238,7 +239,7 @@ test "wherever ditto marks are, each row is read as its own listing or the list 
       }
 
       list.add(cells.join(",") + ending)
-      amount = catalog.read_amount("{row}") else panic("it's a whole number")
+      amount = numbers.read_cell("{row}") else panic("it's a whole number")
       listed = Tent { price: amount, weight: amount, space: amount, waterproofing: amount }
       if row > 0 { tents.push(("{row}", listed)) }
     }
