@@ -1,6 +1,6 @@
 // Says what a row of CSV means: the header, a listing, or a mistake.
-import csv
 import unicode
+import ./csv_text
 import ./ditto
 import ./mistakes { Mistake }
 import ./numbers
@@ -23,8 +23,6 @@ pub data Catalog {
   incomplete: List<Incomplete>,
 }
 
-pub const byte_order_mark = "\u{feff}"
-
 // The columns that are needed: the name, and then `Measure.all`.
 pub const headings: [Str; 5] = ["name", "price", "weight", "space", "waterproofing"]
 
@@ -38,29 +36,9 @@ pub data Header { row: Text, columns: Columns }
 
 pub type Row = blank | incomplete(name: Str, blanks: u8) | complete(name: Str, tent: Tent)
 
-// Returns the size of the first row, with its line ending, or none if it doesn't end in `bytes`. A
-// misplaced quote hides no line ending, so a row with that mistake is as short as any other.
-pub fn row_size(bytes: [u8]) -> Size? {
-  var at: Size = 0, closed_at: Size = 0
-  loop {
-    at += try bytes[at..].find_in(quote_or_newline)
-    if bytes[at] == '\n' { return at + 1 }
-
-    opens = at == closed_at or bytes[at - 1] == ','
-    at += 1
-    if opens {
-      at += (try bytes[at..].find('"')) + 1
-      closed_at = at
-    }
-  }
-}
-
-const quote_or_newline = ascii_set("\"\n")
-const quote_or_return = ascii_set("\"\r")
-
 // Returns none for a row of blank cells, which spreadsheets often leave behind.
 pub fn read_header(row: Str, line: Size) -> Header? {
-  cells = unquoted_cells(row, line)
+  cells = csv_text.unquoted_cells(row, line)
   if cells.all(cell => is_blank(cell)) { return none }
 
   if ditto.find_in_header(cells, headings.size) is some(at) { fail ditto_mark(cells, at, line) }
@@ -69,7 +47,7 @@ pub fn read_header(row: Str, line: Size) -> Header? {
   for at, heading in headings { places[at] = find_column(cells, heading) }
 
   // allow(slow-guard): it compares five numbers, once for each list.
-  Header { row: csv_line(cells), columns: Columns { count: cells.size, places } }
+  Header { row: csv_text.line_of(cells), columns: Columns { count: cells.size, places } }
 }
 
 fn find_column(header: [Text], name: Str) -> Size {
@@ -84,12 +62,12 @@ fn find_column(header: [Text], name: Str) -> Size {
 
 // Passes `use` what the row holds.
 pub fn Columns.read_row(self, row: Str, line: Size, use: fn(Row)) {
-  if simple_content(row) is some(content) {
+  if csv_text.simple_content(row) is some(content) {
     var cells = Cells {}
     for cell in content.split(',') { cells.add(cell, self) }
     use(@interpret(cells, line))
   } else {
-    unquoted = unquoted_cells(row, line)
+    unquoted = csv_text.unquoted_cells(row, line)
     if ditto.find(unquoted, @count) is some(at) { fail ditto_mark(unquoted, at, line) }
     var cells = Cells {}
     for cell in unquoted { cells.add(cell, self) }
@@ -158,33 +136,3 @@ fn Columns.interpret(self, cells: Cells, line: Size) -> Row {
 }
 
 pub fn Incomplete.is_blank(self, heading: Size) -> Bool { (@blanks >> heading) & 1 == 1 }
-
-// A row that has been read without a mistake, with its quoting and its line ending normalized.
-pub fn normalized(row: Str) -> Text {
-  if simple_content(row) is some(content) and not content.contains(byte_order_mark) {
-    return "{content}\n"
-  }
-
-  csv_line(unquoted_cells(row, 1) catch _ { panic("the row has been read already") })
-}
-
-// The row without its line ending, if commas are all the CSV that it has.
-fn simple_content(row: Str) -> Str? {
-  content = row.strip_suffix("\r\n") else row.trim_suffix("\n")
-  if content.find_in(quote_or_return) is none { content } else { none }
-}
-
-fn unquoted_cells(row: Str, line: Size) -> List<Text> {
-  var reader = csv.reader_with_blank_lines(row, ',')
-  _ = reader.next() catch error {
-    fail Mistake.not_csv(csv.ParseError { ..error, line: line + error.line - 1 })
-  }
-
-  copy reader.row
-}
-
-fn csv_line(cells: [Text]) -> Text {
-  var line = ""
-  csv.add_exact_row(edit line, cells, ',', line_ending: :lf)
-  line
-}

@@ -1,8 +1,8 @@
 // Goes through a stretch of rows, and picks out the few that matter.
 import ./asked { AskedNames }
 import ./catalog { Columns, Incomplete, Listing, Row }
+import ./csv_text
 import ./index { Index }
-import ./mistakes { Mistake }
 import ./name_set { NameSet }
 import ./screen { Screen }
 import ./skim { Role, Skimmer }
@@ -64,14 +64,14 @@ pub fn Findings.add_rows(
 
   var at: Size = 0
   while at < limit {
-    var size = empty_lines(bytes[at..].first_items(limit - at))
+    var size = csv_text.empty_lines(bytes[at..].first_items(limit - at))
     @line += size
     if size == 0 {
       size = @skim_rows(edit scratch, search, bytes[at..], limit - at)
     }
 
     if size == 0 {
-      row = first_row(bytes[at..], is_last) else break
+      row = csv_text.first_row(bytes[at..], is_last) else break
       @add_row(search, row, @line)
       @line += row.count("\n")
       size = row.size
@@ -97,7 +97,7 @@ fn Findings.skim_rows(
   scratch.rows.build(bytes, limit)
   rows = scratch.rows
   if rows.count == 0 { return 0 }
-  if not rows.is_ascii { _ = as_text(bytes[..rows.size]) }
+  if not rows.is_ascii { _ = csv_text.as_text(bytes[..rows.size]) }
 
   probes = search.asked_names.probes
   scratch.skimmer.value.each_doubt(bytes, rows, search.roles, screen, probes, row => {
@@ -105,22 +105,12 @@ fn Findings.skim_rows(
       search.sold_out.has_none_of(@candidates)
     }
 
-    @add_row(search, as_text(bytes[rows.starts[row]..rows.starts[row + 1]]), @line + row)
+    @add_row(search, csv_text.as_text(bytes[rows.starts[row]..rows.starts[row + 1]]), @line + row)
   })
 
   @line += rows.count
   rows.size
 }
-
-// The number of bare line feeds that come first.
-pub fn empty_lines(bytes: [u8]) -> Size { bytes.skip(0, "\n") }
-
-pub fn first_row(bytes: [u8], is_last: Bool) -> Str? {
-  size = catalog.row_size(bytes) else if is_last { bytes.size } else { 0 }
-  if size == 0 { none } else { as_text(bytes[..size]) }
-}
-
-fn as_text(bytes: [u8]) -> Str { bytes.utf8() else fail Mistake.not_utf8 }
 
 fn Findings.add_row(edit self, search: Search, row: Str, line: Size) {
   claim if search.sold_out.has_none_of(old @candidates) { search.sold_out.has_none_of(@candidates) }
@@ -138,7 +128,7 @@ fn Findings.add_content(edit self, search: Search, content: Row, row: Str, line:
       and not search.sold_out.has(name)
       and not survivors.is_beaten(listed.point(), search.known.offered) {
     @candidates
-      == old @candidates + [Listing { name, line, tent: listed, row: catalog.normalized(row) }]
+      == old @candidates + [Listing { name, line, tent: listed, row: csv_text.normalized(row) }]
   } else {
     @candidates == old @candidates
   }
@@ -153,7 +143,7 @@ fn Findings.add_content(edit self, search: Search, content: Row, row: Str, line:
       if not is_candidate and not is_asked { return }
 
       // The listing is copied only if both lists get it.
-      listing = Listing { name, line, tent: listed, row: catalog.normalized(row) }
+      listing = Listing { name, line, tent: listed, row: csv_text.normalized(row) }
       if is_candidate and is_asked { @asked.push(listing) }
       if is_candidate { @candidates.push(listing) } else { @asked.push(listing) }
     }

@@ -7,6 +7,7 @@ import cores
 import io
 import ./asked { AskedNames }
 import ./catalog { Catalog, Header, Incomplete, Listing }
+import ./csv_text
 import ./findings { Findings, Scratch, Search }
 import ./input { Input, Snapshot, short_row }
 import ./mistakes { Mistake }
@@ -86,12 +87,12 @@ fn refuse(take mistake: Mistake, edit source: Input) -> never {
 
 // Returns the header, and the number of the line after it.
 fn read_header(edit source: Input) -> (Header, Size) {
-  source.skip_prefix(catalog.byte_order_mark)
+  source.skip_prefix(csv_text.byte_order_mark)
   var header: Header? = none, line: Size = 1
   while header is none and source.consume(short_row, (bytes, is_last) => {
-    skipped = findings.empty_lines(bytes)
+    skipped = csv_text.empty_lines(bytes)
     line += skipped
-    row = findings.first_row(bytes[skipped..], is_last) else return skipped
+    row = csv_text.first_row(bytes[skipped..], is_last) else return skipped
     header = catalog.read_header(row, line)
     line += row.count("\n")
     skipped + row.size
