@@ -1,6 +1,7 @@
 // Goes through a stretch of rows, and picks out the few that matter.
 import ./asked { AskedNames }
-import ./catalog { Columns, Incomplete, Listing, Row }
+import ./catalog { Incomplete, Listing }
+import ./columns { Columns, Row }
 import ./csv_text
 import ./index { Index }
 import ./name_set { NameSet }

@@ -6,7 +6,8 @@
 import cores
 import io
 import ./asked { AskedNames }
-import ./catalog { Catalog, Header, Incomplete, Listing }
+import ./catalog { Catalog, Incomplete, Listing }
+import ./columns { Header }
 import ./csv_text
 import ./findings { Findings, Scratch, Search }
 import ./input { Input, Snapshot, short_row }
@@ -93,7 +94,7 @@ fn read_header(edit source: Input) -> (Header, Size) {
     skipped = csv_text.empty_lines(bytes)
     line += skipped
     row = csv_text.first_row(bytes[skipped..], is_last) else return skipped
-    header = catalog.read_header(row, line)
+    header = columns.read_header(row, line)
     line += row.count("\n")
     skipped + row.size
   }) {}

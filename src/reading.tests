@@ -67,7 +67,7 @@ test "a number is never rounded or guessed at" {
 }
 
 fn blank_headings(listing: Incomplete) -> Text {
-  [0, 1, 2, 3, 4].filter(at => listing.is_blank(at)).map(at => catalog.headings[at]).join(" ")
+  [0, 1, 2, 3, 4].filter(at => listing.lacks(at)).map(at => catalog.headings[at]).join(" ")
 }
 
 test "a listing with any blank cell is set aside" {

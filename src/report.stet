@@ -144,7 +144,7 @@ fn add_excuse(edit text: Text, listing: Incomplete) {
   add_label(edit text, listing.name, listing.line)
   var lead = " wasn't compared, because it has no "
   for at, heading in catalog.headings {
-    if listing.is_blank(at) {
+    if listing.lacks(at) {
       text.add("{lead}{heading}")
       lead = " or "
     }

@@ -6,7 +6,7 @@ import masks
 import cpu/simd
 import cpu/simd512
 import ./asked { Probe }
-import ./catalog { Columns }
+import ./columns { Columns }
 import ./index { Index, max_bytes, max_rows }
 import ./keys
 import ./screen { Screen, rejects_only_valid_losers }
