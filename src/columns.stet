@@ -44,17 +44,17 @@ fn find_column(header: [Text], name: Str) -> Size {
 
 // Passes `use` what the row holds.
 pub fn Columns.read_row(self, row: Str, line: Size, use: fn(Row)) {
-  if csv_text.simple_content(row) is some(content) {
-    var cells = Cells {}
-    for cell in content.split(',') { cells.add(cell, self) }
-    use(@interpret(cells, line))
-  } else {
-    unquoted = csv_text.unquoted_cells(row, line)
-    if ditto.find(unquoted, @count) is some(at) { fail ditto_mark(unquoted, at, line) }
-    var cells = Cells {}
-    for cell in unquoted { cells.add(cell, self) }
-    use(@interpret(cells, line))
+  split = csv_text.split(row, line)
+  var cells = Cells {}
+  match split {
+    :simple(content) => for cell in content.split(',') { cells.add(cell, self) }
+    :unquoted(unquoted) => {
+      if ditto.find(unquoted, @count) is some(at) { fail ditto_mark(unquoted, at, line) }
+      for cell in unquoted { cells.add(cell, self) }
+    }
   }
+
+  use(@interpret(cells, line))
 }
 
 // `line` is the row's first, and the mark is the quote that opens `cells[at]`.

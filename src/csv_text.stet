@@ -46,8 +46,19 @@ pub fn normalized(row: Str) -> Text {
   line_of(unquoted_cells(row, 1) catch _ { panic("the row has been read already") })
 }
 
+// A row's cells. Most rows are simple, and can be split at their commas with nothing copied.
+pub type Split = simple(content: Str) | unquoted(List<Text>)
+
+pub inline fn split(row: Str, line: Size) -> Split {
+  if simple_content(row) is some(content) {
+    :simple(content)
+  } else {
+    :unquoted(unquoted_cells(row, line))
+  }
+}
+
 // The row without its line ending, if commas are all the CSV that it has.
-pub fn simple_content(row: Str) -> Str? {
+fn simple_content(row: Str) -> Str? {
   content = row.strip_suffix("\r\n") else row.trim_suffix("\n")
   if content.find_in(quote_or_return) is none { content } else { none }
 }
