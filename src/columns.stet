@@ -20,7 +20,7 @@ pub type Row = blank | incomplete(name: Str, blanks: u8) | complete(name: Str, t
 
 // Returns none for a row of blank cells, which spreadsheets often leave behind.
 pub fn read_header(row: Str, line: Size) -> Header? {
-  cells = csv_text.unquoted_cells(row, line)
+  cells = csv_text.parse(row, line).row
   if cells.all(cell => is_blank(cell)) { return none }
 
   if ditto.find_in_header(cells, headings.size) is some(at) { fail ditto_mark(cells, at, line) }
@@ -48,9 +48,9 @@ pub fn Columns.read_row(self, row: Str, line: Size, use: fn(Row)) {
   var cells = Cells {}
   match split {
     :simple(content) => for cell in content.split(',') { cells.add(cell, self) }
-    :unquoted(unquoted) => {
-      if ditto.find(unquoted, @count) is some(at) { fail ditto_mark(unquoted, at, line) }
-      for cell in unquoted { cells.add(cell, self) }
+    :parsed(reader) => {
+      if ditto.find(reader.row, @count) is some(at) { fail ditto_mark(reader.row, at, line) }
+      for cell in reader.row { cells.add(cell, self) }
     }
   }
 

@@ -43,18 +43,15 @@ pub fn normalized(row: Str) -> Text {
     return "{content}\n"
   }
 
-  line_of(unquoted_cells(row, 1) catch _ { panic("the row has been read already") })
+  reader = parse(row, 1) catch _ { panic("the row has been read already") }
+  line_of(reader.row)
 }
 
 // A row's cells. Most rows are simple, and can be split at their commas with nothing copied.
-pub type Split = simple(content: Str) | unquoted(List<Text>)
+pub type Split = simple(content: Str) | parsed(csv.Reader)
 
 pub inline fn split(row: Str, line: Size) -> Split {
-  if simple_content(row) is some(content) {
-    :simple(content)
-  } else {
-    :unquoted(unquoted_cells(row, line))
-  }
+  if simple_content(row) is some(content) { :simple(content) } else { :parsed(parse(row, line)) }
 }
 
 // The row without its line ending, if commas are all the CSV that it has.
@@ -63,13 +60,14 @@ fn simple_content(row: Str) -> Str? {
   if content.find_in(quote_or_return) is none { content } else { none }
 }
 
-pub fn unquoted_cells(row: Str, line: Size) -> List<Text> {
+// The cells are in the reader's `row`. They're left there, since copying them is slow.
+pub fn parse(row: Str, line: Size) -> csv.Reader {
   var reader = csv.reader_with_blank_lines(row, ',')
   _ = reader.next() catch error {
     fail Mistake.not_csv(csv.ParseError { ..error, line: line + error.line - 1 })
   }
 
-  copy reader.row
+  reader
 }
 
 pub fn line_of(cells: [Text]) -> Text {

@@ -12,7 +12,8 @@ type Written = in_one_row(Size) | across_rows(above: Size, below: Size)
 // Returns the first of a row's cells that has a line break, and whose quotes could each be a cell
 // in a row of `width` cells.
 pub fn find(cells: [Text], width: Size) -> Size? {
-  if not cells.any(cell => has_lone_quotes(cell)) { return none }
+  // Nearly every row is let off here, and a line break is the quicker thing to look for.
+  if not cells.any(cell => cell.has('\n') and has_lone_quotes(cell)) { return none }
 
   // Other cells with lone quotes may be real or may be marks too, so both are tried. If there are
   // no others, as with ditto marks in just one column, the two scans agree.
