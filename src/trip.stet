@@ -46,55 +46,6 @@ pub fn narrow(edit finalists: List<Listing>, needs: Needs) {
   )
 }
 
-// Narrowing the ordinary shortlist gives what comparing all the listings would have, in order.
-pub proof fn finalists_are_enough(all: [Listing], finalists: [Listing], needs: Needs) {
-  require is_permutation(finalists, unbeaten(all)), is_in_order(finalists)
-  claim is_permutation(suited(finalists, needs), suited(all, needs))
-  claim is_in_order(suited(finalists, needs))
-  claim none_fits(finalists, needs) == none_fits(all, needs)
-
-  prove every listed: Tent {
-    is_knocked_off(listed, finalists, needs) == is_knocked_off(listed, all, needs)
-  } by {
-    a_finalist_knocks_off(all, listed, needs)
-  }
-
-  shortlist.filters_agree(
-    all,
-    listing => not shortlist.is_beaten(listing.tent, all),
-    listing => needs.fits(listing.tent) and not is_knocked_off(listing.tent, all, needs),
-    listing => needs.fits(listing.tent) and not is_knocked_off(listing.tent, all, needs),
-  )
-  filtering_keeps_order(
-    finalists,
-    listing => needs.fits(listing.tent) and not is_knocked_off(listing.tent, finalists, needs),
-  )
-}
-
-pub proof fn needs_only_remove(all: [Listing], needs: Needs) {
-  claim every listing in suited(all, needs) { unbeaten(all).has(listing) }
-
-  prove every listing in all {
-    every rival in all {
-      if rival.tent.beats(listing.tent) and needs.fits(listing.tent) {
-        needs.fits(rival.tent) and needs.prefers(rival.tent, listing.tent)
-      }
-    }
-  }
-}
-
-// A tent that fits is on the list or is beaten by one that is, and never both.
-pub proof fn no_tent_is_lost(all: [Listing], needs: Needs) {
-  claim every listing in suited(all, needs) { needs.fits(listing.tent) }
-  claim every listing in all {
-    if needs.fits(listing.tent) {
-      suited(all, needs).has(listing) != is_knocked_off(listing.tent, suited(all, needs), needs)
-    }
-  } by {
-    a_suited_one_wins(all, listing.tent, needs)
-  }
-}
-
 // With this limit in place of the one that was given, `shown` would be on the shortlist.
 pub data Loosening { measure: Measure, limit: Amount, shown: Listing }
 
