@@ -9,15 +9,21 @@ import ./tent { Amount, Measure, Tent }
 
 part proofs/trip
 
+pub spec fn knocks_off(rival: Tent, listed: Tent, needs: Needs) -> Bool {
+  needs.fits(rival) and needs.prefers(rival, listed)
+}
+
 pub spec fn is_knocked_off(listed: Tent, rivals: [Listing], needs: Needs) -> Bool {
-  any rival in rivals { needs.fits(rival.tent) and needs.prefers(rival.tent, listed) }
+  any rival in rivals { knocks_off(rival.tent, listed, needs) }
+}
+
+pub spec fn is_suited(listed: Tent, rivals: [Listing], needs: Needs) -> Bool {
+  needs.fits(listed) and not is_knocked_off(listed, rivals, needs)
 }
 
 // The pair-by-pair comparison of the tents that fit.
 pub spec fn suited(listings: [Listing], needs: Needs) -> [Listing] {
-  listings.filter(
-    listing => needs.fits(listing.tent) and not is_knocked_off(listing.tent, listings, needs)
-  )
+  listings.filter(listing => is_suited(listing.tent, listings, needs))
 }
 
 pub fn narrow(edit finalists: List<Listing>, needs: Needs) {
@@ -42,7 +48,7 @@ pub fn narrow(edit finalists: List<Listing>, needs: Needs) {
     given,
     listing => needs.fits(listing.tent),
     listing => not is_knocked_off(listing.tent, given, needs),
-    listing => needs.fits(listing.tent) and not is_knocked_off(listing.tent, given, needs),
+    listing => is_suited(listing.tent, given, needs),
   )
 }
 

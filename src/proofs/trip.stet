@@ -17,13 +17,10 @@ pub proof fn finalists_are_enough(all: [Listing], finalists: [Listing], needs: N
   shortlist.filters_agree(
     all,
     listing => not shortlist.is_beaten(listing.tent, all),
-    listing => needs.fits(listing.tent) and not is_knocked_off(listing.tent, all, needs),
-    listing => needs.fits(listing.tent) and not is_knocked_off(listing.tent, all, needs),
+    listing => is_suited(listing.tent, all, needs),
+    listing => is_suited(listing.tent, all, needs),
   )
-  filtering_keeps_order(
-    finalists,
-    listing => needs.fits(listing.tent) and not is_knocked_off(listing.tent, finalists, needs),
-  )
+  filtering_keeps_order(finalists, listing => is_suited(listing.tent, finalists, needs))
 }
 
 pub proof fn needs_only_remove(all: [Listing], needs: Needs) {
@@ -32,7 +29,7 @@ pub proof fn needs_only_remove(all: [Listing], needs: Needs) {
   prove every listing in all {
     every rival in all {
       if rival.tent.beats(listing.tent) and needs.fits(listing.tent) {
-        needs.fits(rival.tent) and needs.prefers(rival.tent, listing.tent)
+        knocks_off(rival.tent, listing.tent, needs)
       }
     }
   }
@@ -54,8 +51,7 @@ pub proof fn no_tent_is_lost(all: [Listing], needs: Needs) {
 proof fn a_finalist_knocks_off(all: [Listing], loser: Tent, needs: Needs) {
   claim if is_knocked_off(loser, all, needs) { is_knocked_off(loser, unbeaten(all), needs) }
 
-  if all.first_where(rival => needs.fits(rival.tent) and needs.prefers(rival.tent, loser))
-      is some(rival) {
+  if all.first_where(rival => knocks_off(rival.tent, loser, needs)) is some(rival) {
     shortlist.an_unbeaten_one_wins(all, rival.tent)
   }
 }
@@ -65,8 +61,7 @@ proof fn a_suited_one_wins(all: [Listing], loser: Tent, needs: Needs) {
   decreases (shortlist.shortfall(needs.counted(loser)), shortlist.shortfall(loser))
   claim if is_knocked_off(loser, all, needs) { is_knocked_off(loser, suited(all, needs), needs) }
 
-  if all.first_where(rival => needs.fits(rival.tent) and needs.prefers(rival.tent, loser))
-      is some(rival) {
+  if all.first_where(rival => knocks_off(rival.tent, loser, needs)) is some(rival) {
     a_suited_one_wins(all, rival.tent, needs)
   }
 }
@@ -80,8 +75,8 @@ proof fn leaving_out_misfits(all: [Listing], is_kept: fn(Listing) -> Bool, needs
   shortlist.filters_agree(
     all,
     is_kept,
-    listing => needs.fits(listing.tent) and not is_knocked_off(listing.tent, kept, needs),
-    listing => needs.fits(listing.tent) and not is_knocked_off(listing.tent, all, needs),
+    listing => is_suited(listing.tent, kept, needs),
+    listing => is_suited(listing.tent, all, needs),
   )
 }
 
