@@ -7,28 +7,42 @@ import ./samples
 
 const header = "name,price,weight,space,waterproofing\n"
 
-const shop = header
-  + "Palace,450,5.2,9,5000\n"
-  + "Soggy,220,2.1,2.8,1500\n"
-  + "Ridge,200,1.9,2.8,3000\n"
-  + "Bargain,40,3,2.5,1000\n"
-  + "Ridge (green),200.00,1.90,2.8,3000\n"
+const shops_header = "name,price,weight,space,waterproofing,shop\n"
+const palace = "Palace 6,450,5.2,9,5000,Big Outdoors\n"
+const soggy = "Soggy 2,220,2.1,2.8,1500,Tent Barn\n"
+const ridge = "Ridge 2,199.99,1.9,2.8,3000,Big Outdoors\n"
+const feather = "Feather 1,380,0.85,1.9,1200,Gram Counters\n"
+const bargain = "Bargain 2,40,3,2.5,1000,Tent Barn\n"
+const monsoon = "Monsoon 2,240.00,2.4,3,8000,Tent Barn\n"
 
-const shop_shortlist = header
-  + "Bargain,40,3,2.5,1000\n"
-  + "Ridge,200,1.9,2.8,3000\n"
-  + "Ridge (green),200.00,1.90,2.8,3000\n"
-  + "Palace,450,5.2,9,5000\n"
+// It ties with `ridge`, though its numbers are written another way.
+const green_ridge = "Ridge 2 (green),199.990,1.90,2.8,3000,Tent Barn\n"
+const ridges = ridge + green_ridge
+
+// The listings are on lines 2 to 8, and only Soggy 2 is beaten.
+const shops = shops_header + palace + soggy + ridge + feather + bargain + monsoon + green_ridge
+const shops_shortlist = shops_header + bargain + ridges + monsoon + feather + palace
+
+const ridge_beats_soggy = "Ridge 2 (line 4) beats Soggy 2 (line 3):\n"
+  + "  price          199.99 against 220\n"
+  + "  weight         1.9 against 2.1\n"
+  + "  space          2.8 for both\n"
+  + "  waterproofing  3000 against 1500\n"
+
+// An incomplete listing, to go after `shops`.
+const mystery = "Mystery 3,950,,4,2000,Tent Barn\n"
+const mystery_excuse = "Mystery 3 (line 9) wasn't compared, because it has no weight"
+const mystery_warning = "tents: {mystery_excuse}\n"
 
 fn with_tool(scene: fn()) {
-  scenarios.run(main, autostart: false, files: [("shop.csv", shop)], scene)
+  scenarios.run(main, autostart: false, files: [("shops.csv", shops)], scene)
 }
 
 test "prints the shortlist of a file or of standard input" with scenarios {
   with_tool(() => {
-    expect run_command("shop.csv") == CommandResult { stdout: shop_shortlist }
-    expect run_command("", input: shop) == CommandResult { stdout: shop_shortlist }
-    expect run_command("-", input: shop_shortlist) == CommandResult { stdout: shop_shortlist }
+    expect run_command("shops.csv") == CommandResult { stdout: shops_shortlist }
+    expect run_command("", input: shops) == CommandResult { stdout: shops_shortlist }
+    expect run_command("-", input: shops_shortlist) == CommandResult { stdout: shops_shortlist }
     expect run_command("", input: header) == CommandResult { stdout: header }
   })
 }
@@ -64,11 +78,11 @@ test "a point is always a decimal point, and the largest amounts are exact" with
 
 test "an incomplete listing gets a warning, and knocks nothing out" with scenarios {
   with_tool(() => {
-    expect run_command("", input: shop + "Myth\u{1b}[2J,,,99,9000\n,1,1,99,9000\n")
+    expect run_command("", input: shops + "Myth\u{1b}[2J,,,99,9000,Peak\n,1,1,99,9000,Peak\n")
       == CommandResult {
-        stdout: shop_shortlist,
-        stderr: "tents: Myth\u{fffd}[2J (line 7) wasn't compared, because it has no price or weight\n"
-          + "tents: line 8 wasn't compared, because it has no name\n",
+        stdout: shops_shortlist,
+        stderr: "tents: Myth\u{fffd}[2J (line 9) wasn't compared, because it has no price or weight\n"
+          + "tents: line 10 wasn't compared, because it has no name\n",
       }
   })
 }
@@ -76,11 +90,11 @@ test "an incomplete listing gets a warning, and knocks nothing out" with scenari
 // An empty cell of a web page's table often holds one of these.
 test "a cell that has only a no-break space is blank" with scenarios {
   with_tool(() => {
-    expect run_command("", input: shop + "\u{a0},1,1,99,9000\nMyth,\u{a0},1,99,9000\n")
+    expect run_command("", input: shops + "\u{a0},1,1,99,9000,Peak\nMyth,\u{a0},1,99,9000,Peak\n")
       == CommandResult {
-        stdout: shop_shortlist,
-        stderr: "tents: line 7 wasn't compared, because it has no name\n"
-          + "tents: Myth (line 8) wasn't compared, because it has no price\n",
+        stdout: shops_shortlist,
+        stderr: "tents: line 9 wasn't compared, because it has no name\n"
+          + "tents: Myth (line 10) wasn't compared, because it has no price\n",
       }
   })
 }
@@ -138,9 +152,9 @@ test "no name can control the terminal through a warning" with scenarios {
 
 test "a mistake prints no shortlist" with scenarios {
   with_tool(() => {
-    expect run_command("", input: shop + "Villa,1,299,2,3,4\n") == CommandResult {
+    expect run_command("", input: shops + "Villa,1,299,2,3,4,Peak\n") == CommandResult {
       exit_code: 1,
-      stderr: "tents: line 7: found 6 cells, but the header has 5\n",
+      stderr: "tents: line 9: found 7 cells, but the header has 6\n",
     }
 
     expect run_command("x")
@@ -172,31 +186,25 @@ test "a heading that's repeated in another spelling is a mistake" with scenarios
   })
 }
 
-const ridge_beats_soggy = "Ridge (line 4) beats Soggy (line 3):\n"
-  + "  price          200 against 220\n"
-  + "  weight         1.9 against 2.1\n"
-  + "  space          2.8 for both\n"
-  + "  waterproofing  3000 against 1500\n"
-
 test "--why says what became of a tent" with scenarios {
   with_tool(() => {
-    expect run_command("--why Soggy shop.csv") == CommandResult { stdout: ridge_beats_soggy }
-    expect run_command("--why ridge shop.csv")
-      == CommandResult { stdout: "Ridge (line 4) is on the shortlist: no tent beats it.\n" }
-    expect run_command("--why Yurt shop.csv")
+    expect run_command("--why 'Soggy 2' shops.csv") == CommandResult { stdout: ridge_beats_soggy }
+    expect run_command("--why 'ridge 2' shops.csv")
+      == CommandResult { stdout: "Ridge 2 (line 4) is on the shortlist: no tent beats it.\n" }
+    expect run_command("--why Yurt shops.csv")
       == CommandResult { exit_code: 1, stderr: "tents: no tent is called \"Yurt\"\n" }
   })
 }
 
 test "--why covers every listing with the name" with scenarios {
-  warning = "Soggy (line 8) wasn't compared, because it has no weight"
+  list = shops + "SOGGY 2,10,9,2.8,1500,Peak\nSoggy 2,5,,3,1500,Peak\n"
+  warning = "Soggy 2 (line 10) wasn't compared, because it has no weight"
   with_tool(() => {
-    expect run_command("--why Soggy", input: shop + "SOGGY,10,9,2.8,1500\nSoggy,5,,3,1500\n")
-      == CommandResult {
-        stdout: ridge_beats_soggy
-          + "SOGGY (line 7) is on the shortlist: no tent beats it.\n{warning}.\n",
-        stderr: "tents: {warning}\n",
-      }
+    expect run_command("--why 'Soggy 2'", input: list) == CommandResult {
+      stdout: ridge_beats_soggy
+        + "SOGGY 2 (line 9) is on the shortlist: no tent beats it.\n{warning}.\n",
+      stderr: "tents: {warning}\n",
+    }
   })
 }
 
@@ -273,36 +281,18 @@ test "a messy list gets the plain version's whole answer" (seed: u32, rows: u8) 
   })
 }
 
-const shops_header = "name,price,weight,space,waterproofing,shop\n"
-
-const ridges =
-  "Ridge 2,199.99,1.9,2.8,3000,Big Outdoors\nRidge 2 (green),199.99,1.9,2.8,3000,Tent Barn\n"
-
-const monsoon = "Monsoon 2,240.00,2.4,3,8000,Tent Barn\n"
-const mystery_warning = "tents: Mystery 3 (line 9) wasn't compared, because it has no weight\n"
-
-const shops = shops_header
-  + "Palace 6,450,5.2,9,5000,Big Outdoors\n"
-  + "Soggy 2,220,2.1,2.8,1500,Tent Barn\n"
-  + "Ridge 2,199.99,1.9,2.8,3000,Big Outdoors\n"
-  + "Feather 1,380,0.85,1.9,1200,Gram Counters\n"
-  + "Bargain 2,40,3,2.5,1000,Tent Barn\n"
-  + monsoon
-  + "Ridge 2 (green),199.99,1.9,2.8,3000,Tent Barn\n"
-  + "Mystery 3,950,,4,2000,Tent Barn\n"
-
 test "only tents that fit are shortlisted, and exactly at a limit fits" with scenarios {
   limits = "--max-price 240 --max-weight 2.4 --min-space 2.8 --min-waterproofing 1.5e3"
   with_tool(() => {
-    expect run_command(limits, input: shops)
+    expect run_command(limits, input: shops + mystery)
       == CommandResult { stdout: shops_header + ridges + monsoon, stderr: mystery_warning }
     expect run_command(
       "{limits} {each("--max-price 239.999999", "--max-weight 2.399999")}",
-      input: shops,
+      input: shops + mystery,
     ).stdout == shops_header + ridges
     expect run_command(
       "{limits} {each("--min-space 2.800001", "--min-waterproofing 3000.000001")}",
-      input: shops,
+      input: shops + mystery,
     ).stdout == shops_header + monsoon
   })
 }
@@ -310,22 +300,22 @@ test "only tents that fit are shortlisted, and exactly at a limit fits" with sce
 test "--why gives just the limits that a listing misses" with scenarios {
   limits = "--min-waterproofing 6e3 --min-space 9 --max-price 240.00"
   with_tool(() => {
-    expect run_command("--why 'Palace 6' {limits}", input: shops) == CommandResult {
+    expect run_command("--why 'Palace 6' {limits}", input: shops + mystery) == CommandResult {
       stdout: "Palace 6 (line 2) doesn't fit:\n"
         + "  price          450 is over 240\n"
         + "  waterproofing  5000 is under 6000\n",
       stderr: mystery_warning,
     }
 
-    expect run_command("--why 'Mystery 3' {limits}", input: shops)
-      == run_command("--why 'Mystery 3'", input: shops)
+    expect run_command("--why 'Mystery 3' {limits}", input: shops + mystery)
+      == run_command("--why 'Mystery 3'", input: shops + mystery)
   })
 }
 
 test "a tent doesn't stay for space or waterproofing that isn't needed" with scenarios {
   needs = "--max-weight 2.4 --min-space 2.5 --roomy-enough 2.8 --dry-enough 3000"
   with_tool(() => {
-    expect run_command(needs, input: shops)
+    expect run_command(needs, input: shops + mystery)
       == CommandResult { stdout: shops_header + ridges, stderr: mystery_warning }
   })
 }
@@ -385,7 +375,7 @@ const no_tent_fits = "tents: no tent fits\n"
 
 test "when nothing fits, each limit that could help alone is loosened" with scenarios {
   with_tool(() => {
-    expect run_command("--max-price 150 --max-weight 2.5 --min-space 2.5", input: shops)
+    expect run_command("--max-price 150 --max-weight 2.5 --min-space 2.5", input: shops + mystery)
       == CommandResult {
         stdout: shops_header,
         stderr: mystery_warning
@@ -394,8 +384,8 @@ test "when nothing fits, each limit that could help alone is loosened" with scen
           + "tents: with --max-weight 3, Bargain 2 (line 6) would fit\n",
       }
 
-    expect run_command("shop.csv --max-price 1 --min-space 99")
-      == CommandResult { stdout: header, stderr: no_tent_fits }
+    expect run_command("shops.csv --max-price 1 --min-space 99")
+      == CommandResult { stdout: shops_header, stderr: no_tent_fits }
   })
 }
 
@@ -459,9 +449,10 @@ const should_be_plain =
   "should be a plain number from 0 to 9223372036854.775807, with at most 6 decimal places"
 
 test "a need is written as a number in a cell is" with scenarios {
-  number = each("+200", "2e2", "0200.", "200.00000000", " 200\u{a0}")
+  number = each("+240", "24e1", "0240.", "240.00000000", " 240\u{a0}")
   with_tool(() => {
-    expect run_command("shop.csv --max-price '{number}'") == run_command("shop.csv --max-price 200")
+    expect run_command("shops.csv --max-price '{number}'")
+      == run_command("shops.csv --max-price 240")
   })
 }
 
@@ -484,8 +475,8 @@ test "a blank, mistyped or negative need is refused, even if it's repeated" with
       "0.0000001",
       "9223372036855",
     ] {
-      expect run_command("shop.csv {option} '{number}'") == refused
-      expect run_command("shop.csv {option} '{number}' {option} 3") == refused
+      expect run_command("shops.csv {option} '{number}'") == refused
+      expect run_command("shops.csv {option} '{number}' {option} 3") == refused
     }
   })
 }
@@ -510,45 +501,39 @@ test "a messy list gets the plain version's whole answer, with any needs" (seed:
   })
 }
 
-const bargain = "Bargain 2,40,3,2.5,1000,Tent Barn\n"
-const feather = "Feather 1,380,0.85,1.9,1200,Gram Counters\n"
-const palace = "Palace 6,450,5.2,9,5000,Big Outdoors\n"
-
 test "a sold-out tent is left off the shortlist, with or without needs" with scenarios {
   needs = "--max-weight 3 --roomy-enough 2.8 --dry-enough 3000"
   with_tool(() => {
-    expect run_command("--sold-out 'Feather 1'", input: shops) == CommandResult {
+    expect run_command("--sold-out 'Feather 1'", input: shops + mystery) == CommandResult {
       stdout: shops_header + bargain + ridges + monsoon + palace,
       stderr: mystery_warning,
     }
 
-    expect run_command("{needs} --sold-out 'Bargain 2'", input: shops)
+    expect run_command("{needs} --sold-out 'Bargain 2'", input: shops + mystery)
       == CommandResult { stdout: shops_header + ridges + feather, stderr: mystery_warning }
   })
 }
 
 test "every sold-out name counts, but only for listings with that whole name" with scenarios {
   names = "--sold-out ' ridge 2 ' --sold-out 'PALACE 6' --sold-out Feather --sold-out 'Yurt 9'"
-  twin = "Ridge 2 (green),199.99,1.9,2.8,3000,Tent Barn\n"
   with_tool(() => {
-    expect run_command(names, input: shops) == CommandResult {
-      stdout: shops_header + bargain + twin + monsoon + feather,
+    expect run_command(names, input: shops + mystery) == CommandResult {
+      stdout: shops_header + bargain + green_ridge + monsoon + feather,
       stderr: mystery_warning,
     }
   })
 }
 
 test "a sold-out tent knocks nothing off, and is never named as a winner" with scenarios {
-  both = "shop.csv --sold-out Ridge --sold-out 'Ridge (green)'"
+  both = "shops.csv --sold-out 'Ridge 2' --sold-out 'Ridge 2 (green)'"
   with_tool(() => {
-    expect run_command(both) == CommandResult {
-      stdout: header + "Bargain,40,3,2.5,1000\nSoggy,220,2.1,2.8,1500\nPalace,450,5.2,9,5000\n",
-    }
+    expect run_command(both)
+      == CommandResult { stdout: shops_header + bargain + soggy + monsoon + feather + palace }
 
-    expect run_command("{both} --why Soggy")
-      == CommandResult { stdout: "Soggy (line 3) is on the shortlist: no tent beats it.\n" }
-    expect run_command("shop.csv --sold-out Ridge --why Soggy").stdout
-      == ridge_beats_soggy.replace("Ridge (line 4)", "Ridge (green) (line 6)")
+    expect run_command("{both} --why 'Soggy 2'")
+      == CommandResult { stdout: "Soggy 2 (line 3) is on the shortlist: no tent beats it.\n" }
+    expect run_command("shops.csv --sold-out 'Ridge 2' --why 'Soggy 2'").stdout
+      == ridge_beats_soggy.replace("Ridge 2 (line 4)", "Ridge 2 (green) (line 8)")
   })
 }
 
@@ -569,7 +554,8 @@ test "--why says only that a complete listing is sold out" with scenarios {
       stderr: "tents: {warning}\n",
     }
 
-    expect run_command("shop.csv --sold-out Yurt --why Yurt") == run_command("shop.csv --why Yurt")
+    expect run_command("shops.csv --sold-out Yurt --why Yurt")
+      == run_command("shops.csv --why Yurt")
   })
 }
 
@@ -600,28 +586,16 @@ test "a mistake in a sold-out row still stops the run" with scenarios {
   })
 }
 
-const four_tents = header
-  + "Ridge 2,199.99,1.9,2.8,3000\n"
-  + "Soggy 2,220,2.1,2.8,1500\n"
-  + "Feather 1,380,0.85,1.9,1200\n"
-  + "Mystery 3,950,,4,2000\n"
-
-const mystery_excuse = "Mystery 3 (line 5) wasn't compared, because it has no weight"
-
 test "--why answers for each name, in the order given" with scenarios {
   options = "--why soggy\u{a0}2 --why 'Feather 1' --sold-out 'Feather 1' "
     + "--why 'Ridge  2\u{200b}' --why 'Mystery 3'"
   with_tool(() => {
-    expect run_command(options, input: four_tents) == CommandResult {
-      stdout: "Ridge 2 (line 2) beats Soggy 2 (line 3):\n"
-        + "  price          199.99 against 220\n"
-        + "  weight         1.9 against 2.1\n"
-        + "  space          2.8 for both\n"
-        + "  waterproofing  3000 against 1500\n"
-        + "Feather 1 (line 4) is sold out.\n"
-        + "Ridge 2 (line 2) is on the shortlist: no tent beats it.\n"
+    expect run_command(options, input: shops + mystery) == CommandResult {
+      stdout: ridge_beats_soggy
+        + "Feather 1 (line 5) is sold out.\n"
+        + "Ridge 2 (line 4) is on the shortlist: no tent beats it.\n"
         + "{mystery_excuse}.\n",
-      stderr: "tents: {mystery_excuse}\n",
+      stderr: mystery_warning,
     }
   })
 }
@@ -659,9 +633,9 @@ test "several names get the answers that each would get alone" (seed: u32, rows:
 test "if any name is unknown, --why gives no answer, and names the first" with scenarios {
   options = "--why 'Soggy 2' --why Yurt --why {each("'Ridge 2'", "Igloo")}"
   with_tool(() => {
-    expect run_command(options, input: four_tents) == CommandResult {
+    expect run_command(options, input: shops + mystery) == CommandResult {
       exit_code: 1,
-      stderr: "tents: {mystery_excuse}\ntents: no tent is called \"Yurt\"\n",
+      stderr: mystery_warning + "tents: no tent is called \"Yurt\"\n",
     }
   })
 }
@@ -669,7 +643,7 @@ test "if any name is unknown, --why gives no answer, and names the first" with s
 test "a blank sold-out name is refused" with scenarios {
   blank = each("", " ", "\u{a0}", "\u{200b}", "\u{ad} \u{200e}\u{200f}")
   with_tool(() => {
-    expect run_command("shop.csv --sold-out '{blank}' --sold-out Ridge")
+    expect run_command("shops.csv --sold-out '{blank}' --sold-out Ridge")
       == CommandResult { exit_code: 2, stderr: "tents: --sold-out: can't be blank (see --help)\n" }
   })
 }
@@ -687,17 +661,17 @@ test "a sold-out name that isn't UTF-8 is refused" with scenarios {
 }
 
 test "a name is found whatever its spaces and invisible characters" with scenarios {
-  (ridge2, soggy) = ("Ridge2,300,1,3,3000\n", "Soggy  2,200,2,2,1000\n")
+  (ridge2, spaced) = ("Ridge2,300,1,3,3000\n", "Soggy  2,200,2,2,1000\n")
   list = header
     + "Ridge\u{a0}2,100,1,3,3000\n"
     + "Ridge 2\u{200b},101,1,3,3001\n"
     + "\u{200e} Ri\u{ad}dge \u{200b} 2,102,1,3,3002\n"
     + "Ridge\t2,103,1,3,3003\n"
     + ridge2
-    + soggy
+    + spaced
   with_tool(() => {
     expect run_command("--sold-out 'ridge  2'", input: list)
-      == CommandResult { stdout: header + soggy + ridge2 }
+      == CommandResult { stdout: header + spaced + ridge2 }
     expect run_command("--sold-out 'ridge 2' --why 'soggy\r\n2\u{2060}'", input: list)
       == CommandResult { stdout: "Soggy  2 (line 7) is on the shortlist: no tent beats it.\n" }
   })
@@ -949,7 +923,7 @@ test "however and whenever a file changes, the answer is for one version of it" 
 
 test "a reader that goes away ends the tool with 141" with scenarios {
   with_tool(() => {
-    process = start_command("shop.csv")
+    process = start_command("shops.csv")
     process.close_output()
     expect process.wait_for_exit(1m) == 141
   })
