@@ -270,14 +270,29 @@ test "--why names the first tent on the shortlist that wins" (others: List<Model
   })
 }
 
-test "a messy list gets the plain version's whole answer" (seed: u32, rows: u8) with scenarios {
+test "a messy list gets the plain version's whole answer, with any needs and tents sold out" (
+  seed: u32,
+  rows: u8,
+) with scenarios {
   var rng = random.new(seed)
   list = samples.messy_list(edit rng, rows)
   name = samples.pick(edit rng, samples.names)
+  (some_needs, some_names) = (samples.some_needs(edit rng), samples.some_names(edit rng))
+  no_names = List<Text>()
   with_tool(() => {
     write_file("messy.csv", list)
-    expect run_command("messy.csv") == plain.answer(list)
-    expect run_command("--why '{name}'", input: list) == plain.answer(list, name)
+    for (needs, sold_out) in [
+      (Needs {}, no_names),
+      (some_needs, no_names),
+      (some_needs, some_names),
+    ] {
+      options = samples.options(needs, sold_out)
+      expected = plain.answer(list, none, needs, sold_out)
+      expect run_command("messy.csv{options}") == expected
+      expect run_command(options, input: list) == expected
+      expect run_command("--why '{name}'{options}", input: list)
+        == plain.answer(list, name, needs, sold_out)
+    }
   })
 }
 
@@ -488,19 +503,6 @@ test "--help explains each need" with scenarios {
   })
 }
 
-test "a messy list gets the plain version's whole answer, with any needs" (seed: u32, rows: u8)
-    with scenarios {
-  var rng = random.new(seed)
-  list = samples.messy_list(edit rng, rows)
-  name = samples.pick(edit rng, samples.names)
-  needs = samples.some_needs(edit rng)
-  options = samples.options(needs)
-  with_tool(() => {
-    expect run_command(options, input: list) == plain.answer(list, none, needs)
-    expect run_command("--why '{name}'{options}", input: list) == plain.answer(list, name, needs)
-  })
-}
-
 test "a sold-out tent is left off the shortlist, with or without needs" with scenarios {
   needs = "--max-weight 3 --roomy-enough 2.8 --dry-enough 3000"
   with_tool(() => {
@@ -624,10 +626,8 @@ test "several names get the answers that each would get alone" (seed: u32, rows:
   alone = names.map(name => plain.answer(list, name, needs, [gone]))
   expected = alone.first_where(answer => answer.exit_code != 0)
     else CommandResult { ..alone[0], stdout: alone.map(answer => copy answer.stdout).join("") }
-  options = names.map(name => " --why '{name}'").join("") + samples.options(needs)
-  with_tool(() => {
-    expect run_command("--sold-out '{gone}'{options}", input: list) == expected
-  })
+  options = names.map(name => " --why '{name}'").join("") + samples.options(needs, [gone])
+  with_tool(() => { expect run_command(options, input: list) == expected })
 }
 
 test "if any name is unknown, --why gives no answer, and names the first" with scenarios {
@@ -748,23 +748,6 @@ test "spaces and invisible characters never change which tents I'm shown or told
 test "--help explains --sold-out" with scenarios {
   with_tool(() => {
     expect run_command("--help").stdout.contains("\n  --sold-out NAME")
-  })
-}
-
-test "a messy list gets the plain version's whole answer, with any tents sold out" (
-  seed: u32,
-  rows: u8,
-) with scenarios {
-  var rng = random.new(seed)
-  list = samples.messy_list(edit rng, rows)
-  name = samples.pick(edit rng, samples.names)
-  needs = samples.some_needs(edit rng)
-  sold_out = samples.some_names(edit rng)
-  options = samples.options(needs) + sold_out.map(gone => " --sold-out '{gone}'").join("")
-  with_tool(() => {
-    expect run_command(options, input: list) == plain.answer(list, none, needs, sold_out)
-    expect run_command("--why '{name}'{options}", input: list)
-      == plain.answer(list, name, needs, sold_out)
   })
 }
 

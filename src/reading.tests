@@ -148,20 +148,12 @@ test "a messy list gets the plain version's answer, however it's cut up" (seed: 
   list = samples.messy_list(edit rng, rng.below(200))
   name = samples.pick(edit rng, samples.names)
   sizes = some_sizes(edit rng)
+  some_names = samples.some_names(edit rng)
   is_piped = each(false, true)
-  expect answer(list, none, sizes, is_piped) == plain.answer(list)
-  expect answer(list, name, sizes, is_piped) == plain.answer(list, name)
-}
-
-test "sold-out tents give the plain version's answer, however the list is cut up" (seed: u32) {
-  var rng = random.new(seed)
-  list = samples.messy_list(edit rng, rng.below(200))
-  name = samples.pick(edit rng, samples.names)
-  sizes = some_sizes(edit rng)
-  gone = samples.some_names(edit rng)
-  is_piped = each(false, true)
-  expect answer(list, none, sizes, is_piped, gone) == plain.answer(list, sold_out: gone)
-  expect answer(list, name, sizes, is_piped, gone) == plain.answer(list, name, sold_out: gone)
+  for gone in [[], some_names] {
+    expect answer(list, none, sizes, is_piped, gone) == plain.answer(list, sold_out: gone)
+    expect answer(list, name, sizes, is_piped, gone) == plain.answer(list, name, sold_out: gone)
+  }
 }
 
 test "rows that are longer than the buffer are read whole" {

@@ -89,13 +89,14 @@ fn messy_row(edit rng: random.Rng, columns: [Text], oddity: Int) -> List<Text> {
     if rng.below(4 * oddity) == 0 { cell = pick(edit rng, spaces + invisibles) }
     if rng.below(4 * oddity) == 0 { cell = padded(edit rng, cell) }
     if rng.below(oddity) < if column == "name" { 3 } else { 1 } { cell = disguised(edit rng, cell) }
-    needs_quotes = cell.has(',') or cell.has('"') or cell.has('\n')
-    is_quoted = needs_quotes or rng.below(oddity) == 0
-    cells.push(if is_quoted { "\"{cell.replace("\"", "\"\"")}\"" } else { cell })
+    cells.push(if needs_quotes(cell) or rng.below(oddity) == 0 { quoted(cell) } else { cell })
   }
 
   cells
 }
+
+pub fn needs_quotes(cell: Str) -> Bool { cell.has(',') or cell.has('"') or cell.has('\n') }
+pub fn quoted(cell: Str) -> Text { "\"{cell.replace("\"", "\"\"")}\"" }
 
 fn padded(edit rng: random.Rng, cell: Str) -> Text {
   "{pick(edit rng, spaces)}{cell}{pick(edit rng, spaces)}"
@@ -186,13 +187,14 @@ pub const need_options: List<Text> = [
   "--cheap-enough", "--light-enough", "--roomy-enough", "--dry-enough",
 ]
 
-// The command line that states these needs.
-pub fn options(needs: Needs) -> Text {
+// The command line that states these needs and sold-out names.
+pub fn options(needs: Needs, sold_out: [Text]) -> Text {
   var line = ""
   for at in 0..4 {
     if needs.limits[at] is some(limit) { line.add(" {need_options[at]} {limit}") }
     if needs.levels[at] is some(level) { line.add(" {need_options[4 + at]} {level}") }
   }
 
+  for name in sold_out { line.add(" --sold-out '{name}'") }
   line
 }

@@ -66,8 +66,7 @@ test "a blank name is noticed, whichever character it's made of" {
 
 // A beaten row, with its name first or last.
 fn named(name: Str, columns: Columns) -> Text {
-  needs_quotes = name.has(',') or name.has('"')
-  cell = if needs_quotes { "\"{name.replace("\"", "\"\"")}\"" } else { "{name}" }
+  cell = if samples.needs_quotes(name) { samples.quoted(name) } else { "{name}" }
   if columns == name_last { "b,2,2,2,2,{cell}\r\n" } else { "{cell},2,2,2,2,b\n" }
 }
 
