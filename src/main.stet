@@ -130,7 +130,7 @@ table Remark | if_lost: Str {
 // Writes to standard error. If that fails, the answer is still printed, and then the run fails.
 type Remarks { first_lost: Remark? = none }
 
-const warnings_per_write = 256
+pub const warnings_per_write = 256
 
 fn Remarks.warn_of<T>(edit self, listings: [T], warnings: fn([T]) -> Text) {
   for batch in listings.chunks(warnings_per_write) { @write(:warning, warnings(batch)) }
