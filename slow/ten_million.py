@@ -5,9 +5,9 @@ import sys
 import tempfile
 
 sys.path.insert(0, os.path.join(os.path.dirname(os.path.abspath(__file__)), "..", "test"))
-import shops
+import checks
 
 os.environ["PROGRAM"] = os.path.abspath(os.environ["PROGRAM"])
 with tempfile.TemporaryDirectory() as folder:
     os.chdir(folder)
-    shops.check(10_000_000, max_seconds=10)
+    checks.check_shops(10_000_000)

@@ -1,39 +1,14 @@
-"""Makes up the shop listings that the program is tuned on, and checks its answers for them."""
+"""Checks the built program's answers for the shop listings that it's tuned on."""
 import bisect
 import csv
 import io
-import os
-import random
+import itertools
 import subprocess
-import time
 
-HEADER = ["name", "price", "weight", "space", "waterproofing", "shop"]
-BRANDS = ["Alpine", "Ridgeline", "Nordic", "Trailhead", "Summit", "Basecamp", "Kestrel", "Fjell"]
-SHOPS = ["Tent Barn", "Big Outdoors", "Camp Co", "Gram Counters", "Hike Hub", "Peak"]
-RATINGS = [1000, 1500, 2000, 3000, 5000, 10000]
+from lists import SHOP_HEADER, shop_listings, write_lines, write_table
+from program import run
+
 DITTO = "a quote by itself looks like a ditto mark, so write out what it stands for"
-
-
-def listings(count):
-    """Lighter, roomier and drier tents tend to cost more, and some are sold by several shops."""
-    rng = random.Random(1)
-    copies_left = 0
-    for number in range(count):
-        if copies_left == 0:
-            copies_left = rng.choice([1, 1, 1, 2, 3])
-            name = f"{rng.choice(BRANDS)} {number}"
-            if rng.random() < 0.01:
-                name += rng.choice([", 2 doors", ' "XL"'])
-            weight, space = rng.randrange(60, 800) / 100, rng.randrange(150, 1200) / 100
-            rating = rng.choice(RATINGS)
-            price = (30 + 300 / weight + 30 * space + rating / 60) * rng.lognormvariate(0, 0.15)
-
-        copies_left -= 1
-        amounts = [f"{amount:.2f}" for amount in (price * rng.uniform(1, 1.1), weight, space)]
-        cells = [name, *amounts, str(rating), rng.choice(SHOPS)]
-        if rng.random() < 0.001:
-            cells[rng.randrange(len(cells))] = ""
-        yield cells
 
 
 def penalties(cells):
@@ -61,34 +36,20 @@ def judge(rivals):
     return is_beaten
 
 
-def check(count, max_seconds):
-    """Writes shops.csv in the working folder, and checks all that $PROGRAM says about it."""
-
-    def run(*arguments, stdin=None):
-        start = time.monotonic()
-        command = [os.environ["PROGRAM"], *arguments]
-        done = subprocess.run(command, stdin=stdin, capture_output=True, text=True, check=True)
-        seconds = time.monotonic() - start
-        print(f"{count} listings, {' '.join(arguments)}: {seconds:.3f} s")
-        assert seconds < max_seconds, "too slow"
-        return done.stdout.splitlines(), done.stderr.splitlines()
-
-    with open("shops.csv", "w", newline="") as file:
-        writer = csv.writer(file, lineterminator="\n")
-        writer.writerow(HEADER)
-        writer.writerows(listings(count))
-
-    printed, warned = run("shops.csv")
-    header, *finalists = csv.reader(printed)
-    assert header == HEADER
+def check_shops(count):
+    """Writes a list in the working folder, and checks all that the program says about it."""
+    path = write_table(itertools.chain([SHOP_HEADER], shop_listings(count)), lineterminator="\n")
+    result = run(path, title=f"{count} listings")
+    header, *finalists = csv.reader(result.stdout.splitlines())
+    assert header == SHOP_HEADER
 
     # Beating carries over, so only the true shortlist is exactly what it leaves unbeaten.
     is_beaten = judge(map(penalties, finalists))
     unbeaten, lines, warnings = [], {}, []
-    for line, cells in enumerate(listings(count), 2):
+    for line, cells in enumerate(shop_listings(count), 2):
         if "" in cells[:5]:
             label = f"{cells[0]} (line {line})" if cells[0] else f"line {line}"
-            blank = HEADER[cells.index("")]
+            blank = SHOP_HEADER[cells.index("")]
             warnings.append(f"tents: {label} wasn't compared, because it has no {blank}")
         elif is_beaten(penalties(cells)):
             loser, loser_line = cells, line
@@ -96,29 +57,27 @@ def check(count, max_seconds):
             unbeaten.append(cells)
             lines.setdefault(tuple(cells), line)
     assert sorted(unbeaten) == sorted(finalists)
-    assert warned == warnings
+    assert result.stderr.splitlines() == warnings
 
     winner = next(cells for cells in finalists if judge([penalties(cells)])(penalties(loser)))
     verdict = f"{winner[0]} (line {lines[tuple(winner)]}) beats {loser[0]} (line {loser_line}):"
-    assert verdict in run("shops.csv", "--why", loser[0].upper())[0]
+    why = run(path, "--why", loser[0].upper(), title=f"{count} listings, with --why")
+    assert verdict in why.stdout.splitlines()
 
-    with open("shops.csv") as file:
-        assert run("-", stdin=file) == (printed, warned)
-    with subprocess.Popen(["cat", "shops.csv"], stdout=subprocess.PIPE) as pipe:
-        assert run("-", stdin=pipe.stdout) == (printed, warned)
+    with open(path) as file:
+        assert run("-", stdin=file, title=f"{count} listings, redirected") == result
+    with subprocess.Popen(["cat", path], stdout=subprocess.PIPE) as pipe:
+        assert run("-", stdin=pipe.stdout, title=f"{count} listings, piped") == result
 
 
 def check_dialects(count):
     """The same listings have the same shortlist, however their CSV is written."""
-    rows = [HEADER, *listings(count)]
+    rows = [SHOP_HEADER, *shop_listings(count)]
 
     def shortlist(table, **dialect):
-        with open("dialect.csv", "w", newline="") as file:
-            csv.writer(file, **dialect).writerows(table)
-        command = [os.environ["PROGRAM"], "dialect.csv"]
-        done = subprocess.run(command, capture_output=True, check=True)
-        printed = csv.DictReader(io.StringIO(done.stdout.decode(), newline=""))
-        return sorted([row[heading] for heading in HEADER] for row in printed)
+        result = run(write_table(table, **dialect))
+        printed = csv.DictReader(io.StringIO(result.stdout, newline=""))
+        return sorted([row[heading] for heading in SHOP_HEADER] for row in printed)
 
     expected = shortlist(rows, lineterminator="\n")
     assert shortlist(rows, lineterminator="\r\n") == expected
@@ -133,22 +92,20 @@ def check_dialects(count):
 
 def check_odd_rows():
     """One odd row among beaten ones is noticed, in each lane of the real vector instructions."""
-    header = ",".join(HEADER)
+    header = ",".join(SHOP_HEADER)
     champion, loser = "Champion,10.5,1.25,9.5,5000,a", "Loser,20,2,3,999,b"
 
-    def run(odd_row, line, *options):
-        rows = [header, champion, *[loser] * (line - 3), odd_row, *[loser] * 100, ""]
-        with open("odd.csv", "w", encoding="utf-8", errors="surrogateescape") as file:
-            file.write("\n".join(rows))
-        command = [os.environ["PROGRAM"], "odd.csv", *options]
-        done = subprocess.run(command, capture_output=True, encoding="utf-8")
-        return done.returncode, done.stdout.splitlines(), done.stderr.removeprefix("tents: ")
+    def with_row(odd_row, line):
+        return write_lines([header, champion, *[loser] * (line - 3), odd_row, *[loser] * 100])
+
+    def shortlist(*rows):
+        return "\n".join([header, *rows, ""])
 
     # One core reads the first eight of these lines, and any core may read the rest.
     for line in [*range(2000, 2008), *range(20_000, 20_008)]:
         for cell in ["2O", "20.1.", "-20", "2 0", "20/", "20:", "20.0000001", "20000000x"]:
-            assert run(f"Odd,{cell},2,3,999,b", line) == (1, [], (
-                f'line {line}: price is "{cell}", but should be a plain number from 0 to '
+            assert run(with_row(f"Odd,{cell},2,3,999,b", line), exit_code=1) == ("", (
+                f'tents: line {line}: price is "{cell}", but should be a plain number from 0 to '
                 "9223372036854.775807, with at most 6 decimal places\n"
             ))
 
@@ -160,15 +117,15 @@ def check_odd_rows():
             ('Odd,20,2,3,999,"\nBest,1,1,99,9999,"', f"line {line}: {DITTO}"),
             ("Odd,20,2,3,999,\udcff", "the list isn't UTF-8 text"),
         ]:
-            assert run(row, line) == (1, [], message + "\n")
+            assert run(with_row(row, line), exit_code=1) == ("", f"tents: {message}\n")
 
         for row, label, blank in [
             (" ,20,2,3,999,b", f"line {line}", "name"),
             ("\u00ad\u200f,20,2,3,999,b", f"line {line}", "name"),
             ("Odd,20,2,,999,b", f"Odd (line {line})", "space"),
         ]:
-            warning = f"{label} wasn't compared, because it has no {blank}\n"
-            assert run(row, line) == (0, [header, champion], warning)
+            warning = f"tents: {label} wasn't compared, because it has no {blank}\n"
+            assert run(with_row(row, line)) == (shortlist(champion), warning)
 
         # A twin stays, and so does a tent with the smallest edge on one measure.
         for row in [
@@ -179,9 +136,9 @@ def check_odd_rows():
             "Odd,20,2,3,5000.001,b",
             "Odd,20,2,3,5000.000001,b",
         ]:
-            assert run(row, line) == (0, [header, champion, row], "")
+            assert run(with_row(row, line)) == (shortlist(champion, row), "")
         cheaper = "Odd,10.49999,2,3,999,b"
-        assert run(cheaper, line) == (0, [header, cheaper, champion], "")
+        assert run(with_row(cheaper, line)) == (shortlist(cheaper, champion), "")
 
         for name, asked in [
             ("Loser 2", "LOSER 2"),
@@ -190,7 +147,8 @@ def check_odd_rows():
             ("Loser\t2", "Loser  2"),
             ("Lo\u00adser\u00a02", "Loser 2"),
         ]:
-            code, printed, warned = run(f"{name},20,2,3,999,b", line, "--why", asked)
+            result = run(with_row(f"{name},20,2,3,999,b", line), "--why", asked)
+            printed = result.stdout.splitlines()
             shown = name.replace("\t", "\ufffd")
             verdict = f"Champion (line 2) beats {shown} (line {line}):"
-            assert (code, printed[0], len(printed), warned) == (0, verdict, 5, "")
+            assert (printed[0], len(printed), result.stderr) == (verdict, 5, "")
